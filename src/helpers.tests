@@ -1,0 +1,24 @@
+// What the tests of the whole server share. They run it on a simulated network, disk and clock.
+import server/scenarios { TestClient, anonymous, as_user }
+import ./main
+
+pub fn with_server(scenario: fn()) { scenarios.run(main.main, scenario) }
+
+pub fn sign_up(name: Str) -> TestClient { enter("/join", name) }
+
+pub fn log_in(name: Str) -> TestClient { enter("/login", name) }
+
+fn enter(path: Str, name: Str) -> TestClient {
+  as_user(name).with_login(anonymous().post(path, "name={name}&password={name}+password", :form))
+}
+
+// Sends a form that should be accepted, and returns the page that it leads to.
+pub fn submit(client: TestClient, path: Str, form: Str = "") -> Text {
+  reply = client.post(path, form, :form)
+  expect reply.status() == 303
+  reply.header("location")
+}
+
+pub fn status_of(client: TestClient, path: Str, form: Str = "") -> Int {
+  client.post(path, form, :form).status()
+}

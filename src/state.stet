@@ -1,0 +1,48 @@
+// The stored data, and the rules that every change to it follows.
+import server/private_rows { Private }
+import server/saved_state { Tx }
+import server/store
+import ./words { Title }
+
+pub const max_productions = 100  // for each supervisor
+
+pub data Production { supervisor: Text, title: Private<Title> }
+pub data ProductionIndexes { supervisor: store.Index<Text> }
+
+pub ProductionIndexes is store.Indexes<Text, Production> {
+  fn add_keys(edit self, _id: Text, production: Production) {
+    @supervisor.add(production.supervisor)
+  }
+}
+
+// The owner of each `Private` is its production's id. Only access.stet opens one for a caller.
+pub type State {
+  pub productions: store.Table<Text, Production, store.InMemory, ProductionIndexes> = store.Table(),
+}
+
+pub State is store.Tables
+
+pub const database = saved_state.Database<State>.new()
+
+pub State is saved_state.Stored {
+  keeps_members = true
+
+  fn rules(before: State, after: State, edit tx: Tx) {
+    // A new table won't compile until it's listed here. Give it a rule.
+    State { productions } = after
+
+    own_productions = productions.all_changes(before.productions, (_, was, now) => {
+      (was?.supervisor else tx.user_id) == tx.user_id
+        and (now?.supervisor else tx.user_id) == tx.user_id
+    })
+
+    kept_productions = tx.keeps_rule("only its supervisor changes a production", own_productions)
+    proved require kept_productions
+
+    tx.guard_rule(
+      "a supervisor's productions are within the quota",
+      productions.count_by(it => it.supervisor, tx.user_id) <= max_productions,
+      message: "You have too many productions. Delete one first.",
+    )
+  }
+}

@@ -1,0 +1,32 @@
+// These tests break each rule in `State.rules` on purpose. The routes never do, so nothing else
+// would notice if a rule were weakened or removed.
+
+// Whether the rules let `user_id` make this edit, when Ann supervises the production "film".
+fn is_allowed(user_id: Str, make_edit: fn(edit State)) -> Bool {
+  var before = State {}
+  put_production(edit before, "film", "ann")
+  var after = copy before, tx = saved_state.fake_tx(user_id, Moment.epoch())
+  make_edit(edit after)
+  saved_state.run_rules(before, after, edit tx)
+  tx.broken_rule is none
+}
+
+fn put_production(edit state: State, id: Str, supervisor: Str) {
+  state.productions.put(id, Production { supervisor, title: Private<Title>(id, "A film") })
+}
+
+test "only its supervisor changes a production" {
+  expect is_allowed("ann", state => state.productions.remove("film"))
+  expect is_allowed("bo", state => put_production(edit state, "short", "bo"))
+  expect not is_allowed("bo", state => state.productions.remove("film"))
+  expect not is_allowed("bo", state => put_production(edit state, "short", "ann"))
+  expect not is_allowed(each("ann", "bo"), state => put_production(edit state, "film", "bo"))
+}
+
+test "a supervisor has at most 100 productions" {
+  expect is_allowed("ann", state => for i in 1..100 { put_production(edit state, "{i}", "ann") })
+  expect not is_allowed(
+    "ann",
+    state => for i in 0..100 { put_production(edit state, "{i}", "ann") },
+  )
+}
