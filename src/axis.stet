@@ -1,0 +1,82 @@
+// Which side of the action axis a camera is on, and whether a cut jumps across it.
+
+// The grid reaches 10 km each way, so every cross product fits in an Int.
+pub type Centimetres = Int where -1_000_000 <= it <= 1_000_000
+
+// Seen from above, x runs to the right and y runs up the page.
+pub data Point { x: Centimetres, y: Centimetres }
+
+// The endless line through two points.
+pub data Axis { from: Point, to: Point } where from != to
+
+// Left and right are as seen from the axis's `from`, facing its `to`.
+pub type Side = left | neutral | right
+
+// Where a shot's camera starts, and where it ends up if it moves during the shot.
+pub data Camera { start: Point, moves_to: Point? = none }
+
+pub fn Camera.end(self) -> Point {
+  claim if @moves_to is some(point) { result == point } else { result == @start }
+
+  @moves_to else @start
+}
+
+// The cross product of the vectors from `origin` to `a` and to `b`. It's positive if `b` is to the
+// left of `a`, for someone who stands at `origin`.
+pub spec fn cross(origin: Point, a: Point, b: Point) -> Int {
+  (a.x - origin.x) * (b.y - origin.y) - (a.y - origin.y) * (b.x - origin.x)
+}
+
+pub fn Axis.side_of(self, point: Point) -> Side {
+  claim (result is :left) == (cross(@from, @to, point) > 0)
+  claim (result is :neutral) == (cross(@from, @to, point) == 0)
+  claim (result is :right) == (cross(@from, @to, point) < 0)
+
+  product = (@to.x - @from.x) * (point.y - @from.y) - (@to.y - @from.y) * (point.x - @from.x)
+  if product > 0 { :left } else if product < 0 { :right } else { :neutral }
+}
+
+// Whether a cut is flagged, or else why it isn't.
+pub type Verdict = flagged | same_side | neutral | carried_across
+
+// The spec's rule: at the moment of the cut, the two cameras stand on opposite sides.
+pub spec fn jumps(axis: Axis, outgoing: Camera, incoming: Camera) -> Bool {
+  before = cross(axis.from, axis.to, outgoing.moves_to else outgoing.start)
+  after = cross(axis.from, axis.to, incoming.start)
+  (before > 0 and after < 0) or (before < 0 and after > 0)
+}
+
+pub fn Axis.judge(self, outgoing: Camera, incoming: Camera) -> Verdict {
+  claim (result is :flagged) == jumps(self, outgoing, incoming)
+
+  verdict(@side_of(outgoing.start), @side_of(outgoing.end()), @side_of(incoming.start))
+}
+
+table verdict(outgoing_start: Side, outgoing_end: Side, incoming_start: Side) -> Verdict {
+  _      | :neutral | _        => :neutral
+  _      | _        | :neutral => :neutral
+  _      | :left    | :right   => :flagged
+  _      | :right   | :left    => :flagged
+  :left  | :right   | :right   => :carried_across
+  :right | :left    | :left    => :carried_across
+  _      | _        | _        => :same_side
+}
+
+// The harm that flags are there to catch, as the audience sees it: one character is screen left of
+// the other before the cut, and screen right after it. No such cut is missed, and no other cut is
+// flagged.
+pub proof fn flags_match_the_screen(axis: Axis, outgoing: Camera, incoming: Camera) {
+  claim (axis.judge(outgoing, incoming) is :flagged)
+    == (changes_sides(axis.from, axis.to, outgoing.end(), incoming.start)
+      or changes_sides(axis.to, axis.from, outgoing.end(), incoming.start))
+}
+
+spec fn changes_sides(character: Point, other: Point, before: Point, after: Point) -> Bool {
+  cross(before, other, character) > 0 and cross(after, other, character) < 0
+}
+
+// It makes no difference which of its two characters the axis was drawn from.
+pub proof fn direction_is_ignored(axis: Axis, outgoing: Camera, incoming: Camera) {
+  claim Axis { from: axis.to, to: axis.from }.judge(outgoing, incoming)
+    == axis.judge(outgoing, incoming)
+}
