@@ -8,12 +8,19 @@ import server/auth
 import server/config
 import server/http
 import server/members
+import server/private_rows
 import server/saved_state
+import ./access
 import ./accounts
+import ./layout
 import ./productions
 import ./state { database }
 
+// What's stored for a production can only be read for the people whom access.stet lets in.
+claim never uses private_rows.read_as except [access.viewer_for, access.supervisor_for]
+
 fn add_routes(edit router: http.Router<Text>) {
+  layout.add_routes(edit router)
   accounts.add_routes(edit router)
   productions.add_routes(edit router)
   router.health("/healthz", () => true)
@@ -22,6 +29,8 @@ fn add_routes(edit router: http.Router<Text>) {
 fn sign_in(request: http.SignInRequest) -> auth.SignIn<Text> {
   members.identify_caller(request, database.members())
 }
+
+const store_options = saved_state.Options { members: members.Options { token_transport: :cookie } }
 
 // HOSTS lists the names that the server answers to, and DATA is the folder for its data.
 pub fn main() {
@@ -32,14 +41,14 @@ pub fn main() {
 
   // Check the settings first, since opening the data may upgrade it, and that can't be undone.
   http_config.validate(host)
-  with saved_state.Store = database.open() {
+  with saved_state.Store = database.open(store_options) {
     cores.each(config.core_count(port), _ => {
       http.serve(
         host,
         port,
         http_config,
         sign_in,
-        http.coded_errors,
+        layout.error_page,
         add_routes,
         store: database.upkeep(),
       )

@@ -2,6 +2,8 @@
 import server/access_test { Customer }
 import server/request_search
 import server/scenarios
+import server/scenarios { anonymous }
+import server/two_worlds
 import ./helpers { log_in, sign_up, submit, with_server }
 
 // A supervisor with a production. If a test can't make a route work, send that route a form here.
@@ -13,10 +15,21 @@ fn set_up_customer(name: Str) -> Customer {
 
 test "each route keeps productions apart" with scenarios {
   set_time_limit(5m)
-  access_test.run(with_server, set_up_customer)
+  access_test.run(with_server, set_up_customer, [:shared("GET /style.css")])
 }
 
 // This fails if a generated request breaks a rule in state.stet, causes a panic or gets a 500.
 test "no sequence of requests breaks a rule" (seed: request_search.Seed) with scenarios {
   request_search.run(with_server, seed, set_up_customer)
+}
+
+test "nobody else can tell that Ann has started a production" with scenarios {
+  two_worlds.run(with_server, worlds => {
+    (ann, bo) = (set_up_customer("ann").people[0], set_up_customer("bo").people[0])
+    _ = worlds.secretly(
+      owner: ann,
+      outsiders: [bo, anonymous()],
+      () => ann.post("/productions", "title=Vertigo", :form),
+    )
+  })
 }

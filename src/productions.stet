@@ -1,11 +1,42 @@
 // The routes for productions, each of which holds one film's scenes.
+import markup
 import server/http { Request, Response, SignedIn }
 import server/private_rows { Private }
 import server/verbs { Verbs }
+import ./access
+import ./layout
 import ./state { database, Production }
 import ./words { Title }
 
-pub fn add_routes(edit router: http.Router<Text>) { router.write("POST /productions", create) }
+pub fn add_routes(edit router: http.Router<Text>) {
+  router.read("GET /", list)
+  router.write("POST /productions", create)
+  router.read("GET /productions/:production", show)
+  router.write("POST /productions/:production/title", rename)
+  router.write("POST /productions/:production/delete", delete)
+}
+
+fn list(caller: SignedIn<Text>, request: Request) -> Response {
+  database.read(request, state => {
+    var items = List<Html>()
+    for id in state.productions_of(caller.id) {
+      title = access.viewer_for(state, caller, id).title(state)
+      items.push("<li><a href='/productions/{id}'>{title}</a></li>")
+    }
+
+    layout.member_page(
+      "Productions",
+      """
+        <h1>Productions</h1>
+        <ul>{items}</ul>
+        <form method="post" action="/productions">
+        <label>Title <input name="title" required></label>
+        <button>Start a production</button>
+        </form>
+        """,
+    )
+  })
+}
 
 data TitleForm is http.Form { title: Title }
 
@@ -15,5 +46,30 @@ fn create(caller: SignedIn<Text>, request: Request, form: TitleForm) -> Response
     title = Private<Title>(id, form.title)
     state.productions.insert(id, Production { supervisor: tx.user_id, title })
     http.redirect("/productions/{id}")
+  })
+}
+
+fn show(caller: SignedIn<Text>, request: Request, production: Str) -> Response {
+  database.read(request, state => {
+    title = access.viewer_for(state, caller, production).title(state)
+    settings = layout.settings("/productions/{production}", "production", title)
+    layout.member_page(title, "<h1>{title}</h1>{settings}")
+  })
+}
+
+fn rename(caller: SignedIn<Text>, request: Request, production: Str, form: TitleForm) -> Response {
+  database.write(request, caller, (state, tx) => {
+    _ = access.supervisor_for(state, tx, production)
+    title = Private<Title>(production, form.title)
+    _ = state.productions.update(production, row => { row.title = title })
+    http.redirect("/productions/{production}")
+  })
+}
+
+fn delete(caller: SignedIn<Text>, request: Request, production: Str) -> Response {
+  database.write(request, caller, (state, tx) => {
+    _ = access.supervisor_for(state, tx, production)
+    state.productions.remove(production)
+    http.redirect("/")
   })
 }

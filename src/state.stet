@@ -24,6 +24,15 @@ pub State is store.Tables
 
 pub const database = saved_state.Database<State>.new()
 
+pub fn State.is_supervisor(self, member: Str, production: Str) -> Bool {
+  @productions.get(production) is some(row) and row.supervisor == member
+}
+
+// The ids of the productions that a member may see.
+pub fn State.productions_of(self, member: Str) -> List<Text> {
+  @productions.all_with_key(it => it.supervisor, member).keys()
+}
+
 pub State is saved_state.Stored {
   keeps_members = true
 

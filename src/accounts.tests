@@ -1,0 +1,24 @@
+import server/scenarios { anonymous }
+import ./helpers { with_server }
+
+test "a visitor is sent to log in, and stays in until they log out" with scenarios {
+  with_server(() => {
+    var browser = anonymous().with_cookies()
+    expect browser.get("/").contains("Sign up") and browser.path == "/login"
+    expect browser.post("/join", "name=ann&password=ann+password").contains("Start a production")
+    expect browser.post("/logout", "").status() == 200 and browser.path == "/login"
+    expect browser.post("/productions", "title=Rope").status() == 401
+
+    expect browser.post("/login", "name=ann&password=a+bad+guess").status() == 401
+    expect browser.post("/login", "name=ann&password=ann+password").status() == 200
+    expect browser.path == "/"
+  })
+}
+
+test "another site can't send a form in a member's name" with scenarios {
+  with_server(() => {
+    var browser = anonymous().with_cookies()
+    _ = browser.post("/join", "name=ann&password=ann+password")
+    expect browser.post_cross_site("/productions", "title=Rope").status() == 403
+  })
+}

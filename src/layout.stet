@@ -1,0 +1,76 @@
+// What every page shares, and the page for a request that fails.
+import error
+import markup
+import server/http { Anyone, Request, Response }
+import server/page
+import server/verbs { Verbs }
+
+const style: Literal = embed "style.css"
+
+pub fn add_routes(edit router: http.Router<Text>) {
+  router.read("GET /style.css", (_: Anyone) => http.asset("text/css; charset=utf-8", style))
+}
+
+// A page for someone who has logged in.
+pub fn member_page(title: Str, body: Html) -> Response {
+  page.html(200, document(title, """
+    <nav><a href="/">Productions</a>{button("/logout", "Log out")}</nav>
+    <main>{body}</main>
+    """))
+}
+
+pub fn public_page(status: u16, title: Str, body: Html) -> Response {
+  page.html(status, document(title, "<main><h1>{title}</h1>{body}</main>"))
+}
+
+fn document(title: Str, body: Html) -> Html {
+  """
+    <!doctype html>
+    <html lang="en">
+    <head>
+    <meta charset="utf-8">
+    <meta name="viewport" content="width=device-width, initial-scale=1">
+    <title>{title} · Screen Direction Checker</title>
+    <link rel="stylesheet" href="/style.css">
+    </head>
+    <body>{body}</body>
+    </html>
+    """
+}
+
+// A form that has nothing to fill in.
+pub fn button(action: Href, label: Str) -> Html {
+  """
+    <form method="post" action="{action}"><button>{label}</button></form>
+    """
+}
+
+// The forms that rename and delete the `noun` whose page is at `address`.
+pub fn settings(address: Href, noun: Str, title: Str) -> Html {
+  """
+    <h2>This {noun}</h2>
+    <form method="post" action="{address}/title">
+    <label>Title <input name="title" required value="{title}"></label>
+    <button>Rename</button>
+    </form>
+    <details>
+    <summary>Delete this {noun}</summary>
+    {button("{address}/delete", "Delete it and all that's in it, for good")}
+    </details>
+    """
+}
+
+pub fn error_page(request: Request, failure: error.Error) -> Response {
+  if http.refusal_of(failure) is some(:not_signed_in) and request.method == "GET" {
+    return http.redirect("/login")
+  }
+
+  public_page(
+    failure.status,
+    "That didn't work",
+    """
+      <p role="alert">{failure.public_message()}</p>
+      <p>Go back to try again, or go to <a href="/">your productions</a>.</p>
+      """,
+  )
+}
