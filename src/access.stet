@@ -5,16 +5,18 @@ import server/private_rows { Private, Reader }
 import server/saved_state { Tx }
 import ./state { State }
 
-// Someone who may see one production. The field is private, so only this module can make one.
-pub check Viewer { reader: Reader }
+// Someone who may see one production. Only this module can make one.
+pub check Viewer { reader: Reader, pub readonly may_edit: Bool }
 
 // Anyone else's production gets 404, as if it didn't exist.
 pub fn viewer_for(state: State, caller: SignedIn<Text>, production: Str) -> Viewer {
-  claim succeeds == state.is_supervisor(caller.id, production)
+  claim succeeds
+    == (state.is_supervisor(caller.id, production) or state.is_crew(caller.id, production))
   claim if succeeds { result.reader.owner == production }
 
-  if not state.is_supervisor(caller.id, production) { fail error.not_found() }
-  Viewer { reader: private_rows.read_as(production) }
+  may_edit = state.is_supervisor(caller.id, production)
+  if not may_edit and not state.is_crew(caller.id, production) { fail error.not_found() }
+  Viewer { reader: private_rows.read_as(production), may_edit }
 }
 
 // The same inside a change, which only the supervisor may make.
@@ -22,9 +24,14 @@ pub fn supervisor_for(state: State, tx: Tx, production: Str) -> Viewer {
   claim succeeds == state.is_supervisor(tx.user_id, production)
   claim if succeeds { result.reader.owner == production }
 
-  if not state.is_supervisor(tx.user_id, production) { fail error.not_found() }
-  Viewer { reader: private_rows.read_as(production) }
+  if not state.is_supervisor(tx.user_id, production) {
+    fail if state.is_crew(tx.user_id, production) { supervisor_only() } else { error.not_found() }
+  }
+
+  Viewer { reader: private_rows.read_as(production), may_edit: true }
 }
+
+fn supervisor_only() -> error.Error { error.forbidden("Only the supervisor can change this.") }
 
 pub fn Viewer.production(self) -> Str { @reader.owner }
 

@@ -22,3 +22,16 @@ pub fn submit(client: TestClient, path: Str, form: Str = "") -> Text {
 pub fn status_of(client: TestClient, path: Str, form: Str = "") -> Int {
   client.post(path, form, :form).status()
 }
+
+// Adds someone to a production's crew, and returns the path that removes them.
+pub fn add_crew(supervisor: TestClient, production: Str, name: Str) -> Text {
+  _ = submit(supervisor, "{production}/crew", "name={name}")
+  row = between(supervisor.get(production).body, "<td>{name.lower_ascii()}</td>", "</tr>")
+  between(row, `action="`, `"`)
+}
+
+// The text after the first `start`, up to the next `end`.
+pub fn between(text: Str, start: Str, end: Str) -> Text {
+  rest = text.cut_text(start).1 else panic("the text doesn't have {start}")
+  rest.cut_text(end).0
+}

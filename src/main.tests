@@ -4,18 +4,33 @@ import server/request_search
 import server/scenarios
 import server/scenarios { anonymous }
 import server/two_worlds
-import ./helpers { log_in, sign_up, submit, with_server }
+import ./helpers { add_crew, log_in, sign_up, submit, with_server }
 
-// A supervisor with a production. If a test can't make a route work, send that route a form here.
+// A supervisor with a production and a crew. If a test can't make a route work, send it a form
+// here.
 fn set_up_customer(name: Str) -> Customer {
   (owner, spare) = (sign_up(name), log_in(name))
-  _ = submit(owner, "/productions", "title={name}+film")
-  Customer { people: [owner], leavers: [(spare, spare.new_request("POST", "/logout", ""))] }
+  (grip, extra) = (sign_up("{name}-grip"), sign_up("{name}-extra"))
+  film = submit(owner, "/productions", "title={name}+film")
+  _ = submit(owner, add_crew(owner, film, "{name}-grip"))
+  _ = add_crew(owner, film, "{name}-grip")
+  removal = add_crew(owner, film, "{name}-extra")
+  Customer {
+    people: [owner, grip],
+    refused: [(grip, "POST /productions/:production/* except /productions/:production/leave")],
+    leavers: [
+      (spare, spare.new_request("POST", "/logout", "")),
+      (extra, owner.new_request("POST", removal, "")),
+    ],
+  }
 }
 
 test "each route keeps productions apart" with scenarios {
   set_time_limit(5m)
-  access_test.run(with_server, set_up_customer, [:shared("GET /style.css")])
+  access_test.run(with_server, set_up_customer, [
+    :shared("GET /style.css"),
+    :shared_input("POST /productions/:production/crew", "name"),  // Anyone may be asked to join.
+  ])
 }
 
 // This fails if a generated request breaks a rule in state.stet, causes a panic or gets a 500.

@@ -4,6 +4,7 @@ import server/http { Request, Response, SignedIn }
 import server/private_rows { Private }
 import server/verbs { Verbs }
 import ./access
+import ./crew
 import ./layout
 import ./state { database, Production }
 import ./words { Title }
@@ -51,9 +52,16 @@ fn create(caller: SignedIn<Text>, request: Request, form: TitleForm) -> Response
 
 fn show(caller: SignedIn<Text>, request: Request, production: Str) -> Response {
   database.read(request, state => {
-    title = access.viewer_for(state, caller, production).title(state)
-    settings = layout.settings("/productions/{production}", "production", title)
-    layout.member_page(title, "<h1>{title}</h1>{settings}")
+    viewer = access.viewer_for(state, caller, production)
+    title = viewer.title(state)
+    address: Href = "/productions/{production}"
+    forms: Html = if viewer.may_edit {
+      "{crew.section(state, viewer)}{layout.settings(address, "production", title)}"
+    } else {
+      layout.button("{address}/leave", "Leave this production's crew")
+    }
+
+    layout.member_page(title, "<h1>{title}</h1>{forms}")
   })
 }
 
@@ -69,7 +77,7 @@ fn rename(caller: SignedIn<Text>, request: Request, production: Str, form: Title
 fn delete(caller: SignedIn<Text>, request: Request, production: Str) -> Response {
   database.write(request, caller, (state, tx) => {
     _ = access.supervisor_for(state, tx, production)
-    state.productions.remove(production)
+    state.remove_production(production)
     http.redirect("/")
   })
 }

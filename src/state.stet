@@ -5,6 +5,7 @@ import server/store
 import ./words { Title }
 
 pub const max_productions = 100  // for each supervisor
+pub const max_crew = 1_000       // for each production
 
 pub data Production { supervisor: Text, title: Private<Title> }
 pub data ProductionIndexes { supervisor: store.Index<Text> }
@@ -15,9 +16,18 @@ pub ProductionIndexes is store.Indexes<Text, Production> {
   }
 }
 
+pub data CrewIndexes { member: store.Index<Text> }
+
+pub CrewIndexes is store.Indexes<(Text, Text), Private<Text>> {
+  fn add_keys(edit self, key: (Text, Text), _name: Private<Text>) { @member.add(key.1) }
+}
+
 // The owner of each `Private` is its production's id. Only access.stet opens one for a caller.
 pub type State {
   pub productions: store.Table<Text, Production, store.InMemory, ProductionIndexes> = store.Table(),
+
+  // The crew's names, by production and member.
+  pub crew: store.Table<(Text, Text), Private<Text>, store.InMemory, CrewIndexes> = store.Table(),
 }
 
 pub State is store.Tables
@@ -28,9 +38,18 @@ pub fn State.is_supervisor(self, member: Str, production: Str) -> Bool {
   @productions.get(production) is some(row) and row.supervisor == member
 }
 
+pub fn State.is_crew(self, member: Str, production: Str) -> Bool { @crew.has((production, member)) }
+
 // The ids of the productions that a member may see.
 pub fn State.productions_of(self, member: Str) -> List<Text> {
   @productions.all_with_key(it => it.supervisor, member).keys()
+    + @crew.all_with_key(it => it.member, member).keys().map(key => key.0)
+}
+
+pub fn State.remove_production(edit self, production: Str) {
+  State { productions: _, crew: _ } = self  // A new table won't compile until it's listed here.
+  @productions.remove(production)
+  _ = @crew.remove_range(:under(production))
 }
 
 pub State is saved_state.Stored {
@@ -38,7 +57,7 @@ pub State is saved_state.Stored {
 
   fn rules(before: State, after: State, edit tx: Tx) {
     // A new table won't compile until it's listed here. Give it a rule.
-    State { productions } = after
+    State { productions, crew } = after
 
     own_productions = productions.all_changes(before.productions, (_, was, now) => {
       (was?.supervisor else tx.user_id) == tx.user_id
@@ -47,6 +66,22 @@ pub State is saved_state.Stored {
 
     kept_productions = tx.keeps_rule("only its supervisor changes a production", own_productions)
     proved require kept_productions
+
+    own_crew = crew.all_changes(before.crew, ((production, member), _, now) => {
+      before.is_supervisor(tx.user_id, production) or (member == tx.user_id and now is none)
+    })
+
+    kept_crew = tx.keeps_rule("the supervisor chooses the crew, who may only leave", own_crew)
+    proved require kept_crew
+
+    tx.guard_rule(
+      "a crew is within the quota",
+      crew.all_changes(
+        before.crew,
+        ((production, _), _, _) => crew.count_under(production) <= max_crew,
+      ),
+      message: "This production's crew is full.",
+    )
 
     tx.guard_rule(
       "a supervisor's productions are within the quota",

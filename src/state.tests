@@ -1,10 +1,11 @@
 // These tests break each rule in `State.rules` on purpose. The routes never do, so nothing else
 // would notice if a rule were weakened or removed.
 
-// Whether the rules let `user_id` make this edit, when Ann supervises the production "film".
+// Whether the rules let `user_id` make this edit, when Ann supervises "film" and Bo is its crew.
 fn is_allowed(user_id: Str, make_edit: fn(edit State)) -> Bool {
   var before = State {}
   put_production(edit before, "film", "ann")
+  put_crew(edit before, "bo")
   var after = copy before, tx = saved_state.fake_tx(user_id, Moment.epoch())
   make_edit(edit after)
   saved_state.run_rules(before, after, edit tx)
@@ -29,4 +30,20 @@ test "a supervisor has at most 100 productions" {
     "ann",
     state => for i in 0..100 { put_production(edit state, "{i}", "ann") },
   )
+}
+
+fn put_crew(edit state: State, member: Str) {
+  state.crew.put(("film", member), Private<Text>("film", member))
+}
+
+test "the supervisor chooses the crew, who may only leave" {
+  expect is_allowed("ann", state => put_crew(edit state, "cy"))
+  expect is_allowed(each("ann", "bo"), state => state.crew.remove(("film", "bo")))
+  expect not is_allowed(each("bo", "cy"), state => put_crew(edit state, "cy"))
+  expect not is_allowed("cy", state => state.crew.remove(("film", "bo")))
+}
+
+test "a crew has at most 1,000 people" {
+  expect is_allowed("ann", state => for i in 1..1_000 { put_crew(edit state, "{i}") })
+  expect not is_allowed("ann", state => for i in 0..1_000 { put_crew(edit state, "{i}") })
 }
