@@ -3,6 +3,9 @@ import unicode
 
 pub type Title = Text where is_short_line(it, 120), "must be one line of 1 to 120 characters"
 
+// A character's name, or a shot's label.
+pub type Name = Text where is_short_line(it, 40), "must be one line of 1 to 40 characters"
+
 fn is_short_line(text: Str, max_chars: Int) -> Bool {
   text.char_count() <= max_chars and not unicode.trim(text).is_empty() and not has_control(text)
 }
