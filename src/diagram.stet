@@ -1,12 +1,17 @@
-// One scene's overhead diagram, and the edits that can be made to it.
+// One scene's overhead diagram, the edits that can be made to it, and its cuts.
+//
+// Verdicts are never stored. They're worked out from the diagram each time, so none can be stale.
 import unicode
 import server/store
-import ./axis { Axis, Point }
+import ./axis { Axis, Camera, Point, Verdict }
 import ./words { Name }
 
 pub const max_marks = 200
+pub const max_shots = 500
 
 pub data Mark { name: Name, at: Point }
+
+pub data Shot { id: Text, label: Name, camera: Camera }
 
 // The keys of the two marks that the axis runs through.
 pub data AxisEnds { from: Text, to: Text }
@@ -15,6 +20,7 @@ pub data AxisEnds { from: Text, to: Text }
 pub type Diagram {
   pub readonly marks: Map<Text, Mark> = Map(),
   pub readonly axis_ends: AxisEnds? = none,
+  pub readonly shots: List<Shot> = [],  // in shooting order
 }
   // The axis always runs through two marks that are at different places.
   claim if @axis_ends is some(ends) {
@@ -24,7 +30,14 @@ pub type Diagram {
 pub Diagram is store.Row
 
 // Why an edit was refused. The diagram is then as it was.
-pub type Refusal = no_such_mark | too_many_marks | axis_has_no_length | mark_is_on_axis
+pub type Refusal =
+  | no_such_mark
+  | too_many_marks
+  | axis_has_no_length
+  | mark_is_on_axis
+  | no_such_shot
+  | too_many_shots
+  | bad_position
 
 pub fn Diagram.new() -> Diagram { Diagram {} }
 
@@ -83,4 +96,76 @@ fn Diagram.key_of(self, name: Str) -> Text {
 fn Diagram.other_end(self, key: Str) -> Text? {
   ends = try @axis_ends
   if key == ends.from { ends.to } else if key == ends.to { ends.from } else { none }
+}
+
+// Adds a shot at `position` in the shooting order, which counts from 1, or else at the end.
+pub fn Diagram.add_shot(edit self, shot: Shot, position: Int?) {
+  claim if fails { identical(self, old self) }
+
+  if @shots.size >= max_shots { fail Refusal.too_many_shots }
+  number = position else (@shots.size + 1)
+  if not (1 <= number <= @shots.size + 1) { fail Refusal.bad_position }
+  @shots.insert(number - 1, shot)
+}
+
+// Replaces the shot that has the same id, and moves it to `position` if one is given.
+pub fn Diagram.replace_shot(edit self, shot: Shot, position: Int?) {
+  claim if fails { identical(self, old self) }
+
+  index = @index_of(shot.id)
+  number = position else (index + 1)
+  if not (1 <= number <= @shots.size) { fail Refusal.bad_position }
+  _ = @shots.remove(index)
+  @shots.insert(number - 1, shot)
+}
+
+pub fn Diagram.remove_shot(edit self, id: Str) {
+  claim if fails { identical(self, old self) }
+
+  _ = @shots.remove(@index_of(id))
+}
+
+fn Diagram.index_of(self, id: Str) -> Int {
+  @shots.find_where(shot => shot.id == id) else fail Refusal.no_such_shot
+}
+
+// Cut 1 goes from the first shot to the second.
+pub data Cut { number: Int, outgoing: Shot, incoming: Shot, verdict: Verdict }
+
+// Every cut, in shooting order. There's nothing to judge until the axis has been drawn.
+pub fn Diagram.cuts(self) -> List<Cut> {
+  claim result.size == if @axis_ends is none { 0 } else { max(@shots.size - 1, 0) }
+  claim every i, cut in result {
+    cut.number == i + 1 and cut.outgoing == @shots[i] and cut.incoming == @shots[i + 1]
+  }
+
+  claim every i, cut in result { (cut.verdict is :flagged) == @jumps_after(i) }
+
+  line = @axis() else return []
+  List.filled_by(max(@shots.size - 1, 0), i => {
+    (outgoing, incoming) = (@shots[i], @shots[i + 1])
+    Cut { number: i + 1, outgoing, incoming, verdict: line.judge(outgoing.camera, incoming.camera) }
+  })
+}
+
+pub fn Diagram.flagged_cuts(self) -> List<Cut> {
+  claim every cut in result { @jumps_after(cut.number - 1) }
+  claim every i in 0..@shots.size {
+    if @jumps_after(i) { result.any(cut => cut.number == i + 1) }
+  }
+
+  claim every cut in result {
+    cut.outgoing == @shots[cut.number - 1] and cut.incoming == @shots[cut.number]
+  }
+
+  claim every i in 1..result.size { result[i - 1].number < result[i].number }
+
+  @cuts().filter(cut => cut.verdict is :flagged)
+}
+
+// Whether the cut after the shot at index `i` jumps the axis, where its two marks now stand.
+spec fn Diagram.jumps_after(self, i: Int) -> Bool {
+  @axis() is some(line)
+    and 0 <= i < @shots.size - 1
+    and axis.jumps(line, @shots[i].camera, @shots[i + 1].camera)
 }

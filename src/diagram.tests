@@ -48,3 +48,64 @@ test "a full diagram takes no new mark, but its marks can move" {
   expect diagram.place_mark(mark("Ann", 0, 0)) fails :too_many_marks
   diagram.place_mark(mark("7", 1, 1))
 }
+
+fn shot(label: Name, x: Centimetres, y: Centimetres) -> Shot {
+  Shot { id: label, label, camera: Camera { start: Point { x, y } } }
+}
+
+fn with_shots(shots: [Shot]) -> Diagram {
+  var diagram = three_hander()
+  for each in shots { diagram.add_shot(each, none) }
+  diagram
+}
+
+fn flags(diagram: Diagram) -> Text {
+  diagram.flagged_cuts().map(cut => "{cut.outgoing.label}>{cut.incoming.label}").join(" ")
+}
+
+fn order(diagram: Diagram) -> Text { diagram.shots.map(each => each.id).join("") }
+
+test "nothing is flagged without an axis, or without two shots" {
+  var diagram = Diagram()
+  for each in [shot("A", 0, 100), shot("B", 0, -100)] { diagram.add_shot(each, none) }
+  expect diagram.cuts().is_empty()
+  expect with_shots([]).cuts().is_empty() and with_shots([shot("A", 0, 100)]).cuts().is_empty()
+}
+
+test "a neutral shot clears only the jump that it comes in the middle of" {
+  var diagram = with_shots([shot("A", 50, 100), shot("B", 50, -100), shot("C", 90, 100)])
+  expect flags(diagram) == "A>B B>C"
+  diagram.add_shot(shot("N", -300, 0), 2)
+  expect flags(diagram) == "B>C"
+  diagram.remove_shot("N")
+  expect flags(diagram) == "A>B B>C"
+}
+
+test "redrawing the axis judges every cut again" {
+  var diagram = with_shots([shot("A", 50, 100), shot("B", 50, -100), shot("C", -50, -100)])
+  expect flags(diagram) == "A>B"
+  diagram.draw_axis("Ann", "Cy")
+  expect flags(diagram) == "B>C"
+  diagram.place_mark(mark("Cy", 100, 200))  // The axis now runs through A and C.
+  expect diagram.cuts().map(cut => cut.verdict) == [:neutral, :neutral]
+  diagram.place_mark(mark("Cy", 100, 100))  // Only A is north of the diagonal.
+  expect flags(diagram) == "A>B"
+}
+
+test "a shot can go anywhere in the shooting order, and nowhere outside it" {
+  var diagram = with_shots([shot("A", 0, 0), shot("B", 0, 0)])
+  expect diagram.add_shot(shot("C", 0, 0), each(0, 4, Int.min_value())) fails :bad_position
+  diagram.add_shot(shot("C", 0, 0), 1)
+  expect order(diagram) == "CAB"
+  diagram.replace_shot(shot("C", 0, 0), 3)
+  diagram.replace_shot(shot("B", 5, 5), none)
+  expect order(diagram) == "ABC" and diagram.shots[1] == shot("B", 5, 5)
+  expect diagram.replace_shot(shot("A", 0, 0), each(0, 4)) fails :bad_position
+  expect diagram.replace_shot(shot("D", 0, 0), none) fails :no_such_shot
+  expect diagram.remove_shot("D") fails :no_such_shot
+}
+
+test "a scene has at most 500 shots" {
+  var diagram = with_shots(List.filled_by(500, i => shot("{i}", 0, 0)))
+  expect diagram.add_shot(shot("A", 0, 0), none) fails :too_many_shots
+}
