@@ -3,7 +3,7 @@ import error
 import server/http { SignedIn }
 import server/private_rows { Private, Reader }
 import server/saved_state { Tx }
-import ./state { State }
+import ./state { Scene, State }
 
 // Someone who may see one production. Only this module can make one.
 pub check Viewer { reader: Reader, pub readonly may_edit: Bool }
@@ -41,4 +41,8 @@ pub fn Viewer.open<T: Copy>(self, stored: Private<T>) -> T {
 
 pub fn Viewer.title(self, state: State) -> Text {
   @open(error.found(state.productions.get(@production())).title)
+}
+
+pub fn Viewer.scene(self, state: State, id: Str) -> Scene {
+  @open(error.found(state.scenes.get((@production(), id))))
 }

@@ -15,6 +15,8 @@ import ./accounts
 import ./crew
 import ./layout
 import ./productions
+import ./scene_page
+import ./scenes
 import ./state { database }
 
 // What's stored for a production can only be read for the people whom access.stet lets in.
@@ -25,6 +27,8 @@ fn add_routes(edit router: http.Router<Text>) {
   accounts.add_routes(edit router)
   productions.add_routes(edit router)
   crew.add_routes(edit router)
+  scenes.add_routes(edit router)
+  scene_page.add_routes(edit router)
   router.health("/healthz", () => true)
 }
 
@@ -39,7 +43,7 @@ pub fn main() {
   system.private_file_modes()  // so that this machine's other users can't read what it saves
   host = settings.host("HOST") else "127.0.0.1"
   port = settings.port("PORT") else 8080
-  http_config = http.Config { max_body: 65_536, logged_params: ["production"] }
+  http_config = http.Config { max_body: 65_536, logged_params: ["production", "scene"] }
 
   // Check the settings first, since opening the data may upgrade it, and that can't be undone.
   http_config.validate(host)

@@ -15,6 +15,7 @@ fn set_up_customer(name: Str) -> Customer {
   _ = submit(owner, add_crew(owner, film, "{name}-grip"))
   _ = add_crew(owner, film, "{name}-grip")
   removal = add_crew(owner, film, "{name}-extra")
+  _ = submit(owner, "{film}/scenes", "title={name}+scene")
   Customer {
     people: [owner, grip],
     refused: [(grip, "POST /productions/:production/* except /productions/:production/leave")],

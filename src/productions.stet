@@ -6,6 +6,7 @@ import server/verbs { Verbs }
 import ./access
 import ./crew
 import ./layout
+import ./scenes
 import ./state { database, Production }
 import ./words { Title }
 
@@ -61,7 +62,7 @@ fn show(caller: SignedIn<Text>, request: Request, production: Str) -> Response {
       layout.button("{address}/leave", "Leave this production's crew")
     }
 
-    layout.member_page(title, "<h1>{title}</h1>{forms}")
+    layout.member_page(title, "<h1>{title}</h1>{scenes.section(state, viewer)}{forms}")
   })
 }
 

@@ -2,9 +2,11 @@
 import server/private_rows { Private }
 import server/saved_state { Tx }
 import server/store
+import ./diagram { Diagram }
 import ./words { Title }
 
 pub const max_productions = 100  // for each supervisor
+pub const max_scenes = 1_000     // for each production
 pub const max_crew = 1_000       // for each production
 
 pub data Production { supervisor: Text, title: Private<Title> }
@@ -22,12 +24,17 @@ pub CrewIndexes is store.Indexes<(Text, Text), Private<Text>> {
   fn add_keys(edit self, key: (Text, Text), _name: Private<Text>) { @member.add(key.1) }
 }
 
+pub data Scene { title: Title, diagram: Diagram }
+
 // The owner of each `Private` is its production's id. Only access.stet opens one for a caller.
 pub type State {
   pub productions: store.Table<Text, Production, store.InMemory, ProductionIndexes> = store.Table(),
 
   // The crew's names, by production and member.
   pub crew: store.Table<(Text, Text), Private<Text>, store.InMemory, CrewIndexes> = store.Table(),
+
+  // By production and id.
+  pub scenes: store.Table<(Text, Text), Private<Scene>> = store.Table(),
 }
 
 pub State is store.Tables
@@ -47,9 +54,11 @@ pub fn State.productions_of(self, member: Str) -> List<Text> {
 }
 
 pub fn State.remove_production(edit self, production: Str) {
-  State { productions: _, crew: _ } = self  // A new table won't compile until it's listed here.
+  // A new table won't compile until it's listed here.
+  State { productions: _, crew: _, scenes: _ } = self
   @productions.remove(production)
   _ = @crew.remove_range(:under(production))
+  _ = @scenes.remove_range(:under(production))
 }
 
 pub State is saved_state.Stored {
@@ -57,7 +66,7 @@ pub State is saved_state.Stored {
 
   fn rules(before: State, after: State, edit tx: Tx) {
     // A new table won't compile until it's listed here. Give it a rule.
-    State { productions, crew } = after
+    State { productions, crew, scenes } = after
 
     own_productions = productions.all_changes(before.productions, (_, was, now) => {
       (was?.supervisor else tx.user_id) == tx.user_id
@@ -73,6 +82,22 @@ pub State is saved_state.Stored {
 
     kept_crew = tx.keeps_rule("the supervisor chooses the crew, who may only leave", own_crew)
     proved require kept_crew
+
+    own_scenes = scenes.all_changes(before.scenes, ((production, _), _, _) => {
+      before.is_supervisor(tx.user_id, production)
+    })
+
+    kept_scenes = tx.keeps_rule("only the supervisor changes a scene", own_scenes)
+    proved require kept_scenes
+
+    tx.guard_rule(
+      "a production's scenes are within the quota",
+      scenes.all_changes(
+        before.scenes,
+        ((production, _), _, _) => scenes.count_under(production) <= max_scenes,
+      ),
+      message: "This production has no room for another scene.",
+    )
 
     tx.guard_rule(
       "a crew is within the quota",

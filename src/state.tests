@@ -6,6 +6,7 @@ fn is_allowed(user_id: Str, make_edit: fn(edit State)) -> Bool {
   var before = State {}
   put_production(edit before, "film", "ann")
   put_crew(edit before, "bo")
+  put_scene(edit before, "first")
   var after = copy before, tx = saved_state.fake_tx(user_id, Moment.epoch())
   make_edit(edit after)
   saved_state.run_rules(before, after, edit tx)
@@ -46,4 +47,19 @@ test "the supervisor chooses the crew, who may only leave" {
 test "a crew has at most 1,000 people" {
   expect is_allowed("ann", state => for i in 1..1_000 { put_crew(edit state, "{i}") })
   expect not is_allowed("ann", state => for i in 0..1_000 { put_crew(edit state, "{i}") })
+}
+
+fn put_scene(edit state: State, id: Str) {
+  state.scenes.put(("film", id), Private("film", Scene { title: "Street", diagram: Diagram() }))
+}
+
+test "only the supervisor changes a scene" {
+  user = each("ann", "bo", "cy", "")
+  expect is_allowed(user, state => put_scene(edit state, "new")) == (user == "ann")
+  expect is_allowed(user, state => state.scenes.remove(("film", "first"))) == (user == "ann")
+}
+
+test "a production has at most 1,000 scenes" {
+  expect is_allowed("ann", state => for i in 1..1_000 { put_scene(edit state, "{i}") })
+  expect not is_allowed("ann", state => for i in 0..1_000 { put_scene(edit state, "{i}") })
 }
