@@ -6,6 +6,8 @@ pub type Centimetres = Int where -1_000_000 <= it <= 1_000_000
 // Seen from above, x runs to the right and y runs up the page.
 pub data Point { x: Centimetres, y: Centimetres }
 
+pub fn Point.text(self) -> Text { "({@x}, {@y})" }
+
 // The endless line through two points.
 pub data Axis { from: Point, to: Point } where from != to
 

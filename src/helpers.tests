@@ -30,6 +30,15 @@ pub fn add_crew(supervisor: TestClient, production: Str, name: Str) -> Text {
   between(row, `action="`, `"`)
 }
 
+// Adds a scene whose axis runs east along y = 0, from Rick to Ilsa, and returns its page.
+pub fn two_hander(supervisor: TestClient, production: Str, title: Str = "Cafe") -> Text {
+  scene = submit(supervisor, "{production}/scenes", "title={title}")
+  _ = submit(supervisor, "{scene}/marks", "name=Rick&x=0&y=0")
+  _ = submit(supervisor, "{scene}/marks", "name=Ilsa&x=200&y=0")
+  _ = submit(supervisor, "{scene}/axis", "from=Rick&to=Ilsa")
+  scene
+}
+
 // The text after the first `start`, up to the next `end`.
 pub fn between(text: Str, start: Str, end: Str) -> Text {
   rest = text.cut_text(start).1 else panic("the text doesn't have {start}")

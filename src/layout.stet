@@ -45,6 +45,12 @@ pub fn button(action: Href, label: Str) -> Html {
     """
 }
 
+pub fn number_input(label: Str, name: Literal, value: Int?, is_required: Bool = false) -> Html {
+  """
+    <label>{label} <input type="number" name="{name}" value="{value}" required={is_required}></label>
+    """
+}
+
 // The forms that rename and delete the `noun` whose page is at `address`.
 pub fn settings(address: Href, noun: Str, title: Str) -> Html {
   """

@@ -14,6 +14,7 @@ import ./access
 import ./accounts
 import ./crew
 import ./layout
+import ./marks
 import ./productions
 import ./scene_page
 import ./scenes
@@ -29,6 +30,7 @@ fn add_routes(edit router: http.Router<Text>) {
   crew.add_routes(edit router)
   scenes.add_routes(edit router)
   scene_page.add_routes(edit router)
+  marks.add_routes(edit router)
   router.health("/healthz", () => true)
 }
 

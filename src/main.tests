@@ -4,7 +4,7 @@ import server/request_search
 import server/scenarios
 import server/scenarios { anonymous }
 import server/two_worlds
-import ./helpers { add_crew, log_in, sign_up, submit, with_server }
+import ./helpers { add_crew, log_in, sign_up, submit, two_hander, with_server }
 
 // A supervisor with a production and a crew. If a test can't make a route work, send it a form
 // here.
@@ -15,7 +15,9 @@ fn set_up_customer(name: Str) -> Customer {
   _ = submit(owner, add_crew(owner, film, "{name}-grip"))
   _ = add_crew(owner, film, "{name}-grip")
   removal = add_crew(owner, film, "{name}-extra")
-  _ = submit(owner, "{film}/scenes", "title={name}+scene")
+  scene = two_hander(owner, film, "{name}+scene")
+  _ = submit(owner, "{scene}/marks", "name={name}+double&x=1&y=1")
+  _ = submit(owner, "{scene}/marks/delete", "name={name}+double")
   Customer {
     people: [owner, grip],
     refused: [(grip, "POST /productions/:production/* except /productions/:production/leave")],

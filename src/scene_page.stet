@@ -4,6 +4,7 @@ import server/http { Request, Response, SignedIn }
 import server/verbs { Verbs }
 import ./access
 import ./layout
+import ./marks
 import ./scenes
 import ./state { database }
 
@@ -16,11 +17,20 @@ fn show(caller: SignedIn<Text>, request: Request, production: Str, scene: Str) -
     viewer = access.viewer_for(state, caller, production)
     shown = viewer.scene(state, scene)
     address = scenes.address(production, scene)
-    forms: Html = if viewer.may_edit { layout.settings(address, "scene", shown.title) } else { "" }
+    forms: Html = if viewer.may_edit {
+      """
+        {marks.forms(shown.diagram, address)}
+        {layout.settings(address, "scene", shown.title)}
+        """
+    } else {
+      ""
+    }
+
     body: Html = """
       <p><a href="/productions/{production}">{viewer.title(state)}</a></p>
       <h1>{shown.title}</h1>
       <p>{scenes.summary(shown.diagram)}</p>
+      {marks.section(shown.diagram, address, viewer.may_edit)}
       {forms}
       """
 

@@ -6,7 +6,7 @@ import server/private_rows { Private }
 import server/saved_state { Tx }
 import server/verbs { Verbs }
 import ./access { Viewer }
-import ./diagram { Diagram }
+import ./diagram { Diagram, Refusal }
 import ./state { database, Scene, State }
 import ./words { Title }
 
@@ -20,17 +20,41 @@ pub fn address(production: Str, scene: Str) -> Href { "/productions/{production}
 
 // Makes the supervisor's edit to a scene, and sends them back to its page. The scene is read inside
 // the change, so that edits made at the same time don't undo each other.
-pub fn change<E>(
+pub fn change(
   edit state: State,
   tx: Tx,
   production: Str,
   id: Str,
-  make_edit: fn(edit Scene) fails E | error.Error,
-) -> Response fails E | error.Error {
+  make_edit: fn(edit Scene) fails error.Error,
+) -> Response {
   var scene = access.supervisor_for(state, tx, production).scene(state, id)
   make_edit(edit scene)
   state.scenes.put((production, id), Private(production, scene))
   http.redirect(address(production, id))
+}
+
+pub fn change_diagram(
+  edit state: State,
+  tx: Tx,
+  production: Str,
+  id: Str,
+  make_edit: fn(edit Diagram) fails Refusal,
+) -> Response {
+  change(edit state, tx, production, id, scene => {
+    make_edit(edit scene.diagram) catch refusal { fail explain(refusal) }
+  })
+}
+
+fn explain(refusal: Refusal) -> error.Error {
+  match refusal {
+    :no_such_mark => error.not_found("This scene has no mark with that name.")
+    :too_many_marks => error.conflict("A scene has room for {diagram.max_marks} marks.")
+    :axis_has_no_length => error.conflict("The axis needs two marks at different places.")
+    :mark_is_on_axis => error.conflict("The axis ends at that mark. Redraw the axis first.")
+    :no_such_shot => error.not_found("This scene has no such shot.")
+    :too_many_shots => error.conflict("A scene has room for {diagram.max_shots} shots.")
+    :bad_position => error.bad_request("The shooting order has no such position.")
+  }
 }
 
 // The part of a production's page that lists its scenes, in the order that they were added.

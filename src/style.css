@@ -11,3 +11,4 @@ th, td { text-align: left; padding: 0.35rem 0.6rem; border-bottom: 1px solid #e4
 .hint { color: #52606d; }
 .flagged { color: #c81e1e; }
 .clear { color: #047857; }
+input[type="number"] { width: 6rem; }

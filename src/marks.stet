@@ -1,0 +1,124 @@
+// Placing the characters' marks, and drawing the axis between two of them.
+import markup
+import server/http { Request, Response, SignedIn }
+import server/verbs { Verbs }
+import ./axis { Centimetres, Point }
+import ./diagram { Diagram, Mark }
+import ./layout
+import ./scenes
+import ./state { database }
+import ./words { Name }
+
+pub fn add_routes(edit router: http.Router<Text>) {
+  router.write("POST /productions/:production/scenes/:scene/marks", place)
+  router.write("POST /productions/:production/scenes/:scene/marks/delete", remove)
+  router.write("POST /productions/:production/scenes/:scene/axis", draw_axis)
+}
+
+// `scene` is the address of the scene's page.
+pub fn section(drawn: Diagram, scene: Href, may_edit: Bool) -> Html {
+  var rows = List<Html>()
+  for _, mark in drawn.marks {
+    removal: Html = if not may_edit {
+      ""
+    } else {
+      """
+        <form method="post" action="{scene}/marks/delete">
+        <input type="hidden" name="name" value="{mark.name}"><button>Remove</button>
+        </form>
+        """
+    }
+
+    rows.push("<tr><td>{mark.name}</td><td>{mark.at.text()}</td><td>{removal}</td></tr>")
+  }
+
+  "<h2>Marks</h2><p>{axis_in_words(drawn)}</p><table>{rows}</table>"
+}
+
+pub fn axis_in_words(drawn: Diagram) -> Text {
+  (from, to) = drawn.axis_marks() else return "The axis hasn't been drawn yet."
+  "The axis runs from {from.name} to {to.name}."
+}
+
+pub fn forms(drawn: Diagram, scene: Href) -> Html {
+  axis_form: Html = if drawn.marks.size < 2 {
+    "<p class='hint'>Place two marks to draw the axis.</p>"
+  } else {
+    """
+      <form method="post" action="{scene}/axis">
+      <label>From <select name="from" required>{choices(drawn, drawn.axis_ends?.from)}</select></label>
+      <label>To <select name="to" required>{choices(drawn, drawn.axis_ends?.to)}</select></label>
+      <button>Draw the axis</button>
+      </form>
+      """
+  }
+
+  """
+    <h2>Place or move a mark</h2>
+    <form method="post" action="{scene}/marks">
+    <label>Character <input name="name" required></label>
+    {layout.number_input("x (cm)", "x", none, is_required: true)}
+    {layout.number_input("y (cm)", "y", none, is_required: true)}
+    <button>Place the mark</button>
+    </form>
+    {axis_form}
+    """
+}
+
+fn choices(drawn: Diagram, chosen: Text?) -> List<Html> {
+  var options: List<Html> = ["<option value=''>Choose a mark</option>"]
+  for key, mark in drawn.marks {
+    options.push("<option value='{mark.name}' selected={chosen == key}>{mark.name}</option>")
+  }
+
+  options
+}
+
+data MarkForm is http.Form { name: Name, x: Centimetres, y: Centimetres }
+
+fn place(
+  caller: SignedIn<Text>,
+  request: Request,
+  production: Str,
+  scene: Str,
+  form: MarkForm,
+) -> Response {
+  mark = Mark { name: form.name, at: Point { x: form.x, y: form.y } }
+  database.write(request, caller, (state, tx) => {
+    scenes.change_diagram(edit state, tx, production, scene, drawn => drawn.place_mark(mark))
+  })
+}
+
+data NameForm is http.Form { name: Name }
+
+fn remove(
+  caller: SignedIn<Text>,
+  request: Request,
+  production: Str,
+  scene: Str,
+  form: NameForm,
+) -> Response {
+  database.write(request, caller, (state, tx) => {
+    scenes.change_diagram(edit state, tx, production, scene, drawn => drawn.remove_mark(form.name))
+  })
+}
+
+data AxisForm is http.Form { from: Name, to: Name }
+
+fn draw_axis(
+  caller: SignedIn<Text>,
+  request: Request,
+  production: Str,
+  scene: Str,
+  form: AxisForm,
+) -> Response {
+  database.write(request, caller, (state, tx) => {
+    scenes.change_diagram(
+      edit state,
+      tx,
+      production,
+      scene,
+      drawn => drawn.draw_axis(form.from, form.to),
+    )
+  })
+}
