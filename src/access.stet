@@ -33,6 +33,11 @@ pub fn supervisor_for(state: State, tx: Tx, production: Str) -> Viewer {
 
 fn supervisor_only() -> error.Error { error.forbidden("Only the supervisor can change this.") }
 
+// For a page that only has forms.
+pub fn Viewer.check_may_edit(self) {
+  if not @may_edit { fail supervisor_only() }
+}
+
 pub fn Viewer.production(self) -> Str { @reader.owner }
 
 pub fn Viewer.open<T: Copy>(self, stored: Private<T>) -> T {

@@ -39,6 +39,11 @@ pub fn two_hander(supervisor: TestClient, production: Str, title: Str = "Cafe") 
   scene
 }
 
+// The page that edits the first shot with this label.
+pub fn shot_address(supervisor: TestClient, scene: Str, label: Str) -> Text {
+  between(between(supervisor.get(scene).body, "</td><td>{label}</td>", "</tr>"), "href='", "'")
+}
+
 // The text after the first `start`, up to the next `end`.
 pub fn between(text: Str, start: Str, end: Str) -> Text {
   rest = text.cut_text(start).1 else panic("the text doesn't have {start}")

@@ -18,6 +18,7 @@ import ./marks
 import ./productions
 import ./scene_page
 import ./scenes
+import ./shots
 import ./state { database }
 
 // What's stored for a production can only be read for the people whom access.stet lets in.
@@ -31,6 +32,7 @@ fn add_routes(edit router: http.Router<Text>) {
   scenes.add_routes(edit router)
   scene_page.add_routes(edit router)
   marks.add_routes(edit router)
+  shots.add_routes(edit router)
   router.health("/healthz", () => true)
 }
 

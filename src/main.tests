@@ -18,6 +18,10 @@ fn set_up_customer(name: Str) -> Customer {
   scene = two_hander(owner, film, "{name}+scene")
   _ = submit(owner, "{scene}/marks", "name={name}+double&x=1&y=1")
   _ = submit(owner, "{scene}/marks/delete", "name={name}+double")
+  for y in [100, -100] {
+    _ = submit(owner, "{scene}/shots", "label={name}+shot&x=0&y={y}")
+  }
+
   Customer {
     people: [owner, grip],
     refused: [(grip, "POST /productions/:production/* except /productions/:production/leave")],

@@ -6,6 +6,7 @@ import ./access
 import ./layout
 import ./marks
 import ./scenes
+import ./shots
 import ./state { database }
 
 pub fn add_routes(edit router: http.Router<Text>) {
@@ -19,6 +20,7 @@ fn show(caller: SignedIn<Text>, request: Request, production: Str, scene: Str) -
     address = scenes.address(production, scene)
     forms: Html = if viewer.may_edit {
       """
+        {shots.new_shot_form(address)}
         {marks.forms(shown.diagram, address)}
         {layout.settings(address, "scene", shown.title)}
         """
@@ -30,6 +32,7 @@ fn show(caller: SignedIn<Text>, request: Request, production: Str, scene: Str) -
       <p><a href="/productions/{production}">{viewer.title(state)}</a></p>
       <h1>{shown.title}</h1>
       <p>{scenes.summary(shown.diagram)}</p>
+      {shots.section(shown.diagram, address, viewer.may_edit)}
       {marks.section(shown.diagram, address, viewer.may_edit)}
       {forms}
       """

@@ -1,0 +1,166 @@
+// Entering a scene's shots, and showing the verdict on each cut between them.
+import error
+import markup
+import server/http { Request, Response, SignedIn }
+import server/verbs { Verbs }
+import ./access
+import ./axis { Axis, Camera, Centimetres, Point, Verdict }
+import ./diagram { Diagram, Shot }
+import ./layout { number_input }
+import ./scenes
+import ./state { database }
+import ./words { Name }
+
+pub fn add_routes(edit router: http.Router<Text>) {
+  router.write("POST /productions/:production/scenes/:scene/shots", add)
+  router.read("GET /productions/:production/scenes/:scene/shots/:shot", show)
+  router.write("POST /productions/:production/scenes/:scene/shots/:shot", replace_shot)
+  router.write("POST /productions/:production/scenes/:scene/shots/:shot/delete", remove)
+}
+
+// `scene` is the address of the scene's page.
+pub fn section(drawn: Diagram, scene: Href, may_edit: Bool) -> Html {
+  (line, cuts) = (drawn.axis(), drawn.cuts())
+  var rows = List<Html>()
+  for i, shot in drawn.shots {
+    side = if line is some(known) { sides(known, shot.camera) } else { "" }
+    cut: Html = if cuts.get(i) is some(next) { verdict_in_words(next.verdict) } else { "" }
+    link: Html = if may_edit { "<a href='{scene}/shots/{shot.id}'>Edit</a>" } else { "" }
+    rows.push("""
+      <tr><td>{i + 1}</td><td>{shot.label}</td><td>{path(shot.camera)}</td><td>{side}</td><td>{cut}</td><td>{link}</td></tr>
+      """)
+  }
+
+  """
+    <h2>Shots</h2>
+    <table>
+    <tr><th>Order</th><th>Shot</th><th>Camera (cm)</th><th>Side</th><th>Cut to the next shot</th><th></th></tr>
+    {rows}
+    </table>
+    """
+}
+
+fn path(camera: Camera) -> Text {
+  end = camera.moves_to else return camera.start.text()
+  "{camera.start.text()} → {end.text()}"
+}
+
+fn sides(line: Axis, camera: Camera) -> Text {
+  (start, end) = (line.side_of(camera.start), line.side_of(camera.end()))
+  if start == end { start.name } else { "{start.name} → {end.name}" }
+}
+
+fn verdict_in_words(verdict: Verdict) -> Html {
+  match verdict {
+    :flagged => "<strong class='flagged'>Crosses the axis</strong>"
+    :same_side => "OK: same side"
+    :neutral => "OK: a camera is on the axis"
+    :carried_across => "OK: the move carried it across"
+  }
+}
+
+pub fn new_shot_form(scene: Href) -> Html {
+  "<h2>Add a shot</h2>{shot_form("{scene}/shots", none, "Add the shot")}"
+}
+
+fn shot_form(action: Href, shot: Shot?, verb: Str) -> Html {
+  (start, end) = (shot?.camera.start, shot?.camera.moves_to)
+  """
+    <form method="post" action="{action}">
+    <label>Shot <input name="label" required size="8" placeholder="12A" value="{shot?.label}"></label>
+    {number_input("Camera x (cm)", "x", start?.x, is_required: true)}
+    {number_input("Camera y (cm)", "y", start?.y, is_required: true)}
+    {number_input("Moves to x", "end_x", end?.x)}
+    {number_input("Moves to y", "end_y", end?.y)}
+    {number_input("Order", "position", none)}
+    <button>{verb}</button>
+    </form>
+    <p class="hint">Leave “moves to” blank unless the camera moves while it rolls. Give an order only to put the shot at that place in the list.</p>
+    """
+}
+
+data ShotForm is http.Form {
+  label: Name,
+  x: Centimetres,
+  y: Centimetres,
+  end_x: Centimetres? = none,
+  end_y: Centimetres? = none,
+  position: Int? = none,
+}
+
+fn ShotForm.shot(self, id: Str) -> Shot {
+  moves_to: Point? = match (@end_x, @end_y) {
+    (some(x), some(y)) => Point { x, y }
+    (none, none) => none
+    else => fail error.bad_request("A camera move needs both an x and a y.")
+  }
+
+  Shot { id, label: @label, camera: Camera { start: Point { x: @x, y: @y }, moves_to } }
+}
+
+fn add(
+  caller: SignedIn<Text>,
+  request: Request,
+  production: Str,
+  scene: Str,
+  form: ShotForm,
+) -> Response {
+  database.write(request, caller, (state, tx) => {
+    shot = form.shot(tx.new_id())
+    scenes.change_diagram(edit state, tx, production, scene, drawn => {
+      drawn.add_shot(shot, form.position)
+    })
+  })
+}
+
+fn show(
+  caller: SignedIn<Text>,
+  request: Request,
+  production: Str,
+  scene: Str,
+  shot: Str,
+) -> Response {
+  database.read(request, state => {
+    viewer = access.viewer_for(state, caller, production)
+    viewer.check_may_edit()
+    shown = viewer.scene(state, scene)
+    found = error.found(shown.diagram.shots.first_where(each => each.id == shot))
+    address = scenes.address(production, scene)
+    body: Html = """
+      <p><a href="{address}">{shown.title}</a></p>
+      <h1>Shot {found.label}</h1>
+      {shot_form("{address}/shots/{shot}", found, "Save the shot")}
+      {layout.button("{address}/shots/{shot}/delete", "Remove the shot")}
+      """
+
+    layout.member_page("Shot {found.label}", body)
+  })
+}
+
+fn replace_shot(
+  caller: SignedIn<Text>,
+  request: Request,
+  production: Str,
+  scene: Str,
+  shot: Str,
+  form: ShotForm,
+) -> Response {
+  edited = form.shot(shot)
+  database.write(request, caller, (state, tx) => {
+    scenes.change_diagram(edit state, tx, production, scene, drawn => {
+      drawn.replace_shot(edited, form.position)
+    })
+  })
+}
+
+fn remove(
+  caller: SignedIn<Text>,
+  request: Request,
+  production: Str,
+  scene: Str,
+  shot: Str,
+) -> Response {
+  database.write(request, caller, (state, tx) => {
+    scenes.change_diagram(edit state, tx, production, scene, drawn => drawn.remove_shot(shot))
+  })
+}

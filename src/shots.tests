@@ -1,0 +1,107 @@
+import tasks
+import server/scenarios { Reply, TestClient }
+import ./helpers {
+  add_crew, between, shot_address, sign_up, status_of, submit, two_hander, with_server,
+}
+
+fn new_scene(supervisor: TestClient) -> Text {
+  two_hander(supervisor, submit(supervisor, "/productions", "title=Rope"))
+}
+
+// A shot's camera, its side and the verdict on the cut from it, as the page has them.
+fn row(page: Reply, label: Str) -> Text {
+  between(page.body, "<td>{label}</td><td>", "</td><td><a").replace("</td><td>", " | ")
+}
+
+test "the page gives each shot's side, and each cut's verdict" with scenarios {
+  with_server(() => {
+    ann = sign_up("ann")
+    scene = new_scene(ann)
+    for form in [
+      "label=A&x=0&y=100&end_x=&end_y=&position=",  // as a browser sends blank inputs
+      "label=B&x=200&y=100&end_x=200&end_y=-100",
+      "label=C&x=0&y=-100",
+      "label=D&x=0&y=100",
+      "label=E&x=-100&y=0",
+    ] {
+      _ = submit(ann, "{scene}/shots", form)
+    }
+
+    page = ann.get(scene)
+    expect row(page, "A") == "(0, 100) | left | OK: same side"
+    expect row(page, "B")
+      == "(200, 100) → (200, -100) | left → right | OK: the move carried it across"
+    expect row(page, "C") == "(0, -100) | right | <strong class='flagged'>Crosses the axis</strong>"
+    expect row(page, "D") == "(0, 100) | left | OK: a camera is on the axis"
+    expect row(page, "E") == "(-100, 0) | neutral | "
+    expect page.contains(">1 flagged cut<")
+  })
+}
+
+test "the supervisor corrects and removes a shot, and the crew can't" with scenarios {
+  with_server(() => {
+    (ann, bo) = (sign_up("ann"), sign_up("bo"))
+    film = submit(ann, "/productions", "title=Rope")
+    _ = add_crew(ann, film, "bo")
+    scene = two_hander(ann, film)
+    _ = submit(ann, "{scene}/shots", "label=A&x=0&y=100")
+    _ = submit(ann, "{scene}/shots", "label=B&x=1&y=2&end_x=3&end_y=-4&position=1")
+    expect bo.get(film).contains(">1 flagged cut<")
+    expect bo.get(scene).body.count("<form") == 1  // to log out
+
+    shot = shot_address(ann, scene, "B")
+    expect bo.get(shot).status() == 403 and status_of(bo, "{shot}/delete") == 403
+    for input in [`"x" value="1"`, `"y" value="2"`, `"end_x" value="3"`, `"end_y" value="-4"`] {
+      expect ann.get(shot).body.contains(input)
+    }
+
+    expect status_of(ann, shot, "label=B&x=1&y=2&end_x=3") == 400
+    expect status_of(ann, shot, "label=B&x=1&y=2&position=3") == 400
+    _ = submit(ann, shot, "label=B2&x=1&y=2&position=2")
+    expect ann.get(scene).contains("<td>2</td><td>B2</td><td>(1, 2)</td>")
+    expect bo.get(film).contains("No flagged cuts")
+
+    _ = submit(ann, "{shot}/delete")
+    expect ann.get(shot).status() == 404 and not ann.get(scene).contains("B2")
+  })
+}
+
+fn add_shot(client: TestClient, scene: Str, i: Int) -> Reply {
+  client.with_header("idempotency-key", "key-{i}")
+    .post("{scene}/shots", "label=S{i}&x=0&y=1", :form)
+}
+
+test "whatever fails, shots that are added at once are all kept, and a retry adds none twice"
+    with scenarios {
+  with_server(() => {
+    ann = sign_up("ann")
+    scene = new_scene(ann)
+    replies = simulate(() => tasks.map_index(3, i => add_shot(ann, scene, i)))
+
+    saved = ann.get(scene)
+    for i, reply in replies {
+      if reply.end is :status(303) { expect saved.contains("<td>S{i}</td>") }
+    }
+
+    expect tasks.map_index(3, i => add_shot(ann, scene, i)).all(reply => reply.status() == 303)
+    for i in 0..3 { expect ann.get(scene).body.count("<td>S{i}</td>") == 1 }
+  })
+}
+
+test "an axis can't be drawn to a mark that's removed at the same time" with scenarios {
+  with_server(() => {
+    ann = sign_up("ann")
+    scene = new_scene(ann)
+    _ = submit(ann, "{scene}/marks", "name=Sam&x=0&y=100")
+    statuses = simulate(
+      only: [],
+      () => tasks.all(
+        () => status_of(ann, "{scene}/axis", "from=Rick&to=Sam"),
+        () => status_of(ann, "{scene}/marks/delete", "name=Sam"),
+      ),
+    )
+
+    expect statuses == (303, 409) or statuses == (404, 303)
+    expect ann.get(scene).contains("from Rick to Sam.") == (statuses.0 == 303)
+  })
+}
