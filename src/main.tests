@@ -2,12 +2,29 @@
 import server/access_test { Customer }
 import server/request_search
 import server/scenarios
-import server/scenarios { anonymous }
+import server/scenarios { TestClient, anonymous }
 import server/two_worlds
-import ./helpers { add_crew, log_in, sign_up, submit, two_hander, with_server }
+import ./helpers {
+  add_crew, log_in, shot_address, sign_up, status_of, submit, two_hander, with_server,
+}
 
-// A supervisor with a production and a crew. If a test can't make a route work, send it a form
-// here.
+// Adds a scene with a flagged cut, and returns the page of one of its shots. If a test below can't
+// make a route work, send that route a form here.
+fn fill_scene(owner: TestClient, film: Str, name: Str) -> Text {
+  scene = two_hander(owner, film, "{name}+scene")
+  _ = submit(owner, "{scene}/marks", "name={name}+double&x=1&y=1")
+  _ = submit(owner, "{scene}/marks/delete", "name={name}+double")
+  _ = submit(owner, "{scene}/shots", "label={name}-1&x=0&y=100&end_x=50&end_y=100")
+  _ = submit(owner, "{scene}/shots", "label={name}-2&x=0&y=-100")
+  _ = submit(owner, "{scene}/shots", "label={name}-3&x=0&y=0&position=1")
+  _ = submit(owner, "{shot_address(owner, scene, "{name}-3")}/delete")
+  shot = shot_address(owner, scene, "{name}-2")
+  _ = submit(owner, shot, "label={name}-2&x=0&y=-50&end_x=50&end_y=-50&position=2")
+  expect owner.get(shot).status() == 200
+  shot
+}
+
+// A supervisor with a production and a crew.
 fn set_up_customer(name: Str) -> Customer {
   (owner, spare) = (sign_up(name), log_in(name))
   (grip, extra) = (sign_up("{name}-grip"), sign_up("{name}-extra"))
@@ -15,13 +32,7 @@ fn set_up_customer(name: Str) -> Customer {
   _ = submit(owner, add_crew(owner, film, "{name}-grip"))
   _ = add_crew(owner, film, "{name}-grip")
   removal = add_crew(owner, film, "{name}-extra")
-  scene = two_hander(owner, film, "{name}+scene")
-  _ = submit(owner, "{scene}/marks", "name={name}+double&x=1&y=1")
-  _ = submit(owner, "{scene}/marks/delete", "name={name}+double")
-  for y in [100, -100] {
-    _ = submit(owner, "{scene}/shots", "label={name}+shot&x=0&y={y}")
-  }
-
+  _ = fill_scene(owner, film, name)
   Customer {
     people: [owner, grip],
     refused: [(grip, "POST /productions/:production/* except /productions/:production/leave")],
@@ -45,13 +56,15 @@ test "no sequence of requests breaks a rule" (seed: request_search.Seed) with sc
   request_search.run(with_server, seed, set_up_customer)
 }
 
-test "nobody else can tell that Ann has started a production" with scenarios {
+test "nobody else can tell that Ann has started a production, or added a shot" with scenarios {
   two_worlds.run(with_server, worlds => {
-    (ann, bo) = (set_up_customer("ann").people[0], set_up_customer("bo").people[0])
-    _ = worlds.secretly(
-      owner: ann,
-      outsiders: [bo, anonymous()],
-      () => ann.post("/productions", "title=Vertigo", :form),
-    )
+    (ann, bo) = (sign_up("ann"), set_up_customer("bo").people[0])
+    shot = fill_scene(ann, submit(ann, "/productions", "title=Rope"), "ann")
+    _ = worlds.secretly(owner: ann, outsiders: [bo, anonymous()], () => {
+      _ = submit(ann, "/productions", "title=Vertigo")
+      ann.post(shot.cut_last('/').0, "label=Secret&x=0&y=0", :form)
+    })
+
+    expect status_of(bo, shot, "label=Mine&x=0&y=0") == 404
   })
 }
