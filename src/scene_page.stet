@@ -3,6 +3,7 @@ import markup
 import server/http { Request, Response, SignedIn }
 import server/verbs { Verbs }
 import ./access
+import ./drawing
 import ./layout
 import ./marks
 import ./scenes
@@ -32,6 +33,8 @@ fn show(caller: SignedIn<Text>, request: Request, production: Str, scene: Str) -
       <p><a href="/productions/{production}">{viewer.title(state)}</a></p>
       <h1>{shown.title}</h1>
       <p>{scenes.summary(shown.diagram)}</p>
+      {drawing.of_scene(shown.diagram)}
+      {drawing.legend}
       {shots.section(shown.diagram, address, viewer.may_edit)}
       {marks.section(shown.diagram, address, viewer.may_edit)}
       {forms}

@@ -12,3 +12,15 @@ th, td { text-align: left; padding: 0.35rem 0.6rem; border-bottom: 1px solid #e4
 .flagged { color: #c81e1e; }
 .clear { color: #047857; }
 input[type="number"] { width: 6rem; }
+
+.diagram { display: block; width: 100%; max-width: 48rem; border: 1px solid #d5dae0; }
+.diagram .grid { stroke: #e4e7eb; }
+.diagram .scale { fill: #616e7c; font-size: 11px; }
+.diagram .left { fill: #f5b300; fill-opacity: 0.12; }
+.diagram .axis { stroke: #1f2933; stroke-width: 2; stroke-dasharray: 9 6; }
+.diagram .jump { stroke: #c81e1e; stroke-width: 3; }
+.diagram .move { stroke: #1d4ed8; stroke-width: 2; }
+.diagram .mark { fill: #1f2933; }
+.diagram .camera { fill: #1d4ed8; }
+.diagram .move-end { fill: #fff; stroke: #1d4ed8; stroke-width: 2; }
+.diagram .label { font-size: 14px; text-anchor: middle; fill: #1f2933; stroke: #fff; stroke-width: 3; paint-order: stroke; }

@@ -1,0 +1,156 @@
+// Draws a diagram from above, as SVG. Rounding here only affects the picture, and never a verdict.
+import markup
+import ./axis { Axis, Point }
+import ./diagram { Cut, Diagram, Mark, Shot }
+
+const width = 640
+const height = 440
+const margin = 56        // pixels around the outermost points, which leaves room for their labels
+const min_span = 300     // centimetres, so that a lone mark doesn't fill the picture
+const min_grid_gap = 56  // pixels
+
+pub const legend: Html = """
+  <p class="hint">Circles are marks, and squares are cameras. The dashed line is the axis, and its left side is tinted. A blue line is a camera move, and a red one is a flagged cut.</p>
+  """
+
+pub fn of_scene(drawn: Diagram) -> Html {
+  draw(drawn.marks.values(), drawn.axis(), drawn.shots, drawn.flagged_cuts())
+}
+
+fn draw(marks: [Mark], line: Axis?, shots: [Shot], flagged: [Cut]) -> Html {
+  var points = marks.map(mark => mark.at)
+  for shot in shots { points.extend([shot.camera.start, shot.camera.end()]) }
+  view = View.around(points)
+
+  var parts = view.grid()
+  if line is some(known) { parts.push(view.axis(known)) }
+  for cut in flagged {
+    parts.push(
+      segment("jump", view.pixel(cut.outgoing.camera.end()), view.pixel(cut.incoming.camera.start))
+    )
+  }
+
+  parts.append(view.marks(marks))
+  parts.append(view.cameras(shots))
+  """
+    <svg class="diagram" viewBox="0 0 {width} {height}" role="img" aria-label="Overhead diagram">{parts}</svg>
+    """
+}
+
+// Measured from the picture's top left corner.
+data Pixel { x: Int, y: Int }
+
+// The part of the floor that's shown. Both directions have one scale, so that angles are true.
+data View { centre_x: F64, centre_y: F64, pixels_per_cm: F64 }
+
+fn View.around(points: [Point]) -> View {
+  (centre_x, span_x) = extent(points.map(point => Int(point.x)))
+  (centre_y, span_y) = extent(points.map(point => Int(point.y)))
+  pixels_per_cm = min(F64(width - 2 * margin) / span_x, F64(height - 2 * margin) / span_y)
+  View { centre_x, centre_y, pixels_per_cm }
+}
+
+// The middle of these coordinates, and the length that's needed to show them.
+fn extent(values: [Int]) -> (F64, F64) {
+  (low, high) = (values.min() else 0, values.max() else 0)
+  (F64(low + high) / 2.0, F64(max(high - low, min_span)))
+}
+
+fn nearest(value: F64) -> Int {
+  value.round().to_int() else panic("a view's scale is finite")
+}
+
+fn View.column(self, x: Int) -> Int { width / 2 + nearest((F64(x) - @centre_x) * @pixels_per_cm) }
+
+fn View.row(self, y: Int) -> Int { height / 2 - nearest((F64(y) - @centre_y) * @pixels_per_cm) }
+
+fn View.pixel(self, point: Point) -> Pixel { Pixel { x: @column(point.x), y: @row(point.y) } }
+
+// The centimetres between grid lines, which is 1, 2 or 5 times a power of ten.
+fn View.grid_step(self) -> Int {
+  var power = 1
+  loop {
+    for step in [power, 2 * power, 5 * power] {
+      if F64(step) * @pixels_per_cm >= F64(min_grid_gap) { return step }
+    }
+
+    power *= 10
+  }
+}
+
+// The coordinates of the grid lines that fit in `pixels`, with room at each end for a number.
+fn View.grid_lines(self, centre: F64, pixels: Int) -> List<Int> {
+  (step, reach) = (@grid_step(), F64(pixels / 2 - 20) / @pixels_per_cm)
+  (first, last) = (nearest(centre - reach).ceil_div(step), nearest(centre + reach).floor_div(step))
+  List.filled_by(last - first + 1, i => (first + i) * step)
+}
+
+fn View.grid(self) -> List<Html> {
+  var parts = List<Html>()
+  for x in @grid_lines(@centre_x, width) {
+    column = @column(x)
+    parts.push(segment("grid", Pixel { x: column, y: 0 }, Pixel { x: column, y: height }))
+    parts.push("<text class='scale' x='{column + 3}' y='{height - 4}'>{x}</text>")
+  }
+
+  for y in @grid_lines(@centre_y, height) {
+    row = @row(y)
+    parts.push(segment("grid", Pixel { x: 0, y: row }, Pixel { x: width, y: row }))
+    parts.push("<text class='scale' x='3' y='{row - 3}'>{y}</text>")
+  }
+
+  parts
+}
+
+// The axis, from edge to edge of the picture, with its left side tinted.
+fn View.axis(self, line: Axis) -> Html {
+  from = @pixel(line.from)
+  degrees = F64(line.from.y - line.to.y).atan2(F64(line.to.x - line.from.x)).to_degrees()
+  reach = width + height
+  """
+    <g transform="translate({from.x} {from.y}) rotate({degrees})">
+    <rect class="left" x="{-reach}" y="{-reach}" width="{2 * reach}" height="{reach}"/>
+    {segment("axis", Pixel { x: -reach, y: 0 }, Pixel { x: reach, y: 0 })}
+    </g>
+    """
+}
+
+fn View.marks(self, marks: [Mark]) -> List<Html> {
+  var parts = List<Html>(), names = Map<Pixel, List<Text>>()
+  for mark in marks { names.get_or_insert(@pixel(mark.at), []).push(mark.name) }
+  for at, here in names {
+    parts.push("<circle class='mark' cx='{at.x}' cy='{at.y}' r='9'/>{label(at.x, at.y - 15, here)}")
+  }
+
+  parts
+}
+
+// Cameras often return to one spot, so the shots there share a label.
+fn View.cameras(self, shots: [Shot]) -> List<Html> {
+  var parts = List<Html>(), labels = Map<Pixel, List<Text>>()
+  for shot in shots {
+    start = @pixel(shot.camera.start)
+    labels.get_or_insert(start, []).push(shot.label)
+    if shot.camera.moves_to is some(point) {
+      end = @pixel(point)
+      parts.push("{segment("move", start, end)}{square("move-end", end)}")
+      labels.get_or_insert(end, []).push("{shot.label} ends")
+    }
+  }
+
+  for shot in shots { parts.push(square("camera", @pixel(shot.camera.start))) }
+  for at, here in labels { parts.push(label(at.x, at.y + 24, here)) }
+  parts
+}
+
+fn segment(class: Literal, from: Pixel, to: Pixel) -> Html {
+  "<line class='{class}' x1='{from.x}' y1='{from.y}' x2='{to.x}' y2='{to.y}'/>"
+}
+
+fn square(class: Literal, at: Pixel) -> Html {
+  "<rect class='{class}' x='{at.x - 7}' y='{at.y - 7}' width='14' height='14'/>"
+}
+
+fn label(x: Int, y: Int, names: [Text]) -> Html {
+  "<text class='label' x='{x}' y='{y}'>{names.join(", ")}</text>"
+}

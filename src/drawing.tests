@@ -1,0 +1,45 @@
+import ./axis { Camera }
+
+fn at(x: axis.Centimetres, y: axis.Centimetres) -> Point { Point { x, y } }
+
+// The axis runs north from Ann to Bo. A is west of it, and B and C share a spot to its east.
+fn sample() -> Diagram {
+  var drawn = Diagram()
+  drawn.place_mark(Mark { name: "Ann", at: at(0, -164) })
+  drawn.place_mark(Mark { name: "<Bo>", at: at(0, 164) })
+  drawn.draw_axis("Ann", "<Bo>")
+  for (name, camera) in [
+    ("A", Camera { start: at(-100, 0), moves_to: at(-100, 50) }),
+    ("B", Camera { start: at(100, 0) }),
+    ("C", Camera { start: at(100, 0) }),
+  ] {
+    drawn.add_shot(Shot { id: name, label: name, camera }, none)
+  }
+
+  drawn
+}
+
+// The sample is drawn at one pixel to the centimetre, with (0, 0) at (320, 220).
+test "y runs up the picture, and a flagged cut starts where the camera's move ends" {
+  svg = of_scene(sample()).into_text()
+  expect svg.contains("<text class='label' x='320' y='41'>&lt;Bo&gt;</text>")
+  expect svg.contains("translate(320 384) rotate(-90)")
+  expect svg.contains("<line class='move' x1='220' y1='220' x2='220' y2='170'/>")
+  expect svg.contains("<line class='jump' x1='220' y1='170' x2='420' y2='220'/>")
+  expect svg.count("class='jump'") == 1 and svg.contains(">B, C</text>")
+}
+
+test "an empty scene is just a grid" {
+  svg = of_scene(Diagram()).into_text()
+  expect svg.contains("class='grid'") and not svg.contains("class='axis'")
+}
+
+test "every point is inside the picture, on a grid of a few lines" (points: List<Point>) {
+  view = View.around(points)
+  for point in points {
+    pixel = view.pixel(point)
+    expect margin <= pixel.x <= width - margin and margin <= pixel.y <= height - margin
+  }
+
+  expect 4 <= view.grid_lines(view.centre_x, width).size <= 11
+}
