@@ -17,6 +17,12 @@ pub fn of_scene(drawn: Diagram) -> Html {
   draw(drawn.marks.values(), drawn.axis(), drawn.shots, drawn.flagged_cuts())
 }
 
+// Just the axis, its two marks and the shots on either side of one flagged cut.
+pub fn of_cut(drawn: Diagram, cut: Cut) -> Html {
+  (from, to) = drawn.axis_marks() else panic("a scene that has a flagged cut has an axis")
+  draw([from, to], drawn.axis(), [cut.outgoing, cut.incoming], [cut])
+}
+
 fn draw(marks: [Mark], line: Axis?, shots: [Shot], flagged: [Cut]) -> Html {
   var points = marks.map(mark => mark.at)
   for shot in shots { points.extend([shot.camera.start, shot.camera.end()]) }

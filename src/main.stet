@@ -16,6 +16,7 @@ import ./crew
 import ./layout
 import ./marks
 import ./productions
+import ./report
 import ./scene_page
 import ./scenes
 import ./shots
@@ -33,6 +34,7 @@ fn add_routes(edit router: http.Router<Text>) {
   scene_page.add_routes(edit router)
   marks.add_routes(edit router)
   shots.add_routes(edit router)
+  report.add_routes(edit router)
   router.health("/healthz", () => true)
 }
 

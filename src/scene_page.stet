@@ -32,7 +32,7 @@ fn show(caller: SignedIn<Text>, request: Request, production: Str, scene: Str) -
     body: Html = """
       <p><a href="/productions/{production}">{viewer.title(state)}</a></p>
       <h1>{shown.title}</h1>
-      <p>{scenes.summary(shown.diagram)}</p>
+      <p>{scenes.summary(shown.diagram)} · <a href="{address}/flags">List the flagged cuts</a></p>
       {drawing.of_scene(shown.diagram)}
       {drawing.legend}
       {shots.section(shown.diagram, address, viewer.may_edit)}

@@ -80,7 +80,12 @@ pub fn section(state: State, viewer: Viewer) -> Html {
       """
   }
 
-  "<h2>Scenes</h2><table>{rows}</table>{form}"
+  """
+    <h2>Scenes</h2>
+    <table>{rows}</table>
+    <p><a href="/productions/{production}/flags.csv">Download every flagged cut as CSV</a></p>
+    {form}
+    """
 }
 
 // How many of a scene's cuts are flagged. A scene that can't be judged mustn't look clean.

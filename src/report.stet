@@ -1,0 +1,118 @@
+// The flagged cuts, as a page for each scene and as a sheet for the continuity report.
+import csv
+import markup
+import server/exports
+import server/http { Request, Response, SignedIn }
+import server/sheets
+import server/verbs { Verbs }
+import ./access
+import ./diagram { Cut }
+import ./drawing
+import ./layout
+import ./marks
+import ./scenes
+import ./state { database, Scene }
+
+pub fn add_routes(edit router: http.Router<Text>) {
+  router.read("GET /productions/:production/scenes/:scene/flags", show_flags)
+  router.read("GET /productions/:production/scenes/:scene/flags.csv", export_scene)
+  router.with(exports.long, group => {
+    group.stream("GET /productions/:production/flags.csv", export_production)
+  })
+}
+
+fn show_flags(caller: SignedIn<Text>, request: Request, production: Str, scene: Str) -> Response {
+  database.read(request, state => {
+    shown = access.viewer_for(state, caller, production).scene(state, scene)
+    address = scenes.address(production, scene)
+    body: Html = """
+      <h1>Flagged cuts in <a href="{address}">{shown.title}</a></h1>
+      <p>{scenes.summary(shown.diagram)} · <a href="{address}/flags.csv">Download as CSV</a></p>
+      <p>{marks.axis_in_words(shown.diagram)}</p>
+      {shown.diagram.flagged_cuts().map(cut => describe(shown, cut))}
+      """
+
+    layout.member_page("Flagged cuts in {shown.title}", body)
+  })
+}
+
+fn describe(scene: Scene, cut: Cut) -> Html {
+  line = scene.diagram.axis() else panic("a scene that has a flagged cut has an axis")
+  (from, to) = (cut.outgoing.camera.end(), cut.incoming.camera.start)
+  """
+    <h2>Cut {cut.number}: {cut.outgoing.label} to {cut.incoming.label}</h2>
+    <p>The camera jumps from {from.text()} on the {line.side_of(from).name} of the axis to {to.text()} on its {line.side_of(to).name}.</p>
+    {drawing.of_cut(scene.diagram, cut)}
+    """
+}
+
+const file_name = "flagged-cuts.csv"
+
+// A spreadsheet would take a shot such as 12E3 for a number, unless its column is one of words.
+const columns: List<(Text, csv.ColumnFormat)> = [
+  ("Scene", :words),
+  ("Cut", :general),
+  ("From shot", :words),
+  ("From x (cm)", :general),
+  ("From y (cm)", :general),
+  ("From side", :words),
+  ("To shot", :words),
+  ("To x (cm)", :general),
+  ("To y (cm)", :general),
+  ("To side", :words),
+  ("Axis from", :words),
+  ("Axis to", :words),
+]
+
+fn new_sheet() -> csv.Writer {
+  var sheet = csv.Writer.for_people(',', columns.map(column => column.1))
+  sheet.write_row(columns.map(column => column.0))
+  sheet
+}
+
+fn write_flags(edit sheet: csv.Writer, scene: Scene) {
+  line = scene.diagram.axis() else return
+  (first, second) = scene.diagram.axis_marks() else panic("an axis has two marks")
+  for cut in scene.diagram.flagged_cuts() {
+    var cells: List<Text> = [scene.title, "{cut.number}"]
+    for (shot, at) in [
+      (cut.outgoing, cut.outgoing.camera.end()),
+      (cut.incoming, cut.incoming.camera.start),
+    ] {
+      cells.append([shot.label, "{at.x}", "{at.y}", line.side_of(at).name])
+    }
+
+    cells.append([first.name, second.name])
+    sheet.write_row(cells)
+  }
+}
+
+fn export_scene(caller: SignedIn<Text>, request: Request, production: Str, scene: Str) -> Response {
+  database.read(request, state => {
+    var sheet = new_sheet()
+    write_flags(edit sheet, access.viewer_for(state, caller, production).scene(state, scene))
+    sheets.download(file_name, sheet)
+  })
+}
+
+// A whole production's sheet may be too large for memory, so it's streamed.
+fn export_production(caller: SignedIn<Text>, edit out: http.Stream, production: Str) {
+  sheets.send(
+    database.upload_folder().path,
+    caller.id,
+    exports.File { name: file_name },
+    new_sheet(),
+    database.state(),
+    (state, rows) => {
+      viewer = access.viewer_for(state, caller, production)
+      rows.of(state.scenes.all().under(production), (_, stored, sheet) => {
+        write_flags(edit sheet, viewer.open(stored))
+      })
+    },
+    () => {
+      _ = access.viewer_for(database.state(), caller, production)
+      true
+    },
+    edit out,
+  )
+}

@@ -1,0 +1,64 @@
+import server/scenarios { Reply }
+import ./helpers { sign_up, submit, two_hander, with_server }
+
+const header = "Scene,Cut,From shot,From x (cm),From y (cm),From side,To shot,To x (cm),To y (cm),To side,Axis from,Axis to"
+
+// The rows below the header, without the quotes that the sheet may put around any cell.
+fn rows(reply: Reply) -> List<Text> {
+  expect reply.header("content-disposition").contains("flagged-cuts.csv")
+  text = reply.body.replace(`"`, "")
+  expect text.starts_with("\u{feff}{header}\r\n")
+  text.lines()[1..].map(line => copy line)
+}
+
+test "the page and the sheets have just the flagged cuts, for the axis as it is now"
+    with scenarios {
+  with_server(() => {
+    ann = sign_up("ann")
+    film = submit(ann, "/productions", "title=Rope")
+    cafe = two_hander(ann, film, "Cafe")
+    _ = submit(ann, "{film}/scenes", "title=Empty")
+    street = two_hander(ann, film, "Street")
+    for (scene, form) in [
+      (cafe, "label=1A&x=-10&y=-20&end_x=30&end_y=40"),
+      (cafe, "label=1B&x=50&y=-60&end_x=70&end_y=-80"),
+      (cafe, "label=1C&x=-90&y=-5"),
+      (cafe, "label=1D&x=-90&y=5"),
+      (street, "label=2A&x=1&y=2"),
+      (street, "label=2B&x=3&y=-4"),
+    ] {
+      _ = submit(ann, "{copy scene}/shots", form)
+    }
+
+    in_cafe: List<Text> = [
+      "Cafe,1,1A,30,40,left,1B,50,-60,right,Rick,Ilsa",
+      "Cafe,3,1C,-90,-5,right,1D,-90,5,left,Rick,Ilsa",
+    ]
+    in_street: List<Text> = ["Street,1,2A,1,2,left,2B,3,-4,right,Rick,Ilsa"]
+    expect rows(ann.get("{cafe}/flags.csv")) == in_cafe
+    expect rows(ann.get("{film}/flags.csv")) == in_cafe + in_street
+    page = ann.get("{cafe}/flags").body
+    expect page.contains("Cut 1: 1A to 1B") and page.count("<svg") == 2
+    expect page.contains("from (30, 40) on the left of the axis to (50, -60) on its right")
+
+    _ = submit(ann, "{cafe}/marks", "name=Sam&x=0&y=100")
+    _ = submit(ann, "{cafe}/axis", "from=Rick&to=Sam")
+    redrawn: List<Text> = ["Cafe,2,1B,70,-80,right,1C,-90,-5,left,Rick,Sam"]
+    expect rows(ann.get("{film}/flags.csv")) == redrawn + in_street
+    expect ann.get("{cafe}/flags").contains("Cut 2: 1B to 1C")
+  })
+}
+
+test "a spreadsheet can't take a title for a formula, or a shot for a number" with scenarios {
+  with_server(() => {
+    ann = sign_up("ann")
+    film = submit(ann, "/productions", "title=Rope")
+    scene = two_hander(ann, film, "%3DSUM(A1)")
+    expect rows(ann.get("{film}/flags.csv")).is_empty()
+    _ = submit(ann, "{scene}/shots", "label=12E3&x=0&y=1")
+    _ = submit(ann, "{scene}/shots", "label=12&x=0&y=-1")
+    expect rows(ann.get("{each(film, scene)}/flags.csv"))
+      == ["'=SUM(A1),1,'12E3,0,1,left,12,0,-1,right,Rick,Ilsa"]
+    expect sign_up("bo").get("{film}/flags.csv").status() == 404
+  })
+}
