@@ -1,5 +1,6 @@
 // What the tests of the whole server share. They run it on a simulated network, disk and clock.
-import server/scenarios { TestClient, anonymous, as_user }
+import multipart
+import server/scenarios { Reply, TestClient, anonymous, as_user }
 import ./main
 
 pub fn with_server(scenario: fn()) { scenarios.run(main.main, scenario) }
@@ -42,6 +43,18 @@ pub fn two_hander(supervisor: TestClient, production: Str, title: Str = "Cafe") 
 // The page that edits the first shot with this label.
 pub fn shot_address(supervisor: TestClient, scene: Str, label: Str) -> Text {
   between(between(supervisor.get(scene).body, "</td><td>{label}</td>", "</tr>"), "href='", "'")
+}
+
+// The server only looks at a photo's first bytes.
+pub fn jpeg(contents: Str) -> List<u8> { concat([[0xff, 0xd8, 0xff], contents]) }
+
+pub fn send_photo(client: TestClient, scene: Str, photo: [u8]) -> Reply {
+  form = multipart.encode([:file("photo", "plan.jpg", "image/jpeg", photo)]) catch _ {
+    panic("the form couldn't be encoded")
+  }
+
+  client.with_header("content-type", form.content_type)
+    .call_with_bytes("POST", "{scene}/photo", form.body)
 }
 
 // The text after the first `start`, up to the next `end`.

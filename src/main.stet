@@ -4,6 +4,7 @@
 import cores
 import settings
 import system
+import server/attachments
 import server/auth
 import server/config
 import server/http
@@ -15,6 +16,7 @@ import ./accounts
 import ./crew
 import ./layout
 import ./marks
+import ./photos
 import ./productions
 import ./report
 import ./scene_page
@@ -35,6 +37,7 @@ fn add_routes(edit router: http.Router<Text>) {
   marks.add_routes(edit router)
   shots.add_routes(edit router)
   report.add_routes(edit router)
+  photos.add_routes(edit router)
   router.health("/healthz", () => true)
 }
 
@@ -42,7 +45,10 @@ fn sign_in(request: http.SignInRequest) -> auth.SignIn<Text> {
   members.identify_caller(request, database.members())
 }
 
-const store_options = saved_state.Options { members: members.Options { token_transport: :cookie } }
+const store_options = saved_state.Options {
+  members: members.Options { token_transport: :cookie },
+  files: attachments.Options { max_bytes_per_owner: 10 << 30 },
+}
 
 // HOSTS lists the names that the server answers to, and DATA is the folder for its data.
 pub fn main() {

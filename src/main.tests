@@ -5,7 +5,8 @@ import server/scenarios
 import server/scenarios { TestClient, anonymous }
 import server/two_worlds
 import ./helpers {
-  add_crew, log_in, shot_address, sign_up, status_of, submit, two_hander, with_server,
+  add_crew, jpeg, log_in, send_photo, shot_address, sign_up, status_of, submit, two_hander,
+  with_server,
 }
 
 // Adds a scene with a flagged cut, and returns the page of one of its shots. If a test below can't
@@ -18,6 +19,7 @@ fn fill_scene(owner: TestClient, film: Str, name: Str) -> Text {
   _ = submit(owner, "{scene}/shots", "label={name}-2&x=0&y=-100")
   _ = submit(owner, "{scene}/shots", "label={name}-3&x=0&y=0&position=1")
   _ = submit(owner, "{shot_address(owner, scene, "{name}-3")}/delete")
+  expect send_photo(owner, scene, jpeg("{name} plan")).status() == 303
   shot = shot_address(owner, scene, "{name}-2")
   _ = submit(owner, shot, "label={name}-2&x=0&y=-50&end_x=50&end_y=-50&position=2")
   expect owner.get(shot).status() == 200

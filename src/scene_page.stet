@@ -6,6 +6,7 @@ import ./access
 import ./drawing
 import ./layout
 import ./marks
+import ./photos
 import ./scenes
 import ./shots
 import ./state { database }
@@ -23,6 +24,7 @@ fn show(caller: SignedIn<Text>, request: Request, production: Str, scene: Str) -
       """
         {shots.new_shot_form(address)}
         {marks.forms(shown.diagram, address)}
+        {photos.forms(shown.photo, address)}
         {layout.settings(address, "scene", shown.title)}
         """
     } else {
@@ -37,6 +39,7 @@ fn show(caller: SignedIn<Text>, request: Request, production: Str, scene: Str) -
       {drawing.legend}
       {shots.section(shown.diagram, address, viewer.may_edit)}
       {marks.section(shown.diagram, address, viewer.may_edit)}
+      {photos.section(shown.photo, address)}
       {forms}
       """
 

@@ -1,4 +1,5 @@
 // The stored data, and the rules that every change to it follows.
+import server/attachments
 import server/private_rows { Private }
 import server/saved_state { Tx }
 import server/store
@@ -24,7 +25,8 @@ pub CrewIndexes is store.Indexes<(Text, Text), Private<Text>> {
   fn add_keys(edit self, key: (Text, Text), _name: Private<Text>) { @member.add(key.1) }
 }
 
-pub data Scene { title: Title, diagram: Diagram }
+pub data Photo { file: attachments.File, media_type: Text }
+pub data Scene { title: Title, diagram: Diagram, photo: Photo? = none }
 
 // The owner of each `Private` is its production's id. Only access.stet opens one for a caller.
 pub type State {
@@ -63,6 +65,7 @@ pub fn State.remove_production(edit self, production: Str) {
 
 pub State is saved_state.Stored {
   keeps_members = true
+  keeps_files = true
 
   fn rules(before: State, after: State, edit tx: Tx) {
     // A new table won't compile until it's listed here. Give it a rule.
