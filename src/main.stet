@@ -24,8 +24,13 @@ import ./scenes
 import ./shots
 import ./state { database }
 
-// What's stored for a production can only be read for the people whom access.stet lets in.
-claim never uses private_rows.read_as except [access.viewer_for, access.supervisor_for]
+// What's stored for a production can only be read for the people whom access.stet lets in,
+// and by the rules on each change.
+claim never uses private_rows.read_as except [
+  access.viewer_for,
+  access.supervisor_for,
+  state.State.rules,
+]
 
 fn add_routes(edit router: http.Router<Text>) {
   layout.add_routes(edit router)

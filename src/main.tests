@@ -49,6 +49,7 @@ test "each route keeps productions apart" with scenarios {
   set_time_limit(5m)
   access_test.run(with_server, set_up_customer, [
     :shared("GET /style.css"),
+    :shared("GET /live.js"),
     :shared_input("POST /productions/:production/crew", "name"),  // Anyone may be asked to join.
   ])
 }

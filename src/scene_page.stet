@@ -1,6 +1,8 @@
 // A scene's page, which the whole crew can see. The supervisor's has forms too.
+import error
 import markup
-import server/http { Request, Response, SignedIn }
+import server/http { Anyone, Request, Response, SignedIn }
+import server/updates
 import server/verbs { Verbs }
 import ./access
 import ./drawing
@@ -9,10 +11,14 @@ import ./marks
 import ./photos
 import ./scenes
 import ./shots
-import ./state { database }
+import ./state { database, Scene }
+
+const script: Literal = embed "live.js"
 
 pub fn add_routes(edit router: http.Router<Text>) {
   router.read("GET /productions/:production/scenes/:scene", show)
+  router.stream("GET /productions/:production/scenes/:scene/changes", watch)
+  router.read("GET /live.js", (_: Anyone) => http.asset("text/javascript; charset=utf-8", script))
 }
 
 fn show(caller: SignedIn<Text>, request: Request, production: Str, scene: Str) -> Response {
@@ -20,29 +26,56 @@ fn show(caller: SignedIn<Text>, request: Request, production: Str, scene: Str) -
     viewer = access.viewer_for(state, caller, production)
     shown = viewer.scene(state, scene)
     address = scenes.address(production, scene)
-    forms: Html = if viewer.may_edit {
-      """
-        {shots.new_shot_form(address)}
-        {marks.forms(shown.diagram, address)}
-        {photos.forms(shown.photo, address)}
-        {layout.settings(address, "scene", shown.title)}
-        """
-    } else {
-      ""
-    }
-
+    editing: Html = if viewer.may_edit { forms(shown, address) } else { "" }
     body: Html = """
       <p><a href="/productions/{production}">{viewer.title(state)}</a></p>
-      <h1>{shown.title}</h1>
-      <p>{scenes.summary(shown.diagram)} · <a href="{address}/flags">List the flagged cuts</a></p>
-      {drawing.of_scene(shown.diagram)}
-      {drawing.legend}
-      {shots.section(shown.diagram, address, viewer.may_edit)}
-      {marks.section(shown.diagram, address, viewer.may_edit)}
-      {photos.section(shown.photo, address)}
-      {forms}
+      <p id="not-live" class="warning" role="alert" hidden>This page may be out of date. You may be offline or logged out, or the scene may be gone.</p>
+      <section id="live">{live_section(shown, address, viewer.may_edit)}</section>
+      {editing}
+      <script src="/live.js"></script>
       """
 
     layout.member_page(shown.title, body)
+  })
+}
+
+// live.js replaces this after each edit, so it mustn't have anything to type in.
+fn live_section(scene: Scene, address: Href, may_edit: Bool) -> Html {
+  """
+    <h1>{scene.title}</h1>
+    <p>{scenes.summary(scene.diagram)} · <a href="{address}/flags">List the flagged cuts</a></p>
+    {drawing.of_scene(scene.diagram)}
+    {drawing.legend}
+    {shots.section(scene.diagram, address, may_edit)}
+    {marks.section(scene.diagram, address, may_edit)}
+    {photos.section(scene.photo, address)}
+    """
+}
+
+fn forms(scene: Scene, address: Href) -> Html {
+  """
+    {shots.new_shot_form(address)}
+    {marks.forms(scene.diagram, address)}
+    {photos.forms(scene.photo, address)}
+    {layout.settings(address, "scene", scene.title)}
+    """
+}
+
+// Access is checked at each look, so the stream ends as soon as the caller or the scene is gone.
+fn watch(
+  caller: SignedIn<Text>,
+  edit out: http.Stream,
+  request: Request,
+  production: Str,
+  scene: Str,
+) {
+  updates.notify_on_change(request, caller.id, edit out, () => {
+    state = database.state()
+    watched = (access.viewer_for(state, caller, production)
+        .scene(state, scene)) catch error.Error { status: 404, .. } {
+      return none
+    }
+
+    watched.revision
   })
 }

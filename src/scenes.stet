@@ -29,6 +29,7 @@ pub fn change(
 ) -> Response {
   var scene = access.supervisor_for(state, tx, production).scene(state, id)
   make_edit(edit scene)
+  scene.revision += 1
   state.scenes.put((production, id), Private(production, scene))
   http.redirect(address(production, id))
 }

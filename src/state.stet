@@ -26,7 +26,9 @@ pub CrewIndexes is store.Indexes<(Text, Text), Private<Text>> {
 }
 
 pub data Photo { file: attachments.File, media_type: Text }
-pub data Scene { title: Title, diagram: Diagram, photo: Photo? = none }
+
+// `revision` rises with each edit, which is how open pages learn of one.
+pub data Scene { title: Title, diagram: Diagram, photo: Photo? = none, revision: Int = 0 }
 
 // The owner of each `Private` is its production's id. Only access.stet opens one for a caller.
 pub type State {
@@ -92,6 +94,17 @@ pub State is saved_state.Stored {
 
     kept_scenes = tx.keeps_rule("only the supervisor changes a scene", own_scenes)
     proved require kept_scenes
+
+    is_announced = scenes.all_changes(before.scenes, ((production, _), was, now) => {
+      reader = private_rows.read_as(production)
+      match (was?.read(reader), now?.read(reader)) {
+        (some(earlier), some(later)) => later.revision > earlier.revision
+        else => true
+      }
+    })
+
+    kept_revisions = tx.keeps_rule("each edit to a scene raises its revision", is_announced)
+    proved require kept_revisions
 
     tx.guard_rule(
       "a production's scenes are within the quota",

@@ -63,3 +63,9 @@ test "a production has at most 1,000 scenes" {
   expect is_allowed("ann", state => for i in 1..1_000 { put_scene(edit state, "{i}") })
   expect not is_allowed("ann", state => for i in 0..1_000 { put_scene(edit state, "{i}") })
 }
+
+test "each edit to a scene raises its revision" {
+  revision = each(-1, 0, 1)
+  edited = Private("film", Scene { title: "Alley", diagram: Diagram(), revision })
+  expect is_allowed("ann", state => state.scenes.put(("film", "first"), edited)) == (revision == 1)
+}

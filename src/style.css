@@ -9,6 +9,7 @@ input, select, button { font: inherit; font-size: 1rem; padding: 0.3rem 0.5rem; 
 table { border-collapse: collapse; width: 100%; }
 th, td { text-align: left; padding: 0.35rem 0.6rem; border-bottom: 1px solid #e4e7eb; overflow-wrap: anywhere; }
 .photo { max-width: 100%; max-height: 36rem; }
+.warning { position: sticky; top: 0; padding: 0.5rem; background: #fde8e8; }
 .hint { color: #52606d; }
 .flagged { color: #c81e1e; }
 .clear { color: #047857; }
