@@ -16,7 +16,10 @@ import ./state { database, Scene }
 pub fn add_routes(edit router: http.Router<Text>) {
   router.read("GET /productions/:production/scenes/:scene/flags", show_flags)
   router.read("GET /productions/:production/scenes/:scene/flags.csv", export_scene)
-  router.with(exports.long, group => {
+
+  // The largest production has half a million flags, which take longer than an export's usual
+  // limit.
+  router.with(http.Options { ..exports.long, cpu: 60s }, group => {
     group.stream("GET /productions/:production/flags.csv", export_production)
   })
 }
