@@ -30,8 +30,10 @@ fn show(caller: SignedIn<Text>, request: Request, production: Str, scene: Str) -
     body: Html = """
       <p><a href="/productions/{production}">{viewer.title(state)}</a></p>
       <p id="not-live" class="warning" role="alert" hidden>This page may be out of date. You may be offline or logged out, or the scene may be gone.</p>
+      <div class="columns">
       <section id="live">{live_section(shown, address, viewer.may_edit)}</section>
       {editing}
+      </div>
       <script src="/live.js"></script>
       """
 
@@ -54,10 +56,12 @@ fn live_section(scene: Scene, address: Href, may_edit: Bool) -> Html {
 
 fn forms(scene: Scene, address: Href) -> Html {
   """
+    <aside>
     {shots.new_shot_form(address)}
     {marks.forms(scene.diagram, address)}
     {photos.forms(scene.photo, address)}
     {layout.settings(address, "scene", scene.title)}
+    </aside>
     """
 }
 

@@ -1,4 +1,4 @@
-body { font: 16px/1.45 system-ui, sans-serif; color: #1f2933; max-width: 56rem; margin: 0 auto; padding: 0 1rem 3rem; }
+body { font: 16px/1.45 system-ui, sans-serif; color: #1f2933; max-width: 76rem; margin: 0 auto; padding: 0 1rem 3rem; }
 a { color: #1d4ed8; }
 h2 { margin: 2rem 0 0.5rem; }
 nav { display: flex; justify-content: space-between; align-items: center; padding: 0.5rem 0; border-bottom: 1px solid #d5dae0; }
@@ -8,6 +8,9 @@ label { display: flex; flex-direction: column; font-size: 0.85rem; }
 input, select, button { font: inherit; font-size: 1rem; padding: 0.3rem 0.5rem; }
 table { border-collapse: collapse; width: 100%; }
 th, td { text-align: left; padding: 0.35rem 0.6rem; border-bottom: 1px solid #e4e7eb; overflow-wrap: anywhere; }
+.columns { display: flex; flex-wrap: wrap; gap: 0 2rem; }
+.columns > section { flex: 3 1 36rem; min-width: 0; }
+.columns > aside { flex: 1 1 20rem; min-width: 0; }
 .photo { max-width: 100%; max-height: 36rem; }
 .warning { position: sticky; top: 0; padding: 0.5rem; background: #fde8e8; }
 .hint { color: #52606d; }
