@@ -22,3 +22,13 @@ test "another site can't send a form in a member's name" with scenarios {
     expect browser.post_cross_site("/productions", "title=Rope").status() == 403
   })
 }
+
+test "a refused sign-up or login says why in words" with scenarios {
+  with_server(() => {
+    var browser = anonymous().with_cookies()
+    expect browser.post("/join", "name=a/b&password=ann+password").contains("or have a slash")
+    _ = browser.post("/join", "name=ann&password=ann+password")
+    expect browser.post("/join", "name=Ann&password=a+new+password").contains("already signed up")
+    expect browser.post("/login", "name=ann&password=a+bad+guess").contains("password is wrong")
+  })
+}

@@ -75,8 +75,19 @@ pub fn error_page(request: Request, failure: error.Error) -> Response {
     failure.status,
     "That didn't work",
     """
-      <p role="alert">{failure.public_message()}</p>
+      <p role="alert">{explanation(failure)}</p>
       <p>Go back to try again, or go to <a href="/">your productions</a>.</p>
       """,
   )
+}
+
+// server/members refuses these with only a code.
+fn explanation(failure: error.Error) -> Text {
+  match failure.code {
+    "bad_password" => "That name or password is wrong."
+    "bad_name" => "A name can't be empty or very long, or have a slash or an invisible character."
+    "taken" => "Someone has already signed up with that name."
+    "too_many" => "There have been too many tries. Wait a little, and try again."
+    else => failure.public_message()
+  }
 }
