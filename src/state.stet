@@ -95,6 +95,17 @@ pub State is saved_state.Stored {
     kept_scenes = tx.keeps_rule("only the supervisor changes a scene", own_scenes)
     proved require kept_scenes
 
+    // A row's owner decides who can open it.
+    true_owners = productions.all_changes(
+      before.productions,
+      (id, _, now) => (now?.title.owner else id) == id,
+    )
+      and crew.all_changes(before.crew, ((id, _), _, now) => (now?.owner else id) == id)
+      and scenes.all_changes(before.scenes, ((id, _), _, now) => (now?.owner else id) == id)
+
+    kept_owners = tx.keeps_rule("a row is owned by the production that it's under", true_owners)
+    proved require kept_owners
+
     is_announced = scenes.all_changes(before.scenes, ((production, _), was, now) => {
       reader = private_rows.read_as(production)
       match (was?.read(reader), now?.read(reader)) {

@@ -69,3 +69,14 @@ test "each edit to a scene raises its revision" {
   edited = Private("film", Scene { title: "Alley", diagram: Diagram(), revision })
   expect is_allowed("ann", state => state.scenes.put(("film", "first"), edited)) == (revision == 1)
 }
+
+test "a row is owned by the production that it's under" {
+  production = Production { supervisor: "ann", title: Private<Title>("other", "A film") }
+  scene = Private("other", Scene { title: "Alley", diagram: Diagram() })
+  expect not is_allowed("ann", state => state.productions.put("film", production))
+  expect not is_allowed(
+    "ann",
+    state => state.crew.put(("film", "cy"), Private<Text>("other", "cy")),
+  )
+  expect not is_allowed("ann", state => state.scenes.put(("film", "first"), scene))
+}
