@@ -19,3 +19,27 @@
 4. Only I, the supervisor, can change my production, and only my crew and I can see it.
 5. An edit that I was told is saved isn't lost, to a crash or to another edit at the same time.
 6. A scene page that's open on set catches up with every edit.
+
+## Other rules that a user would notice
+- Anyone may sign up with any free name, and nothing checks one that looks like an email address.
+  There's no password reset, and an account can't be deleted.
+- The supervisor adds someone to the crew by their login name, without asking them, and they may
+  leave. The crew can see and download everything. To anyone else, a production is not found.
+- A production's supervisor never changes. Deleting a production or a scene is for good.
+- x runs to the right and y up the page, in whole centimetres from -1,000,000 to 1,000,000. Left and
+  right are as seen from the axis's first character, facing its second.
+- A moving shot counts as neutral at a cut only if its camera is on the axis at that cut.
+- A scene has one axis, for all of its shots. Until it's drawn, no cut is judged: the pages say so,
+  and the sheets have no rows for that scene.
+- The axis's two marks can't be removed, or put on the same spot.
+- Placing a mark for a name that has one moves it. Case and surrounding spaces are ignored.
+- Shots may share a label. Cut 1 goes from the first shot to the second.
+- If one shot or mark is edited twice at once, the later save wins.
+- Scenes are listed and exported in the order that they were added.
+- Only a scene's own page updates by itself. It shows a warning while it can't.
+- A scene has one photo, a JPEG, PNG or WebP of up to 25 MB. It's kept as sent, with any record of
+  where it was taken.
+- In a sheet, a ' goes before text that a spreadsheet would run or turn into a number.
+- A title is one line of up to 120 characters, and a character's name or a shot's label up to 40.
+- A supervisor has up to 100 productions and 10 GB of photos, a production 1,000 scenes and 1,000
+  crew, and a scene 200 marks and 500 shots.
