@@ -35,7 +35,8 @@
 - Placing a mark for a name that has one moves it. Case and surrounding spaces are ignored.
 - Shots may share a label. Cut 1 goes from the first shot to the second.
 - If one shot or mark is edited twice at once, the later save wins.
-- Scenes are listed and exported in the order that they were added.
+- Scenes are listed and exported in the order that they were added. A production's sheet has each
+  scene as it was when the download reached it.
 - Only a scene's own page updates by itself. It shows a warning while it can't.
 - A scene has one photo, a JPEG, PNG or WebP of up to 25 MB. It's kept as sent, with any record of
   where it was taken.

@@ -1,7 +1,6 @@
 // The flagged cuts, as a page for each scene and as a sheet for the continuity report.
 import csv
 import markup
-import server/exports
 import server/http { Request, Response, SignedIn }
 import server/sheets
 import server/verbs { Verbs }
@@ -16,12 +15,7 @@ import ./state { database, Scene }
 pub fn add_routes(edit router: http.Router<Text>) {
   router.read("GET /productions/:production/scenes/:scene/flags", show_flags)
   router.read("GET /productions/:production/scenes/:scene/flags.csv", export_scene)
-
-  // The largest production has half a million flags, which take longer than an export's usual
-  // limit.
-  router.with(http.Options { ..exports.long, cpu: 60s }, group => {
-    group.stream("GET /productions/:production/flags.csv", export_production)
-  })
+  router.stream("GET /productions/:production/flags.csv", export_production)
 }
 
 fn show_flags(caller: SignedIn<Text>, request: Request, production: Str, scene: Str) -> Response {
@@ -98,24 +92,28 @@ fn export_scene(caller: SignedIn<Text>, request: Request, production: Str, scene
   })
 }
 
-// A whole production's sheet may be too large for memory, so it's streamed.
-fn export_production(caller: SignedIn<Text>, edit out: http.Stream, production: Str) {
-  sheets.send(
-    database.upload_folder().path,
-    caller.id,
-    exports.File { name: file_name },
-    new_sheet(),
-    database.state(),
-    (state, rows) => {
-      viewer = access.viewer_for(state, caller, production)
-      rows.of(state.scenes.all().under(production), (_, stored, sheet) => {
-        write_flags(edit sheet, viewer.open(stored))
+// A whole production's sheet may be too large for memory, so it's read and sent a scene at a time.
+fn export_production(
+  caller: SignedIn<Text>,
+  edit out: http.Stream,
+  request: Request,
+  production: Str,
+) {
+  keys = database.read(request, state => {
+    state.scenes.all().under(access.viewer_for(state, caller, production).production()).keys()
+  })
+
+  out.send_with(http.bytes(200, sheets.content_type, []).as_attachment(file_name), to => {
+    var sheet = new_sheet()
+    to.add("\u{feff}{sheet.take_text()}")  // Excel needs this mark to read UTF-8.
+    for key in keys {
+      scene = database.read(request, state => {
+        viewer = access.viewer_for(state, caller, production)
+        state.scenes.get(key).map(stored => viewer.open(stored))
       })
-    },
-    () => {
-      _ = access.viewer_for(database.state(), caller, production)
-      true
-    },
-    edit out,
-  )
+
+      write_flags(edit sheet, scene else continue)  // It may have been deleted meanwhile.
+      to.add_now(sheet.take_text())
+    }
+  })
 }
