@@ -43,6 +43,11 @@ pub fn Diagram.new() -> Diagram { Diagram {} }
 
 // The marks that the axis runs from and to, once it's been drawn.
 pub fn Diagram.axis_marks(self) -> (Mark, Mark)? {
+  claim (result is none) == (@axis_ends is none)
+  claim if result is some((from, to)) and @axis_ends is some(ends) {
+    from == @marks[ends.from] and to == @marks[ends.to]
+  }
+
   ends = try @axis_ends
   (@marks[ends.from], @marks[ends.to])
 }
@@ -59,7 +64,16 @@ pub fn Diagram.axis(self) -> Axis? {
 
 // Adds a character's mark, or moves it if they have one. The axis moves with its marks.
 pub fn Diagram.place_mark(edit self, mark: Mark) {
+  spec placed = unicode.name_key(mark.name)
+  spec is_one_too_many = not (old @marks).has(placed) and old @marks.size >= max_marks
+  spec meets_other_end = (old @axis_ends) is some(ends)
+    and ((placed == ends.from and mark.at == (old @marks)[ends.to].at)
+      or (placed == ends.to and mark.at == (old @marks)[ends.from].at))
+
+  claim fails == (is_one_too_many or meets_other_end)
   claim if fails { identical(self, old self) }
+  claim if succeeds { @marks.get(placed) == mark }
+  claim @differs_only_in_mark(old self, placed)
 
   key = unicode.name_key(mark.name)
   if not @marks.has(key) and @marks.size >= max_marks { fail Refusal.too_many_marks }
@@ -71,15 +85,40 @@ pub fn Diagram.place_mark(edit self, mark: Mark) {
 }
 
 pub fn Diagram.remove_mark(edit self, name: Str) {
+  spec removed = unicode.name_key(name)
+  spec holds_axis = (old @axis_ends) is some(ends) and (removed == ends.from or removed == ends.to)
+
+  claim succeeds == ((old @marks).has(removed) and not holds_axis)
   claim if fails { identical(self, old self) }
+  claim if succeeds { not @marks.has(removed) }
+  claim @differs_only_in_mark(old self, removed)
 
   key = @key_of(name)
   if @other_end(key) is not none { fail Refusal.mark_is_on_axis }
   @marks.retain((each, _) => each != key)
 }
 
+spec fn Diagram.differs_only_in_mark(self, was: Diagram, key: Str) -> Bool {
+  @axis_ends == was.axis_ends
+    and @shots == was.shots
+    and every other: Text { other == key or @marks.get(other) == was.marks.get(other) }
+}
+
 pub fn Diagram.draw_axis(edit self, from: Str, to: Str) {
+  spec first = (old @marks).get(unicode.name_key(from))
+  spec second = (old @marks).get(unicode.name_key(to))
+
+  claim succeeds == (first is some(a) and second is some(b) and a.at != b.at)
   claim if fails { identical(self, old self) }
+  claim if succeeds {
+    @axis_ends == AxisEnds { from: unicode.name_key(from), to: unicode.name_key(to) }
+  }
+
+  claim if succeeds {
+    @axis() is some(line) and line.from == first?.at and line.to == second?.at
+  }
+
+  claim identical(@marks, old @marks) and @shots == old @shots
 
   ends = AxisEnds { from: @key_of(from), to: @key_of(to) }
   if @marks[ends.from].at == @marks[ends.to].at { fail Refusal.axis_has_no_length }
@@ -100,7 +139,12 @@ fn Diagram.other_end(self, key: Str) -> Text? {
 
 // Adds a shot at `position` in the shooting order, which counts from 1, or else at the end.
 pub fn Diagram.add_shot(edit self, shot: Shot, position: Int?) {
+  spec to = (position else (old @shots.size + 1)) - 1
+
+  claim succeeds == (old @shots.size < max_shots and 0 <= to <= old @shots.size)
   claim if fails { identical(self, old self) }
+  claim if succeeds { @shots.get(to) == shot and without(@shots, to) == old @shots }
+  claim @differs_only_in_shots(old self)
 
   if @shots.size >= max_shots { fail Refusal.too_many_shots }
   number = position else (@shots.size + 1)
@@ -110,7 +154,16 @@ pub fn Diagram.add_shot(edit self, shot: Shot, position: Int?) {
 
 // Replaces the shot that has the same id, and moves it to `position` if one is given.
 pub fn Diagram.replace_shot(edit self, shot: Shot, position: Int?) {
+  spec found = (old @shots).find_where(each => each.id == shot.id)
+
+  claim succeeds == (found is not none and 1 <= (position else 1) <= old @shots.size)
   claim if fails { identical(self, old self) }
+  claim if succeeds and found is some(from) {
+    to = (position else (from + 1)) - 1
+    @shots.get(to) == shot and without(@shots, to) == without(old @shots, from)
+  }
+
+  claim @differs_only_in_shots(old self)
 
   index = @index_of(shot.id)
   number = position else (index + 1)
@@ -120,9 +173,23 @@ pub fn Diagram.replace_shot(edit self, shot: Shot, position: Int?) {
 }
 
 pub fn Diagram.remove_shot(edit self, id: Str) {
+  spec found = (old @shots).find_where(each => each.id == id)
+
+  claim succeeds == (found is not none)
   claim if fails { identical(self, old self) }
+  claim if found is some(from) { @shots == without(old @shots, from) }
+  claim @differs_only_in_shots(old self)
 
   _ = @shots.remove(@index_of(id))
+}
+
+// All the shots but the one at `index`, with their labels and cameras, in their order.
+spec fn without(shots: [Shot], index: Int) -> [Shot] {
+  if 0 <= index < shots.size { shots[..index] + shots[index + 1..] } else { shots }
+}
+
+spec fn Diagram.differs_only_in_shots(self, was: Diagram) -> Bool {
+  identical(@marks, was.marks) and @axis_ends == was.axis_ends
 }
 
 fn Diagram.index_of(self, id: Str) -> Int {
