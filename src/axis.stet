@@ -49,7 +49,14 @@ pub spec fn jumps(axis: Axis, outgoing: Camera, incoming: Camera) -> Bool {
 }
 
 pub fn Axis.judge(self, outgoing: Camera, incoming: Camera) -> Verdict {
+  spec began = cross(@from, @to, outgoing.start)
+  spec ended = cross(@from, @to, outgoing.moves_to else outgoing.start)
+  spec next = cross(@from, @to, incoming.start)
+
   claim (result is :flagged) == jumps(self, outgoing, incoming)
+  claim (result is :neutral) == (ended == 0 or next == 0)
+  claim (result is :carried_across)
+    == ((began > 0 and ended < 0 and next < 0) or (began < 0 and ended > 0 and next > 0))
 
   verdict(@side_of(outgoing.start), @side_of(outgoing.end()), @side_of(incoming.start))
 }

@@ -207,6 +207,9 @@ pub fn Diagram.cuts(self) -> List<Cut> {
   }
 
   claim every i, cut in result { (cut.verdict is :flagged) == @jumps_after(i) }
+  claim every cut in result {
+    @axis() is some(line) and cut.verdict == line.judge(cut.outgoing.camera, cut.incoming.camera)
+  }
 
   line = @axis() else return []
   List.filled_by(max(@shots.size - 1, 0), i => {
