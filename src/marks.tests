@@ -1,4 +1,5 @@
 import server/scenarios
+import ./browser { Tab }
 import ./helpers { sign_up, status_of, submit, two_hander, with_server }
 
 test "the page shows the marks and the axis as they change" with scenarios {
@@ -32,5 +33,40 @@ test "a bad mark or axis is refused with a reason, and changes nothing" with sce
     refusal = ann.post("{scene}/marks/delete", "name=Rick", :form)
     expect refusal.status() == 409 and refusal.contains("Redraw the axis first.")
     expect ann.get(scene).body == before
+  })
+}
+
+fn listed_marks(tab: Tab) -> List<Text> {
+  tab.page().all("table")[1].all("tr").map(row => row.texts("td")[..2].join(" "))
+}
+
+fn says(tab: Tab, sentence: Str) -> Bool { tab.page().texts("p").any(text => text == sentence) }
+
+test "the forms for marks and the axis do what their labels say" with scenarios {
+  with_server(() => {
+    ann = sign_up("ann")
+    film = submit(ann, "/productions", "title=Rope")
+    var tab = browser.open(ann, submit(ann, "{film}/scenes", "title=Cafe"))
+
+    // A name has to come back whole from the page's menus and hidden fields.
+    odd = `O'Hara & "Zoë" <2>`
+    tab.press("Place the mark", [("Character", "Rick"), ("x (cm)", "10"), ("y (cm)", "-20")])
+    tab.press("Place the mark", [("Character", odd), ("x (cm)", "30"), ("y (cm)", "40")])
+    expect listed_marks(tab) == ["Rick (10, -20)", "{odd} (30, 40)"]
+    expect says(tab, "The axis hasn't been drawn yet.")
+
+    tab.press("Draw the axis", [("From", odd), ("To", "Rick")])
+    expect says(tab, "The axis runs from {odd} to Rick.")
+
+    // The menus start at the axis that's there, so one end can be changed alone.
+    tab.press("Place the mark", [("Character", "Sam"), ("x (cm)", "50"), ("y (cm)", "60")])
+    tab.press("Draw the axis", [("To", "Sam")])
+    expect says(tab, "The axis runs from {odd} to Sam.")
+    tab.press("Draw the axis", [("From", "Rick")])
+    expect says(tab, "The axis runs from Rick to Sam.")
+
+    tab.press("Remove", in_row: odd)
+    tab.press("Place the mark", [("Character", " RICK "), ("x (cm)", "1"), ("y (cm)", "2")])
+    expect listed_marks(tab) == ["RICK (1, 2)", "Sam (50, 60)"]
   })
 }

@@ -1,5 +1,6 @@
 import tasks
 import server/scenarios { Reply, TestClient }
+import ./browser
 import ./helpers {
   add_crew, between, shot_address, sign_up, status_of, submit, two_hander, with_server,
 }
@@ -103,5 +104,47 @@ test "an axis can't be drawn to a mark that's removed at the same time" with sce
 
     expect statuses == (303, 409) or statuses == (404, 303)
     expect ann.get(scene).contains("from Rick to Sam.") == (statuses.0 == 303)
+  })
+}
+
+test "the forms for shots do what their labels say" with scenarios {
+  with_server(() => {
+    ann = sign_up("ann")
+    var tab = browser.open(ann, new_scene(ann))
+    columns: [Str] = ["Order", "Shot", "Camera (cm)", "Side", "Cut to the next shot"]
+    tab.press("Add the shot", [("Shot", "A"), ("Camera x (cm)", "-5"), ("Camera y (cm)", "6")])
+    tab.press("Add the shot", [
+      ("Shot", "B"),
+      ("Camera x (cm)", "-1"),
+      ("Camera y (cm)", "2"),
+      ("Moves to x", "3"),
+      ("Moves to y", "-4"),
+      ("Order", "1"),
+    ])
+
+    entered: List<Text> = [
+      "1 | B | (-1, 2) → (3, -4) | left → right | Crosses the axis",
+      "2 | A | (-5, 6) | left | ",
+    ]
+    expect tab.rows(columns) == entered
+
+    // A shot's own form starts with all that it has, so saving that changes nothing.
+    for label in ["A", "B"] {
+      tab.click("Edit", in_row: label)
+      tab.press("Save the shot")
+      expect tab.rows(columns) == entered
+    }
+
+    tab.click("Edit", in_row: "B")
+    tab.press("Save the shot", [("Moves to y", "7")])
+    expect tab.rows(columns)[0] == "1 | B | (-1, 2) → (3, 7) | left | OK: same side"
+
+    tab.click("Edit", in_row: "B")
+    tab.press("Save the shot", [("Moves to x", ""), ("Moves to y", ""), ("Order", "2")])
+    expect tab.rows(["Shot", "Camera (cm)"]) == ["A | (-5, 6)", "B | (-1, 2)"]
+
+    tab.click("Edit", in_row: "B")
+    tab.press("Remove the shot")
+    expect tab.rows(["Shot"]) == ["A"]
   })
 }
