@@ -1,4 +1,6 @@
 import ./axis { Camera }
+import ./elements
+import ./picture { Plan, expect_to_show }
 
 fn at(x: axis.Centimetres, y: axis.Centimetres) -> Point { Point { x, y } }
 
@@ -42,4 +44,49 @@ test "every point is inside the picture, on a grid of a few lines" (points: List
   }
 
   expect 4 <= view.grid_lines(view.centre_x, width).size <= 11
+}
+
+type Cameras = List<Camera> where it.size <= 5
+
+test "any scene's picture has all of it, and a flagged cut's has just that cut" (
+  line: Axis,
+  bystander: Point,
+  cameras: Cameras,
+) {
+  marks: List<(Text, Point)> = [("Ann", line.from), ("Bo", line.to), ("Cy", bystander)]
+  shots = List.filled_by(cameras.size, i => ("S{i}", cameras[i]))
+  var drawn = Diagram()
+  for (name, point) in marks { drawn.place_mark(Mark { name, at: point }) }
+  for (label, camera) in shots { drawn.add_shot(Shot { id: label, label, camera }, none) }
+  expect_to_show(svg_of(of_scene(drawn)), Plan { marks, axis: none, shots, jumps: [] })
+
+  drawn.draw_axis("Ann", "Bo")
+  var plan = Plan { marks, axis: (line.from, line.to), shots, jumps: [] }
+  for cut in drawn.flagged_cuts() {
+    jump = (cameras[cut.number - 1].end(), cameras[cut.number].start)
+    expect_to_show(svg_of(of_cut(drawn, cut)), Plan {
+      marks: marks[..2],
+      axis: plan.axis,
+      shots: shots[cut.number - 1..cut.number + 1],
+      jumps: [jump],
+    })
+
+    plan.jumps.push(jump)
+  }
+
+  expect_to_show(svg_of(of_scene(drawn)), plan)
+}
+
+fn svg_of(take drawing: Html) -> elements.Element { elements.parse(drawing.into_text()).one("svg") }
+
+test "the tint is on the axis's left, whichever way it points" {
+  (x, y) = each((90, 0), (90, 30), (0, 90), (-30, 90), (-90, 0), (-90, -30), (0, -90), (30, -90))
+  var drawn = Diagram()
+  drawn.place_mark(Mark { name: "Ann", at: at(0, 0) })
+  drawn.place_mark(Mark { name: "Bo", at: at(x, y) })
+  drawn.draw_axis("Ann", "Bo")
+  marks: List<(Text, Point)> = [("Ann", at(0, 0)), ("Bo", at(x, y))]
+  plan = Plan { marks, axis: (at(0, 0), at(x, y)), shots: [], jumps: [] }
+  expect_to_show(svg_of(of_scene(drawn)), plan)
+  expect legend.into_text().contains("its left side is tinted")
 }
