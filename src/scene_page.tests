@@ -1,7 +1,10 @@
-import server/scenarios { kill, start }
+import server/scenarios { TestClient, anonymous }
+import ./axis { Camera, Point }
+import ./browser { Tab }
 import ./helpers {
   add_crew, between, jpeg, send_photo, shot_address, sign_up, submit, two_hander, with_server,
 }
+import ./picture { Plan, expect_to_show }
 
 test "an open page hears of every edit to its scene, and finds it in the live part" with scenarios {
   with_server(() => {
@@ -53,4 +56,75 @@ test "a stream ends when its scene is deleted, or its viewer is taken off the cr
     expect events.wait_for_close(2s) is not none
     expect bo.stream("{scene}/changes").response.status() == 403
   })
+}
+
+// Ann's scene, which has a camera move and then a flagged cut, as she or her crew sees it.
+fn open_sample(as_crew: Bool) -> Tab {
+  (ann, bo) = (sign_up("ann"), sign_up("bo"))
+  film = submit(ann, "/productions", "title=Rope")
+  _ = add_crew(ann, film, "bo")
+  scene = two_hander(ann, film)
+  _ = submit(ann, "{scene}/shots", "label=A&x=0&y=90&end_x=50&end_y=120")
+  _ = submit(ann, "{scene}/shots", "label=B&x=150&y=-100")
+  browser.open(if as_crew { bo } else { ann }, scene)
+}
+
+test "the live part has the diagram and its legend, and the flagged cut has a picture too"
+    with scenarios {
+  with_server(() => {
+    (rick, ilsa) = (Point { x: 0, y: 0 }, Point { x: 200, y: 0 })
+    (before, after) = (Point { x: 50, y: 120 }, Point { x: 150, y: -100 })
+    plan = Plan {
+      marks: [("Rick", rick), ("Ilsa", ilsa)],
+      axis: (rick, ilsa),
+      shots: [
+        ("A", Camera { start: Point { x: 0, y: 90 }, moves_to: before }),
+        ("B", Camera { start: after }),
+      ],
+      jumps: [(before, after)],
+    }
+
+    var tab = open_sample(as_crew: each(false, true))
+    live = tab.page().one("#live")
+    expect_to_show(live.one("svg"), plan)
+    expect live.text().contains("its left side is tinted")
+    tab.click("List the flagged cuts")
+    expect_to_show(tab.page().one("svg"), plan)
+  })
+}
+
+test "the page's style sheet gives the diagram the colours that its legend names" with scenarios {
+  with_server(() => {
+    tab = open_sample(as_crew: true)
+    sheet = anonymous().get(tab.page().one("link").get("href") else "")
+    expect tab.page().one("link").get("rel") == "stylesheet"
+    expect sheet.header("content-type").starts_with("text/css")
+    expect tab.page().all("svg.diagram").size == 1
+
+    expect hue(style(sheet.body, "jump", "stroke")) == "red"
+    expect hue(style(sheet.body, "move", "stroke")) == "blue"
+    expect hue(style(sheet.body, "axis", "stroke")) == "dark"
+    expect style(sheet.body, "axis", "stroke-dasharray").words().count() == 2
+
+    // The tint has to show, without hiding the grid.
+    expect hue(style(sheet.body, "left", "fill")) == "yellow"
+    expect style(sheet.body, "left", "fill-opacity").to_float() is some(opacity)
+      and 0.05 <= opacity <= 0.5
+  })
+}
+
+fn style(sheet: Str, class: Str, property: Str) -> Text {
+  expect sheet.count(" .{class} ") == 1
+  between(between(sheet, "\n.diagram .{class} \{", "}"), " {property}: ", ";")
+}
+
+// Roughly what a colour such as #c81e1e would be called.
+fn hue(colour: Str) -> Str {
+  match [1, 3, 5].map(at => (colour[at..at + 2].parse_digits(16) else 0) >= 0x80) {
+    [true, false, false] => "red"
+    [false, false, true] => "blue"
+    [true, true, false] => "yellow"
+    [false, false, false] => "dark"
+    else => "other"
+  }
 }
