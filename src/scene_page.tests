@@ -128,3 +128,38 @@ fn hue(colour: Str) -> Str {
     else => "other"
   }
 }
+
+// test/live.sh runs the script itself, but only where Node is installed.
+test "the page loads a script that asks for this server's stream, event and elements"
+    with scenarios {
+  with_server(() => {
+    tab = open_sample(as_crew: each(false, true))
+    main = tab.page().one("main")
+    served = tab.client.get(main.one("script").get("src") else "")
+    expect served.header("content-type").starts_with("text/javascript")
+    expect tab.reply.header("content-security-policy").starts_with("script-src 'self'")
+
+    // It looks for its elements as soon as it's loaded.
+    expect main.children.last()?.name == "script"
+    ids = served.body.split_text(`getElementById("`).list()[1..].map(rest => rest.cut('"').0)
+    expect ids == ["live", "not-live", "live"]
+    expect main.one("#not-live").has("hidden") and not main.one("#live").has("hidden")
+
+    // What it replaces has nothing to type in.
+    expect main.one("#live").all("label").is_empty()
+
+    stream = between(served.body, "new EventSource(`$\{location.pathname}", "`)")
+    event = tab.client.stream("{tab.path}{stream}").next(2s).header("event")
+    expect served.body.contains("events.addEventListener(\"{event}\", refresh)")
+  })
+}
+
+test "a stream ends when its viewer logs out" with scenarios {
+  with_server(() => {
+    tab = open_sample(as_crew: true)
+    events = tab.client.stream("{tab.path}/changes")
+    expect events.next(2s).contains("changed")
+    _ = submit(tab.client, "/logout")
+    expect events.wait_for_close(1m) is not none
+  })
+}
