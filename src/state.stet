@@ -46,10 +46,16 @@ pub State is store.Tables
 pub const database = saved_state.Database<State>.new()
 
 pub fn State.is_supervisor(self, member: Str, production: Str) -> Bool {
+  claim result == (@productions.row(production)?.supervisor == member)
+
   @productions.get(production) is some(row) and row.supervisor == member
 }
 
-pub fn State.is_crew(self, member: Str, production: Str) -> Bool { @crew.has((production, member)) }
+pub fn State.is_crew(self, member: Str, production: Str) -> Bool {
+  claim result == (@crew.row((production, member)) is not none)
+
+  @crew.has((production, member))
+}
 
 // The ids of the productions that a member may see.
 pub fn State.productions_of(self, member: Str) -> List<Text> {
@@ -105,6 +111,14 @@ pub State is saved_state.Stored {
 
     kept_owners = tx.keeps_rule("a row is owned by the production that it's under", true_owners)
     proved require kept_owners
+
+    // Otherwise a deleted production's scenes and photos would stay, and its crew would be let in.
+    no_strays = productions.all_changes(before.productions, (id, _, now) => {
+      now is not none or (crew.count_under(id) == 0 and scenes.count_under(id) == 0)
+    })
+
+    kept_whole = tx.keeps_rule("no crew or scene outlasts its production", no_strays)
+    proved require kept_whole
 
     is_announced = scenes.all_changes(before.scenes, ((production, _), was, now) => {
       reader = private_rows.read_as(production)

@@ -1,10 +1,12 @@
 // These tests break each rule in `State.rules` on purpose. The routes never do, so nothing else
 // would notice if a rule were weakened or removed.
 
-// Whether the rules let `user_id` make this edit, when Ann supervises "film" and Bo is its crew.
+// Whether the rules let `user_id` make this edit, when Ann supervises "film" and Bo is its crew,
+// and Cy supervises "empty".
 fn is_allowed(user_id: Str, make_edit: fn(edit State)) -> Bool {
   var before = State {}
   put_production(edit before, "film", "ann")
+  put_production(edit before, "empty", "cy")
   put_crew(edit before, "bo")
   put_scene(edit before, "first")
   var after = copy before, tx = saved_state.fake_tx(user_id, Moment.epoch())
@@ -18,9 +20,11 @@ fn put_production(edit state: State, id: Str, supervisor: Str) {
 }
 
 test "only its supervisor changes a production" {
-  expect is_allowed("ann", state => state.productions.remove("film"))
+  expect is_allowed("ann", state => state.remove_production("film"))
   expect is_allowed("bo", state => put_production(edit state, "short", "bo"))
-  expect not is_allowed("bo", state => state.productions.remove("film"))
+  expect not is_allowed("bo", state => state.remove_production("film"))
+  expect not is_allowed("bo", state => state.productions.remove("empty"))
+  expect is_allowed("cy", state => state.productions.remove("empty"))
   expect not is_allowed("bo", state => put_production(edit state, "short", "ann"))
   expect not is_allowed(each("ann", "bo"), state => put_production(edit state, "film", "bo"))
 }
@@ -79,4 +83,15 @@ test "a row is owned by the production that it's under" {
     state => state.crew.put(("film", "cy"), Private<Text>("other", "cy")),
   )
   expect not is_allowed("ann", state => state.scenes.put(("film", "first"), scene))
+}
+
+test "no crew or scene outlasts its production" {
+  (keeps_crew, keeps_scene) = (each(false, true), each(false, true))
+  allowed = is_allowed("ann", state => {
+    state.productions.remove("film")
+    if not keeps_crew { state.crew.remove(("film", "bo")) }
+    if not keeps_scene { state.scenes.remove(("film", "first")) }
+  })
+
+  expect allowed == not (keeps_crew or keeps_scene)
 }
