@@ -13,6 +13,9 @@ pub fn viewer_for(state: State, caller: SignedIn<Text>, production: Str) -> View
   claim succeeds
     == (state.is_supervisor(caller.id, production) or state.is_crew(caller.id, production))
   claim if succeeds { result.reader.owner == production }
+  claim if succeeds {
+    result.may_edit == state.is_supervisor(caller.id, production)
+  }
 
   may_edit = state.is_supervisor(caller.id, production)
   if not may_edit and not state.is_crew(caller.id, production) { fail error.not_found() }
@@ -49,5 +52,12 @@ pub fn Viewer.title(self, state: State) -> Text {
 }
 
 pub fn Viewer.scene(self, state: State, id: Str) -> Scene {
+  spec stored = state.scenes.row((@reader.owner, id))
+
+  claim succeeds == (stored is not none)
+  claim if succeeds {
+    stored?.read(@reader) is some(scene) and identical(result, scene)
+  }
+
   @open(error.found(state.scenes.get((@production(), id))))
 }

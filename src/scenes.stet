@@ -27,6 +27,11 @@ pub fn change(
   id: Str,
   make_edit: fn(edit Scene) fails error.Error,
 ) -> Response {
+  // Every other scene, and every production and crew, stays as it was.
+  claim state.scenes.differs_only_at(old state.scenes, (production, id))
+  claim identical(state, State { ..old state, scenes: state.scenes })
+  claim if fails { identical(state, old state) }
+
   var scene = access.supervisor_for(state, tx, production).scene(state, id)
   make_edit(edit scene)
   scene.revision += 1
@@ -44,6 +49,37 @@ pub fn change_diagram(
   change(edit state, tx, production, id, scene => {
     make_edit(edit scene.diagram) catch refusal { fail explain(refusal) }
   })
+}
+
+// A proof, which nothing calls. The supervisor's edit is given the diagram as it's stored, what the
+// edit leaves is what's stored next, and the scene keeps its title and its photo.
+pub fn diagram_edit_is_saved(
+  edit state: State,
+  tx: Tx,
+  production: Str,
+  id: Str,
+  edited: Diagram,
+) -> ProofOnly<Bool> fails nothing {
+  claim result
+
+  viewer = access.supervisor_for(state, tx, production) catch _ { return proof_only(true) }
+  before = viewer.scene(state, id) catch _ { return proof_only(true) }
+  var given = copy edited
+  _ = change_diagram(
+    edit state,
+    tx,
+    production,
+    id,
+    drawn => swap(edit drawn, edit given),
+  ) catch _ {
+    return proof_only(false)
+  }
+
+  after = viewer.scene(state, id) catch _ { return proof_only(false) }
+  proof_only(
+    identical(given, before.diagram)
+      and identical(after, Scene { ..before, diagram: edited, revision: after.revision })
+  )
 }
 
 fn explain(refusal: Refusal) -> error.Error {
