@@ -26,6 +26,9 @@ pub fn viewer_for(state: State, caller: SignedIn<Text>, production: Str) -> View
 pub fn supervisor_for(state: State, tx: Tx, production: Str) -> Viewer {
   claim succeeds == state.is_supervisor(tx.user_id, production)
   claim if succeeds { result.reader.owner == production }
+  claim if fails refusal and not state.is_crew(tx.user_id, production) {
+    identical(refusal, error.not_found())
+  }
 
   if not state.is_supervisor(tx.user_id, production) {
     fail if state.is_crew(tx.user_id, production) { supervisor_only() } else { error.not_found() }

@@ -17,6 +17,7 @@ import ./crew
 import ./layout
 import ./marks
 import ./photos
+import ./privacy
 import ./productions
 import ./report
 import ./scene_page

@@ -8,7 +8,7 @@ import server/verbs { Verbs }
 import ./access
 import ./layout
 import ./scenes
-import ./state { database, Photo }
+import ./state { database, Photo, State }
 
 const max_photo_megabytes = 25
 const max_photo_bytes = max_photo_megabytes << 20
@@ -97,11 +97,12 @@ fn show(
   production: Str,
   scene: Str,
 ) {
-  photo = database.read(request, state => {
-    error.found(access.viewer_for(state, caller, production).scene(state, scene).photo)
-  })
-
+  photo = database.read(request, state => find(state, caller, production, scene))
   attachments.show(request, database.upload_folder(), photo.file, photo.media_type, edit out)
+}
+
+pub fn find(state: State, caller: SignedIn<Text>, production: Str, scene: Str) -> Photo {
+  error.found(access.viewer_for(state, caller, production).scene(state, scene).photo)
 }
 
 fn remove(caller: SignedIn<Text>, request: Request, production: Str, scene: Str) -> Response {

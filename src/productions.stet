@@ -7,7 +7,7 @@ import ./access
 import ./crew
 import ./layout
 import ./scenes
-import ./state { database, Production }
+import ./state { database, Production, State }
 import ./words { Title }
 
 pub fn add_routes(edit router: http.Router<Text>) {
@@ -19,25 +19,27 @@ pub fn add_routes(edit router: http.Router<Text>) {
 }
 
 fn list(caller: SignedIn<Text>, request: Request) -> Response {
-  database.read(request, state => {
-    var items = List<Html>()
-    for id in state.productions_of(caller.id) {
-      title = access.viewer_for(state, caller, id).title(state)
-      items.push("<li><a href='/productions/{id}'>{title}</a></li>")
-    }
+  database.read(request, state => list_page(state, caller))
+}
 
-    layout.member_page(
-      "Productions",
-      """
-        <h1>Productions</h1>
-        <ul>{items}</ul>
-        <form method="post" action="/productions">
-        <label>Title <input name="title" required></label>
-        <button>Start a production</button>
-        </form>
-        """,
-    )
-  })
+pub fn list_page(state: State, caller: SignedIn<Text>) -> Response {
+  var items = List<Html>()
+  for id in state.productions_of(caller.id) {
+    title = access.viewer_for(state, caller, id).title(state)
+    items.push("<li><a href='/productions/{id}'>{title}</a></li>")
+  }
+
+  layout.member_page(
+    "Productions",
+    """
+      <h1>Productions</h1>
+      <ul>{items}</ul>
+      <form method="post" action="/productions">
+      <label>Title <input name="title" required></label>
+      <button>Start a production</button>
+      </form>
+      """,
+  )
 }
 
 data TitleForm is http.Form { title: Title }
@@ -52,18 +54,20 @@ fn create(caller: SignedIn<Text>, request: Request, form: TitleForm) -> Response
 }
 
 fn show(caller: SignedIn<Text>, request: Request, production: Str) -> Response {
-  database.read(request, state => {
-    viewer = access.viewer_for(state, caller, production)
-    title = viewer.title(state)
-    address: Href = "/productions/{production}"
-    forms: Html = if viewer.may_edit {
-      "{crew.section(state, viewer)}{layout.settings(address, "production", title)}"
-    } else {
-      layout.button("{address}/leave", "Leave this production's crew")
-    }
+  database.read(request, state => page(state, caller, production))
+}
 
-    layout.member_page(title, "<h1>{title}</h1>{scenes.section(state, viewer)}{forms}")
-  })
+pub fn page(state: State, caller: SignedIn<Text>, production: Str) -> Response {
+  viewer = access.viewer_for(state, caller, production)
+  title = viewer.title(state)
+  address: Href = "/productions/{production}"
+  forms: Html = if viewer.may_edit {
+    "{crew.section(state, viewer)}{layout.settings(address, "production", title)}"
+  } else {
+    layout.button("{address}/leave", "Leave this production's crew")
+  }
+
+  layout.member_page(title, "<h1>{title}</h1>{scenes.section(state, viewer)}{forms}")
 }
 
 fn rename(caller: SignedIn<Text>, request: Request, production: Str, form: TitleForm) -> Response {

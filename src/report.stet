@@ -10,7 +10,7 @@ import ./drawing
 import ./layout
 import ./marks
 import ./scenes
-import ./state { database, Scene }
+import ./state { database, Scene, State }
 
 pub fn add_routes(edit router: http.Router<Text>) {
   router.read("GET /productions/:production/scenes/:scene/flags", show_flags)
@@ -19,18 +19,23 @@ pub fn add_routes(edit router: http.Router<Text>) {
 }
 
 fn show_flags(caller: SignedIn<Text>, request: Request, production: Str, scene: Str) -> Response {
-  database.read(request, state => {
-    shown = access.viewer_for(state, caller, production).scene(state, scene)
-    address = scenes.address(production, scene)
-    body: Html = """
-      <h1>Flagged cuts in <a href="{address}">{shown.title}</a></h1>
-      <p>{scenes.summary(shown.diagram)} · <a href="{address}/flags.csv">Download as CSV</a></p>
-      <p>{marks.axis_in_words(shown.diagram)}</p>
-      {shown.diagram.flagged_cuts().map(cut => describe(shown, cut))}
-      """
+  database.read(request, state => flags_page(state, caller, production, scene))
+}
 
-    layout.member_page("Flagged cuts in {shown.title}", body)
-  })
+pub fn flags_page(state: State, caller: SignedIn<Text>, production: Str, scene: Str) -> Response {
+  shown = access.viewer_for(state, caller, production).scene(state, scene)
+  list_flags(shown, scenes.address(production, scene))
+}
+
+fn list_flags(shown: Scene, address: Href) -> Response {
+  body: Html = """
+    <h1>Flagged cuts in <a href="{address}">{shown.title}</a></h1>
+    <p>{scenes.summary(shown.diagram)} · <a href="{address}/flags.csv">Download as CSV</a></p>
+    <p>{marks.axis_in_words(shown.diagram)}</p>
+    {shown.diagram.flagged_cuts().map(cut => describe(shown, cut))}
+    """
+
+  layout.member_page("Flagged cuts in {shown.title}", body)
 }
 
 fn describe(scene: Scene, cut: Cut) -> Html {
@@ -85,11 +90,17 @@ fn write_flags(edit sheet: csv.Writer, scene: Scene) {
 }
 
 fn export_scene(caller: SignedIn<Text>, request: Request, production: Str, scene: Str) -> Response {
-  database.read(request, state => {
-    var sheet = new_sheet()
-    write_flags(edit sheet, access.viewer_for(state, caller, production).scene(state, scene))
-    sheets.download(file_name, sheet)
-  })
+  database.read(request, state => scene_sheet(state, caller, production, scene))
+}
+
+pub fn scene_sheet(state: State, caller: SignedIn<Text>, production: Str, scene: Str) -> Response {
+  var sheet = new_sheet()
+  write_flags(edit sheet, access.viewer_for(state, caller, production).scene(state, scene))
+  sheets.download(file_name, sheet)
+}
+
+pub fn scene_keys(state: State, caller: SignedIn<Text>, production: Str) -> List<(Text, Text)> {
+  state.scenes.all().under(access.viewer_for(state, caller, production).production()).keys()
 }
 
 // A whole production's sheet may be too large for memory, so it's read and sent a scene at a time.
@@ -99,10 +110,7 @@ fn export_production(
   request: Request,
   production: Str,
 ) {
-  keys = database.read(request, state => {
-    state.scenes.all().under(access.viewer_for(state, caller, production).production()).keys()
-  })
-
+  keys = database.read(request, state => scene_keys(state, caller, production))
   out.send_with(http.bytes(200, sheets.content_type, []).as_attachment(file_name), to => {
     var sheet = new_sheet()
     to.add("\u{feff}{sheet.take_text()}")  // Excel needs this mark to read UTF-8.

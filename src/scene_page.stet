@@ -11,7 +11,7 @@ import ./marks
 import ./photos
 import ./scenes
 import ./shots
-import ./state { database, Scene }
+import ./state { database, Scene, State }
 
 const script: Literal = embed "live.js"
 
@@ -22,23 +22,25 @@ pub fn add_routes(edit router: http.Router<Text>) {
 }
 
 fn show(caller: SignedIn<Text>, request: Request, production: Str, scene: Str) -> Response {
-  database.read(request, state => {
-    viewer = access.viewer_for(state, caller, production)
-    shown = viewer.scene(state, scene)
-    address = scenes.address(production, scene)
-    editing: Html = if viewer.may_edit { forms(shown, address) } else { "" }
-    body: Html = """
-      <p><a href="/productions/{production}">{viewer.title(state)}</a></p>
-      <p id="not-live" class="warning" role="alert" hidden>This page may be out of date. You may be offline or logged out, or the scene may be gone.</p>
-      <div class="columns">
-      <section id="live">{live_section(shown, address, viewer.may_edit)}</section>
-      {editing}
-      </div>
-      <script src="/live.js"></script>
-      """
+  database.read(request, state => page(state, caller, production, scene))
+}
 
-    layout.member_page(shown.title, body)
-  })
+pub fn page(state: State, caller: SignedIn<Text>, production: Str, scene: Str) -> Response {
+  viewer = access.viewer_for(state, caller, production)
+  shown = viewer.scene(state, scene)
+  address = scenes.address(production, scene)
+  editing: Html = if viewer.may_edit { forms(shown, address) } else { "" }
+  body: Html = """
+    <p><a href="/productions/{production}">{viewer.title(state)}</a></p>
+    <p id="not-live" class="warning" role="alert" hidden>This page may be out of date. You may be offline or logged out, or the scene may be gone.</p>
+    <div class="columns">
+    <section id="live">{live_section(shown, address, viewer.may_edit)}</section>
+    {editing}
+    </div>
+    <script src="/live.js"></script>
+    """
+
+  layout.member_page(shown.title, body)
 }
 
 // live.js replaces this after each edit, so it mustn't have anything to type in.
@@ -74,12 +76,12 @@ fn watch(
   scene: Str,
 ) {
   updates.notify_on_change(request, caller.id, edit out, () => {
-    state = database.state()
-    watched = (access.viewer_for(state, caller, production)
-        .scene(state, scene)) catch error.Error { status: 404, .. } {
+    revision(database.state(), caller, production, scene) catch error.Error { status: 404, .. } {
       return none
     }
-
-    watched.revision
   })
+}
+
+pub fn revision(state: State, caller: SignedIn<Text>, production: Str, scene: Str) -> Int {
+  access.viewer_for(state, caller, production).scene(state, scene).revision
 }

@@ -8,7 +8,7 @@ import ./axis { Axis, Camera, Centimetres, Point, Verdict }
 import ./diagram { Diagram, Shot }
 import ./layout { number_input }
 import ./scenes
-import ./state { database }
+import ./state { database, Scene, State }
 import ./words { Name }
 
 pub fn add_routes(edit router: http.Router<Text>) {
@@ -120,21 +120,31 @@ fn show(
   scene: Str,
   shot: Str,
 ) -> Response {
-  database.read(request, state => {
-    viewer = access.viewer_for(state, caller, production)
-    viewer.check_may_edit()
-    shown = viewer.scene(state, scene)
-    found = error.found(shown.diagram.shots.first_where(each => each.id == shot))
-    address = scenes.address(production, scene)
-    body: Html = """
-      <p><a href="{address}">{shown.title}</a></p>
-      <h1>Shot {found.label}</h1>
-      {shot_form("{address}/shots/{shot}", found, "Save the shot")}
-      {layout.button("{address}/shots/{shot}/delete", "Remove the shot")}
-      """
+  database.read(request, state => page(state, caller, production, scene, shot))
+}
 
-    layout.member_page("Shot {found.label}", body)
-  })
+pub fn page(
+  state: State,
+  caller: SignedIn<Text>,
+  production: Str,
+  scene: Str,
+  shot: Str,
+) -> Response {
+  viewer = access.viewer_for(state, caller, production)
+  viewer.check_may_edit()
+  edit_page(viewer.scene(state, scene), scenes.address(production, scene), shot)
+}
+
+fn edit_page(shown: Scene, address: Href, shot: Str) -> Response {
+  found = error.found(shown.diagram.shots.first_where(each => each.id == shot))
+  body: Html = """
+    <p><a href="{address}">{shown.title}</a></p>
+    <h1>Shot {found.label}</h1>
+    {shot_form("{address}/shots/{shot}", found, "Save the shot")}
+    {layout.button("{address}/shots/{shot}/delete", "Remove the shot")}
+    """
+
+  layout.member_page("Shot {found.label}", body)
 }
 
 fn replace_shot(

@@ -59,6 +59,10 @@ pub fn State.is_crew(self, member: Str, production: Str) -> Bool {
 
 // The ids of the productions that a member may see.
 pub fn State.productions_of(self, member: Str) -> List<Text> {
+  claim every id: Text {
+    result.has(id) == (@is_supervisor(member, id) or @is_crew(member, id))
+  }
+
   @productions.all_with_key(it => it.supervisor, member).keys()
     + @crew.all_with_key(it => it.member, member).keys().map(key => key.0)
 }
