@@ -71,3 +71,24 @@ test "nobody else can tell that Ann has started a production, or added a shot" w
     expect status_of(bo, shot, "label=Mine&x=0&y=0") == 404
   })
 }
+
+test "the crew of one of Ann's productions can't tell what's in another that they were taken off"
+    with scenarios {
+  set_time_limit(5m)
+  two_worlds.run(with_server, worlds => {
+    (ann, bo, _) = (sign_up("ann"), sign_up("bo"), sign_up("cy"))
+    (open, closed) =
+      (submit(ann, "/productions", "title=Rope"), submit(ann, "/productions", "title=Vertigo"))
+    _ = fill_scene(ann, open, "open")
+    _ = add_crew(ann, open, "bo")
+    _ = submit(ann, add_crew(ann, closed, "bo"))
+    scene = two_hander(ann, closed)
+    _ = worlds.secretly(owner: ann, outsiders: [bo], () => {
+      _ = submit(ann, "{closed}/title", "title=Psycho")
+      _ = add_crew(ann, closed, "cy")
+      _ = send_photo(ann, scene, jpeg("secret plan"))
+      _ = fill_scene(ann, closed, "secret")
+      ann.post("{closed}/scenes", "title=Shower", :form)
+    })
+  })
+}
