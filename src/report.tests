@@ -62,3 +62,28 @@ test "a spreadsheet can't take a title for a formula, or a shot for a number" wi
     expect sign_up("bo").get("{film}/flags.csv").status() == 404
   })
 }
+
+test "a browser keeps no copy of a page or a sheet that has flags" with scenarios {
+  with_server(() => {
+    ann = sign_up("ann")
+    film = submit(ann, "/productions", "title=Rope")
+    scene = two_hander(ann, film)
+    for path in [film, "{film}/flags.csv", scene, "{scene}/flags", "{scene}/flags.csv"] {
+      expect ann.get(path).header("cache-control").contains("no-store")
+    }
+  })
+}
+
+test "a scene that has no axis never looks clean" with scenarios {
+  with_server(() => {
+    ann = sign_up("ann")
+    film = submit(ann, "/productions", "title=Rope")
+    scene = submit(ann, "{film}/scenes", "title=Cafe")
+    for y in [100, -100] { _ = submit(ann, "{scene}/shots", "label=A&x=0&y={y}") }
+    for path in [film, scene, "{scene}/flags"] {
+      page = ann.get(path)
+      expect page.contains("No axis yet, so no cut is judged")
+      expect not page.contains("No flagged cuts") and not page.contains("OK: ")
+    }
+  })
+}
