@@ -34,29 +34,61 @@ Every page is plain HTML with forms, so a script can use it too:
     "Cafe","2","1B","250","100","left","1C","250","-100","right","Rick","Ilsa"
 
 ## What's proved
+Flags:
 - A camera's side is the sign of the exact cross product, and it's neutral just when that is zero.
 - A scene's list of flags has exactly the cuts where the outgoing camera ends on one side of the
   axis and the incoming one starts on the other, each once and in order. The axis is the one through
-  its two marks as they stand now.
+  its two marks as they stand now. Each other cut is given the right reason.
 - Those are exactly the cuts at which the two characters would swap sides on screen, whichever of
   them the axis was drawn from.
+
+These stop at the list of cuts. Putting it on a page, in a picture or in a sheet is only tested.
+
+Edits:
 - Once drawn, the axis always runs through two marks at different places.
+- An accepted edit does what was asked. The mark is placed or gone, the axis runs from the first
+  character named to the second, or the shot is at its place in the order or gone. The other marks
+  stay put, and the other shots keep their labels, their cameras and their order.
+- An edit is refused just when it names a mark or shot that isn't there, asks for a place outside
+  the order, adds to a full scene, or would leave the axis without two marks at different places.
+  It then changes nothing.
+- The supervisor's edit is made to the diagram as it's stored, and its result is what's stored next.
+  The scene keeps its title and photo, and no other scene changes.
+
+These start once a form has been read, and stop before the disk. Which spellings count as one name,
+and that a scene is full at 200 marks or 500 shots, are only tested.
+
+Who may do what:
 - No route lets anyone but the supervisor change a production, its scenes or its crew, except that a
-  crew member may leave. Every edit to a scene raises the number that open pages watch. These are
-  checked at every save too.
+  crew member may leave. A deleted production leaves no scene or crew behind. Every edit to a scene
+  raises its revision number. These are checked at every save too.
 - A production's title, crew names and scenes are only opened for its supervisor or its crew, and by
-  those checks. That trusts the library's login and store, and doesn't follow a row once it's open.
+  those checks. That doesn't follow a row once it's open.
+- Someone's list of productions has just those that they supervise or are crew on.
+- An outsider who asks for any of a production's pages, sheets, photos or live updates gets the same
+  404 as if it didn't exist. Nothing that's sent for one scene depends on another production.
+
+These trust the library's login and store, and say nothing of how long a reply takes. The last covers
+the routes that src/privacy.stet lists, up to the point where a streamed reply starts, and trusts
+each handler to pass on the real caller.
 
 ## What's only tested
-- That a form makes the edit that was asked for, and that the pages, drawings and sheets show the
-  flags that were found. Random edits are compared with a plain model.
+- That each form and link does what its label says, and that the tables, pictures and sheets show
+  the scene and its flags. Random edits are entered through the forms and compared with a plain
+  model, and each picture is read back against its own grid and its legend.
 - That a saved edit or photo survives crashes, disk faults and other edits at the same time.
-- That no reply shows a production to an outsider, and that the server tells open pages of each edit.
+- That an outsider learns nothing from any other reply, such as their own production's page or a
+  refused form.
+- That an open page catches up: the server tells it of each edit, and it loads src/live.js.
+  test/live.sh runs that script against the built server, through late replies, a restart, a hidden
+  tab and a silent network. It needs Node, and is skipped where there's none.
 - The largest scene and photo, on the built program.
 
-Quotas are checked at run time. No test runs a browser, so src/style.css and src/live.js, the script
-that refreshes an open page, are untested.
+The limits on productions, scenes and crew are checked at run time, and tested. The 10 GB limit on
+photos is left to the library, and isn't tested. No test runs a real browser: live.js runs in a small
+stand-in for one, and of src/style.css only the diagram's colours are checked.
 
 ## Where things are
 src/axis.stet and src/diagram.stet have the rules of screen direction. src/state.stet has the stored
-data, and src/access.stet says who may see it. The other modules have the routes and pages.
+data, src/access.stet says who may see it, and src/privacy.stet has the proofs about outsiders. The
+other modules have the routes and pages.
