@@ -66,7 +66,7 @@ Who may do what:
   those checks. That doesn't follow a row once it's open.
 - Someone's list of productions has just those that they supervise or are crew on.
 - An outsider who asks for any of a production's pages, sheets, photos or live updates gets the same
-  404 as if it didn't exist. Nothing that's sent for one scene depends on another production.
+  refusal as if it didn't exist. No page, sheet or photo of a scene depends on another production.
 
 These trust the library's login and store, and say nothing of how long a reply takes. The last covers
 the routes that src/privacy.stet lists, up to the point where a streamed reply starts, and trusts
