@@ -32,3 +32,10 @@ test "a refused sign-up or login says why in words" with scenarios {
     expect browser.post("/login", "name=ann&password=a+bad+guess").contains("password is wrong")
   })
 }
+
+test "someone who signs up with a common password is told to choose another" with scenarios {
+  with_server(() => {
+    refusal = anonymous().post("/join", "name=ann&password=password123", :form)
+    expect refusal.status() == 400 and refusal.contains("Choose another password.")
+  })
+}
