@@ -1,5 +1,5 @@
 import server/scenarios { anonymous }
-import ./helpers { with_server }
+import ./helpers { refusal_in, with_server }
 
 test "a visitor is sent to log in, and stays in until they log out" with scenarios {
   with_server(() => {
@@ -37,5 +37,26 @@ test "someone who signs up with a common password is told to choose another" wit
   with_server(() => {
     refusal = anonymous().post("/join", "name=ann&password=password123", :form)
     expect refusal.status() == 400 and refusal.contains("Choose another password.")
+  })
+}
+
+test "each rule about a new password is named when it's broken, and a login names none"
+    with scenarios {
+  with_server(() => {
+    broken_rules: [(Str, Str)] = [
+      ("", "at least 8"),
+      ("seven77", "at least 8"),
+      ("ab".repeat(2_049), "at most 4096"),
+      ("ILoveYou", "too common"),
+      ("annabelle-lee", "name"),
+    ]
+
+    for (password, rule) in broken_rules {
+      form = "name=annabelle-lee&password={password}"
+      reason = refusal_in(anonymous().post("/join", form, :form))
+      expect reason.starts_with("Choose another password.") and reason.contains(rule)
+      expect refusal_in(anonymous().post("/login", form, :form))
+        == "That name or password is wrong."
+    }
   })
 }

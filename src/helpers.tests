@@ -1,6 +1,7 @@
 // What the tests of the whole server share. They run it on a simulated network, disk and clock.
 import multipart
 import server/scenarios { Reply, TestClient, anonymous, as_user }
+import ./elements
 import ./main
 
 pub fn with_server(scenario: fn()) { scenarios.run(main.main, scenario) }
@@ -22,6 +23,12 @@ pub fn submit(client: TestClient, path: Str, form: Str = "") -> Text {
 
 pub fn status_of(client: TestClient, path: Str, form: Str = "") -> Int {
   client.post(path, form, :form).status()
+}
+
+// The reason that an error page gives.
+pub fn refusal_in(reply: Reply) -> Text {
+  expect reply.status() >= 400
+  elements.parse(reply.body).all("p")[0].text()
 }
 
 // Adds someone to a production's crew, and returns the path that removes them.
