@@ -81,10 +81,11 @@ pub fn error_page(request: Request, failure: error.Error) -> Response {
   )
 }
 
-// server/members refuses these with only a code.
+// The library's own words for these are a bare code, or need some context.
 fn explanation(failure: error.Error) -> Text {
   match failure.code {
-    "bad_password" => "That name or password is wrong."
+    "bad_password" if failure.status == 401 => "That name or password is wrong."
+    "bad_password" => "Choose another password. It was refused because {failure.public_message()}."
     "bad_name" => "A name can't be empty or very long, or have a slash or an invisible character."
     "taken" => "Someone has already signed up with that name."
     "too_many" => "There have been too many tries. Wait a little, and try again."
