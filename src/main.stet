@@ -51,17 +51,19 @@ fn sign_in(request: http.SignInRequest) -> auth.SignIn<Text> {
   members.identify_caller(request, database.members())
 }
 
-const store_options = saved_state.Options {
-  members: members.Options { token_transport: :cookie },
-  files: attachments.Options { max_bytes_per_owner: 10 << 30 },
-}
-
 // HOSTS lists the names that the server answers to, and DATA is the folder for its data.
-pub fn main() {
+pub fn main() { serve(photo_quota: 10 << 30) }
+
+// `photo_quota` is the bytes of photos that each supervisor may keep.
+pub fn serve(photo_quota: Size) {
   system.private_file_modes()  // so that this machine's other users can't read what it saves
   host = settings.host("HOST") else "127.0.0.1"
   port = settings.port("PORT") else 8080
   http_config = http.Config { max_body: 65_536, logged_params: ["production", "scene"] }
+  store_options = saved_state.Options {
+    members: members.Options { token_transport: :cookie },
+    files: attachments.Options { max_bytes_per_owner: photo_quota },
+  }
 
   // Check the settings first, since opening the data may upgrade it, and that can't be undone.
   http_config.validate(host)

@@ -1,5 +1,6 @@
-import server/scenarios { becomes_true, count_files_containing, power_loss, start }
-import ./helpers { add_crew, between, jpeg, send_photo, sign_up, submit, with_server }
+import server/scenarios { TestClient, becomes_true, count_files_containing, power_loss, start }
+import ./helpers { add_crew, between, jpeg, refusal_in, send_photo, sign_up, submit, with_server }
+import ./main
 
 test "a photo is known by its first bytes" {
   expect media_type_of(jpeg("plan")) == "image/jpeg"
@@ -53,5 +54,32 @@ test "whatever fails, a scene has its old photo or all of its new one" with scen
     reply = simulate(() => send_photo(ann, scene, jpeg("new")))
     kept = ann.get("{scene}/photo").bytes()
     expect kept == jpeg("new") or (kept == jpeg("old") and reply.end is not :status(303))
+  })
+}
+
+fn serve_with_small_quota() -> u8 {
+  main.serve(photo_quota: 200) catch _ { return 1 }
+  0
+}
+
+fn new_scene(supervisor: TestClient) -> Text {
+  submit(supervisor, "{submit(supervisor, "/productions", "title=Rope")}/scenes", "title=Cafe")
+}
+
+test "a supervisor whose photos fill their quota is told so, and can make room" with scenarios {
+  scenarios.run(serve_with_small_quota, () => {
+    (ann, bo) = (sign_up("ann"), sign_up("bo"))
+    (first, second, third, bos) = (new_scene(ann), new_scene(ann), new_scene(ann), new_scene(bo))
+    half = jpeg("x".repeat(97))
+    for scene in [first, second] { expect send_photo(ann, scene, half).status() == 303 }
+    expect refusal_in(send_photo(ann, third, jpeg("")))
+      == "You have no room for that photo. Remove another first."
+    expect ann.get("{third}/photo").status() == 404
+
+    // The quota is hers alone, and a photo that's replaced or removed no longer counts.
+    expect send_photo(bo, bos, half).status() == 303
+    expect send_photo(ann, first, jpeg("y".repeat(97))).status() == 303
+    _ = submit(ann, "{second}/photo/delete")
+    expect send_photo(ann, third, half).status() == 303
   })
 }
