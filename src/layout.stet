@@ -89,6 +89,8 @@ fn explanation(failure: error.Error) -> Text {
     "bad_name" => "A name can't be empty or very long, or have a slash or an invisible character."
     "taken" => "Someone has already signed up with that name."
     "too_many" => "There have been too many tries. Wait a little, and try again."
+    "over_quota" => "You have no room for that photo. Remove another first."
+    code if code == failure.public_message() => error.new(failure.status).public_message()
     else => failure.public_message()
   }
 }
