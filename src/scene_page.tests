@@ -54,7 +54,7 @@ test "a stream ends when its scene is deleted, or its viewer is taken off the cr
 
     _ = submit(ann, each(removal, "{scene}/delete"))
     expect events.wait_for_close(2s) is not none
-    expect bo.stream("{scene}/changes").response.status() == 403
+    expect bo.stream("{scene}/changes").response.status() == 404
   })
 }
 
