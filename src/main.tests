@@ -2,10 +2,10 @@
 import server/access_test { Customer }
 import server/request_search
 import server/scenarios
-import server/scenarios { TestClient, anonymous }
+import server/scenarios { TestClient, anonymous, served_routes }
 import server/two_worlds
 import ./helpers {
-  add_crew, jpeg, log_in, send_photo, shot_address, sign_up, status_of, submit, two_hander,
+  add_crew, between, jpeg, log_in, send_photo, shot_address, sign_up, status_of, submit, two_hander,
   with_server,
 }
 
@@ -52,6 +52,39 @@ test "each route keeps productions apart" with scenarios {
     :shared("GET /live.js"),
     :shared_input("POST /productions/:production/crew", "name"),  // Anyone may be asked to join.
   ])
+}
+
+// privacy.stet proves this of the functions that it lists. This asks the routes themselves.
+test "every route under a production gives an outsider the 404 of one that doesn't exist"
+    with scenarios {
+  with_server(() => {
+    (ann, bo, _) = (sign_up("ann"), sign_up("bo"), sign_up("cy"))
+    film = submit(ann, "/productions", "title=Rope")
+    _ = submit(ann, add_crew(ann, film, "bo"))
+    shot = fill_scene(ann, film, "ann")
+    removal = add_crew(ann, film, "cy")
+    missing = bo.get("/productions/none")
+    expect missing.status() == 404
+
+    routes = served_routes().filter(((_, pattern)) => pattern.contains(":production"))
+    expect routes.size >= 20
+    for (method, pattern) in routes {
+      path = pattern
+        .replace(":production", between(shot, "/productions/", "/"))
+        .replace(":scene", between(shot, "/scenes/", "/"))
+        .replace(":shot", between(shot, "/shots/", "/"))
+        .replace(":member", between(removal, "/crew/", "/"))
+      reply = if method == "GET" {
+        bo.get(path)
+      } else if path.strip_suffix("/photo") is some(scene) {
+        send_photo(bo, scene, jpeg("mine"))
+      } else {
+        bo.call(method, path, "title=Mine&name=Rick&label=A&x=1&y=1&from=Rick&to=Ilsa", :form)
+      }
+
+      expect (pattern, reply.status(), reply.body) == (pattern, 404, missing.body)
+    }
+  })
 }
 
 // This fails if a generated request breaks a rule in state.stet, causes a panic or gets a 500.
