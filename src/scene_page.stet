@@ -1,5 +1,4 @@
 // A scene's page, which the whole crew can see. The supervisor's has forms too.
-import error
 import markup
 import server/http { Anyone, Request, Response, SignedIn }
 import server/updates
@@ -76,9 +75,7 @@ fn watch(
   scene: Str,
 ) {
   updates.notify_on_change(request, caller.id, edit out, () => {
-    revision(database.state(), caller, production, scene) catch error.Error { status: 404, .. } {
-      return none
-    }
+    some(revision(database.state(), caller, production, scene))
   })
 }
 
