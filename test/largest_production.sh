@@ -20,7 +20,7 @@ add_last_scene() {
 expect_each_to_get() {
   readers=
   for i in $(seq "$1"); do
-    { call "$2" | grep -c "$3" || true; } >"count$i" &
+    { call --max-time 300 "$2" | grep -c "$3" || true; } >"count$i" &
     readers="$readers $!"
   done
   wait $readers
@@ -31,10 +31,25 @@ start
 submit "$URL/join" -d 'name=ann&password=a+long+password' >/dev/null
 clean=$(submit "$URL/productions" -d title=Clean)
 add_full_scene "$clean" 1
+flagged=$(submit "$URL/productions" -d title=Flagged)
+add_full_scene "$flagged" -1
 stop
 DATA=$PWD/data stet run "$tools/fill_productions.stet"
 start
 
-add_last_scene "$clean"
+# Whatever reads a whole production gets to its end, whether it has nothing to send or the most.
+for film in "$clean" "$flagged"; do
+  add_last_scene "$film"
+  expect_each_to_get 16 "$film" Finale 1
+done
 expect_each_to_get 128 "$clean/flags.csv" Finale 1
+expect_each_to_get 2 "$flagged/flags.csv" ',' $((1 + 999 * 499 + 1))
+
+# If access is lost partway, the download stops, and doesn't pass for a whole sheet.
+{ call "$flagged/flags.csv" 2>/dev/null && echo 0 >exit.txt || echo $? >exit.txt; } | {
+  head -c 1000 >/dev/null
+  submit "$flagged/delete" -d '' >/dev/null
+  expect "the last scene's flags" "$(grep -c Finale || true)" 0
+}
+expect "curl's code for a partial download" "$(cat exit.txt)" 18
 stop
