@@ -15,7 +15,12 @@ import ./state { database, Scene, State }
 pub fn add_routes(edit router: http.Router<Text>) {
   router.read("GET /productions/:production/scenes/:scene/flags", show_flags)
   router.read("GET /productions/:production/scenes/:scene/flags.csv", export_scene)
-  router.stream("GET /productions/:production/flags.csv", export_production)
+
+  // A stream's CPU time counts from when it last sent something, and a production with no flags has
+  // to be read to its end with nothing to send. Other requests get their turns meanwhile.
+  router.with(http.Options { cpu: 10s }, group => {
+    group.stream("GET /productions/:production/flags.csv", export_production)
+  })
 }
 
 fn show_flags(caller: SignedIn<Text>, request: Request, production: Str, scene: Str) -> Response {
