@@ -98,6 +98,19 @@ test("a late reply doesn't undo a newer one", async (t) => {
   assert(shows(tab, "Newer"));
 });
 
+test("the page keeps moving when edits come faster than its replies", async (t) => {
+  const { tab, rename } = await openScene(t);
+  tab.holdsReplies = true;
+  for (const [i, title] of ["First", "Second"].entries()) {
+    await rename(title);
+    await until("its reply is held", () => tab.heldReplies.length > i);
+  }
+
+  tab.heldReplies[0]();
+  await setImmediate();
+  assert(shows(tab, "First"));
+});
+
 test("the page warns while the server is down, and catches up afterward", async (t) => {
   const { tab, rename } = await openScene(t);
   await kill();
