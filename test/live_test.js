@@ -111,6 +111,25 @@ test("the page keeps moving when edits come faster than its replies", async (t) 
   assert(shows(tab, "First"));
 });
 
+test("in whatever order replies arrive, the page shows the newest of them so far", async (t) => {
+  for (const order of ["012", "021", "102", "120", "201", "210"]) {
+    const { tab, rename } = await openScene(t);
+    tab.holdsReplies = true;
+    for (const i of [0, 1, 2]) {
+      await rename(`Draft ${i}`);
+      await until("its reply is held", () => tab.heldReplies.length > i);
+    }
+
+    let newest = 0;
+    for (const i of [...order].map(Number)) {
+      tab.heldReplies[i]();
+      await setImmediate();
+      newest = Math.max(newest, i);
+      assert(shows(tab, `Draft ${newest}`) && !warns(tab), `after reply ${i} of ${order}`);
+    }
+  }
+});
+
 test("the page warns while the server is down, and catches up afterward", async (t) => {
   const { tab, rename } = await openScene(t);
   await kill();
