@@ -10,6 +10,7 @@ const live = document.getElementById("live");
 const warning = document.getElementById("not-live");
 let events, timer, shownHtml;
 let latestFetch = 0;
+let latestFinished = 0;
 
 function disconnect() {
   events?.close();
@@ -43,7 +44,8 @@ function retry() {
 async function refresh() {
   const thisFetch = ++latestFetch;
   const html = await fetchLivePart().catch(() => undefined);
-  if (thisFetch !== latestFetch) return; // Replies can arrive out of order.
+  if (thisFetch < latestFinished) return; // Replies can arrive out of order.
+  latestFinished = thisFetch;
   if (html === undefined) return retry();
 
   warning.hidden = true;
