@@ -152,6 +152,16 @@ test("a hidden tab holds no connection, and catches up when it's shown", async (
   await until("the page catches up", () => shows(tab, "Missed") && !warns(tab));
 });
 
+test("a glance at a tab that has missed edits warns, if the network is silent", async (t) => {
+  const { tab, rename } = await openScene(t);
+  tab.setHidden(true);
+  await rename("Missed");
+  tab.isSilent = true;
+  tab.setHidden(false);
+  tab.passTime(3_000);
+  assert(warns(tab));
+});
+
 test("a stream that has silently died is replaced within a minute", async (t) => {
   const { tab, rename } = await openScene(t);
   tab.silenceStreams();
