@@ -162,6 +162,28 @@ test("a glance at a tab that has missed edits warns, if the network is silent", 
   assert(warns(tab));
 });
 
+test("however a tab is woken, it soon shows the latest edit or else a warning", async (t) => {
+  for (const isSilent of [true, false]) {
+    for (const hiddenMs of [0, 30_000, 3_600_000]) {
+      for (const glancesMs of [[3_000], [1_000, 1_000, 1_000], [59_000, 59_000]]) {
+        const { tab, rename } = await openScene(t);
+        tab.isSilent = isSilent;
+        for (const [i, ms] of glancesMs.entries()) {
+          tab.setHidden(true);
+          await rename(`Draft ${i}`);
+          tab.passTime(hiddenMs);
+          tab.setHidden(false);
+          if (!isSilent) await until("the page catches up", () => shows(tab, `Draft ${i}`));
+          tab.passTime(ms);
+        }
+
+        assert.equal(warns(tab), isSilent, `hidden for ${hiddenMs}, shown for ${glancesMs}`);
+        tab.close();
+      }
+    }
+  }
+});
+
 test("a stream that has silently died is replaced within a minute", async (t) => {
   const { tab, rename } = await openScene(t);
   tab.silenceStreams();
