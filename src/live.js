@@ -5,6 +5,7 @@
 const RETRY_MS = 3_000;
 const RENEW_MS = 60_000; // A network can drop a connection without saying so.
 const FETCH_MS = 20_000;
+const CATCH_UP_MS = 2_000;
 
 const live = document.getElementById("live");
 const warning = document.getElementById("not-live");
@@ -35,6 +36,15 @@ function renew() {
   refresh();
 }
 
+// A tab hears of no edits while it's hidden, so once it's shown it has to catch up or say so.
+function warnUnlessCaughtUp() {
+  if (document.hidden) return;
+  const latestOldFetch = latestFetch;
+  setTimeout(() => {
+    if (latestFinished <= latestOldFetch) warning.hidden = false;
+  }, CATCH_UP_MS);
+}
+
 function retry() {
   warning.hidden = false;
   disconnect();
@@ -61,4 +71,5 @@ async function fetchLivePart() {
 }
 
 document.addEventListener("visibilitychange", connect);
+document.addEventListener("visibilitychange", warnUnlessCaughtUp);
 connect();
