@@ -10,6 +10,18 @@
   of the two. For an eyeline to a door or a car, give that a mark.
 - **Who are "other people on set"?** Here scenes belong to a production. Whoever starts one is its
   supervisor, and adds other accounts to its crew.
+- **Will strangers be able to reach it?** Here anyone may sign up, and the limits are for each
+  account. So a stranger can fill the server's memory or disk, or bury someone's list under thousands
+  of productions by adding them to each crew. If so, sign-up and joining a crew should be by
+  invitation.
+- **Should a scene with no axis be in the sheet?** Here it has no rows, so in the continuity report
+  it looks like a clean one. It could have a row that says "not judged".
+- **What if a shot's form is out of date?** Here saving it replaces the whole shot, which undoes any
+  correction made on another device since it was opened. It could be refused instead.
+- **Are names that look alike one character?** Here "Mary Ann" with two spaces, or O’Hara with a
+  curly apostrophe, gets a second mark, and the axis stays on the first. They could be merged.
+- **May the crew learn where a photo was taken?** Here that record stays in the file. It could be
+  stripped, at the cost of not keeping the original.
 
 ## Rules that must always hold
 1. A cut is flagged exactly when the camera jumps from one side of the axis to the other. A neutral
@@ -17,11 +29,13 @@
 2. A camera's side is exact. One on the axis is neutral, and one a centimetre off it isn't.
 3. The flags that I see or export are for the axis and the shots as they are now.
 4. Only I, the supervisor, can change my production, and only my crew and I can see it.
-5. An edit that I was told is saved isn't lost, to a crash or to another edit at the same time.
+5. An edit that I was told is saved isn't lost to a crash, or to an edit of something else at the
+   same time.
 6. A scene page that's open on set catches up with every edit.
 
 ## Other rules that a user would notice
 - Anyone may sign up with any free name, and nothing checks one that looks like an email address.
+  A password has at least 8 characters, and can't be a common one or the name itself.
   There's no password reset, and an account can't be deleted.
 - The supervisor adds someone to the crew by their login name, without asking them, and they may
   leave. The crew can see and download everything. To anyone else, a production is not found.
@@ -34,10 +48,13 @@
 - The axis's two marks can't be removed, or put on the same spot.
 - Placing a mark for a name that has one moves it. Case and surrounding spaces are ignored.
 - Shots may share a label. Cut 1 goes from the first shot to the second.
-- If one shot or mark is edited twice at once, the later save wins.
+- If one shot, mark, axis, title or photo is edited twice at once, the later save wins.
+- A script may repeat a form under one `idempotency-key`, and the edit is made once. But a repeated
+  photo is attached again, in place of any newer one.
 - Scenes are listed and exported in the order that they were added. A production's sheet has each
   scene as it was when the download reached it.
-- Only a scene's own page updates by itself. It shows a warning while it can't.
+- Only a scene's own page updates by itself. It shows a warning while it can't, which on a silent
+  network takes up to 80 seconds, or two seconds when its tab is shown again.
 - A scene has one photo, a JPEG, PNG or WebP of up to 25 MB. It's kept as sent, with any record of
   where it was taken.
 - In a sheet, a ' goes before text that a spreadsheet would run or turn into a number.

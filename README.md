@@ -55,8 +55,9 @@ Edits:
 - The supervisor's edit is made to the diagram as it's stored, and its result is what's stored next.
   The scene keeps its title and photo, and no other scene changes.
 
-These start once a form has been read, and stop before the disk. Which spellings count as one name,
-and that a scene is full at 200 marks or 500 shots, are only tested.
+These start once a form has been read, and stop before the disk. That each route asks for the right
+edit, which reason a refusal gives, which spellings count as one name, and that a scene is full at
+200 marks or 500 shots, are only tested. So are changes to titles and photos.
 
 Who may do what:
 - No route lets anyone but the supervisor change a production, its scenes or its crew, except that a
@@ -66,11 +67,11 @@ Who may do what:
   those checks. That doesn't follow a row once it's open.
 - Someone's list of productions has just those that they supervise or are crew on.
 - An outsider who asks for any of a production's pages, sheets, photos or live updates gets the same
-  refusal as if it didn't exist. No page, sheet or photo of a scene depends on another production.
+  404 as if it didn't exist. No page, sheet or photo of a scene depends on another production.
 
 These trust the library's login and store, and say nothing of how long a reply takes. The last covers
 the routes that src/privacy.stet lists, up to the point where a streamed reply starts, and trusts
-each handler to pass on the real caller.
+each handler to pass on the real caller and the refusal.
 
 ## What's only tested
 - That each form and link does what its label says, and that the tables, pictures and sheets show
@@ -78,15 +79,16 @@ each handler to pass on the real caller.
   model, and each picture is read back against its own grid and its legend.
 - That a saved edit or photo survives crashes, disk faults and other edits at the same time.
 - That an outsider learns nothing from any other reply, such as their own production's page or a
-  refused form.
+  refused form, and that every route under a production gives them the same 404.
 - That an open page catches up: the server tells it of each edit, and it loads src/live.js.
   test/live.sh runs that script against the built server, through late replies, a restart, a hidden
   tab and a silent network. It needs Node, and is skipped where there's none.
-- The largest scene and photo, on the built program.
+- The largest scene, photo and production, on the built program, and that a production's sheet breaks
+  off if access is lost during the download.
 
-The limits on productions, scenes and crew are checked at run time, and tested. The 10 GB limit on
-photos is left to the library, and isn't tested. No test runs a real browser: live.js runs in a small
-stand-in for one, and of src/style.css only the diagram's colours are checked.
+The limits on productions, scenes and crew are checked at run time, and tested. The quota on photos
+is left to the library, and tested with a smaller one than 10 GB. No test runs a real browser: live.js
+runs in a small stand-in for one, and of src/style.css only the diagram's colours are checked.
 
 ## Where things are
 src/axis.stet and src/diagram.stet have the rules of screen direction. src/state.stet has the stored
