@@ -1,8 +1,10 @@
 // Fills each production in the folder that DATA names with copies of its first scene, and leaves
 // room for one more. Entering the largest production through its forms would take 700,000 requests.
 import error
+import server/private_rows { Private }
 import server/rules
 import server/saved_state
+import /src/access
 import /src/state { database }
 
 fn main() {
@@ -14,7 +16,8 @@ fn main() {
       for _ in keys.size..state.max_scenes - 1 {
         database.change(rules.no_caller(), (stored, tx) => {
           tx.act_for(operator, error.found(stored.productions.get(id)).supervisor)
-          stored.scenes.insert((id, tx.new_id()), error.found(stored.scenes.get(keys[0])))
+          first = access.supervisor_for(stored, tx, id).scene(stored, keys[0].1)
+          stored.scenes.insert((id, tx.new_id()), Private(id, first))
         })
       }
     }
