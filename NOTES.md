@@ -1,27 +1,12 @@
 # Notes
 
 ## Open questions about the spec
-- **Where does a moving camera stand?** The spec gives a shot one position, but lets it move. Here a
-  shot has a start and may have an end, and a cut is judged from where the outgoing shot ends to
-  where the incoming one starts. So a move across the axis excuses a cut to the new side, but a cut
-  straight back to the old side is flagged, and a move after a cut doesn't excuse that cut.
-- **Is the axis tied to the characters?** The spec calls it the axis "between them". Here it is the
-  endless line through two characters' marks. It's redrawn by choosing two others, or by moving one
-  of the two. For an eyeline to a door or a car, give that a mark.
-- **Who are "other people on set"?** Here scenes belong to a production. Whoever starts one is its
-  supervisor, and adds other accounts to its crew.
-- **Will strangers be able to reach it?** Here anyone may sign up, and the limits are for each
-  account. So a stranger can fill the server's memory or disk, or bury someone's list under thousands
-  of productions by adding them to each crew. If so, sign-up and joining a crew should be by
-  invitation.
 - **Should a scene with no axis be in the sheet?** Here it has no rows, so in the continuity report
   it looks like a clean one. It could have a row that says "not judged".
 - **What if a shot's form is out of date?** Here saving it replaces the whole shot, which undoes any
   correction made on another device since it was opened. It could be refused instead.
 - **Are names that look alike one character?** Here "Mary Ann" with two spaces, or O’Hara with a
   curly apostrophe, gets a second mark, and the axis stays on the first. They could be merged.
-- **May the crew learn where a photo was taken?** Here that record stays in the file. It could be
-  stripped, at the cost of not keeping the original.
 
 ## Rules that must always hold
 1. A cut is flagged exactly when the camera jumps from one side of the axis to the other. A neutral
@@ -37,12 +22,18 @@
 - Anyone may sign up with any free name, and nothing checks one that looks like an email address.
   A password has at least 8 characters, and can't be a common one or the name itself.
   There's no password reset, and an account can't be deleted.
-- The supervisor adds someone to the crew by their login name, without asking them, and they may
-  leave. The crew can see and download everything. To anyone else, a production is not found.
-- A production's supervisor never changes. Deleting a production or a scene is for good.
+- The crew are accounts that the supervisor adds, by their login names and without asking them. They
+  can see and download everything, and may leave. To anyone else, a production is not found.
+- Whoever starts a production is its supervisor, and that never changes. Deleting a production or a
+  scene is for good.
 - x runs to the right and y up the page, in whole centimetres from -1,000,000 to 1,000,000. Left and
   right are as seen from the axis's first character, facing its second.
+- A cut is judged from where the outgoing camera ends to where the incoming one starts. So a move
+  across the axis excuses a cut to the new side, but a cut straight back to the old side is flagged,
+  and a move after a cut doesn't excuse that cut.
 - A moving shot counts as neutral at a cut only if its camera is on the axis at that cut.
+- The axis is the endless line through two marks, and moves with them. For an eyeline to a door or a
+  car, give that a mark.
 - A scene has one axis, for all of its shots. Until it's drawn, no cut is judged: the pages say so,
   and the sheets have no rows for that scene.
 - The axis's two marks can't be removed, or put on the same spot.

@@ -12,7 +12,11 @@ let your crew watch the scene's page update, and download the flags as CSV for t
 
 Open http://127.0.0.1:8080, sign up, and start a production. The data is kept in the folder that
 `DATA` names, or in data/. `PORT` and `HOST` say where it listens. To reach it by a name, list that
-in `HOSTS`. Outside a trusted network, put it behind an https proxy and set `STET_BEHIND_PROXY=https`.
+in `HOSTS`. Outside a trusted network, put it behind an https proxy that lets in only your own
+people, and set `STET_BEHIND_PROXY=https`.
+
+**Only the production's own people should be able to reach the service.** Anyone who can reach it can
+sign up, add anyone to a crew and fill its disk.
 
 Every page is plain HTML with forms, so a script can use it too:
 
