@@ -79,6 +79,11 @@ pub fn Tab.press(
   expect @reply.status() == 200
 }
 
+// What the field that has this label starts with.
+pub fn Tab.value(self, label: Str) -> Text {
+  value_of(only(@page().all("label").filter(each => each.text() == label)).one("input"), none)
+}
+
 fn name_of(control: Element) -> Text {
   expect not control.has("disabled")
   control.get("name") else panic("a field has no name")

@@ -47,6 +47,24 @@ pub fn two_hander(supervisor: TestClient, production: Str, title: Str = "Cafe") 
   scene
 }
 
+// Adds a scene with Rick at (0, 0) and `other` at (200, 0), and shots 1A and 1B on either side of
+// them. If it has an axis, that runs from Rick to `other`, so the cut is flagged.
+pub fn crossed_scene(
+  supervisor: TestClient,
+  production: Str,
+  title: Str = "Cafe",
+  other: Str = "Ilsa",
+  has_axis: Bool = true,
+) -> Text {
+  scene = submit(supervisor, "{production}/scenes", "title={title}")
+  _ = submit(supervisor, "{scene}/marks", "name=Rick&x=0&y=0")
+  _ = submit(supervisor, "{scene}/marks", "name={other.percent_encode()}&x=200&y=0")
+  if has_axis { _ = submit(supervisor, "{scene}/axis", "from=Rick&to={other.percent_encode()}") }
+  _ = submit(supervisor, "{scene}/shots", "label=1A&x=50&y=-100")
+  _ = submit(supervisor, "{scene}/shots", "label=1B&x=150&y=100")
+  scene
+}
+
 // The page that edits the first shot with this label.
 pub fn shot_address(supervisor: TestClient, scene: Str, label: Str) -> Text {
   between(between(supervisor.get(scene).body, "</td><td>{label}</td>", "</tr>"), "href='", "'")
