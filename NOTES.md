@@ -3,8 +3,6 @@
 ## Open questions about the spec
 - **Should a scene with no axis be in the sheet?** Here it has no rows, so in the continuity report
   it looks like a clean one. It could have a row that says "not judged".
-- **What if a shot's form is out of date?** Here saving it replaces the whole shot, which undoes any
-  correction made on another device since it was opened. It could be refused instead.
 - **Are names that look alike one character?** Here "Mary Ann" with two spaces, or O’Hara with a
   curly apostrophe, gets a second mark, and the axis stays on the first. They could be merged.
 
@@ -14,8 +12,8 @@
 2. A camera's side is exact. One on the axis is neutral, and one a centimetre off it isn't.
 3. The flags that I see or export are for the axis and the shots as they are now.
 4. Only I, the supervisor, can change my production, and only my crew and I can see it.
-5. An edit that I was told is saved isn't lost to a crash, or to an edit of something else at the
-   same time.
+5. An edit that I was told is saved isn't lost to a crash, or to another edit, unless I replace it
+   on purpose.
 6. A scene page that's open on set catches up with every edit.
 
 ## Other rules that a user would notice
@@ -39,7 +37,12 @@
 - The axis's two marks can't be removed, or put on the same spot.
 - Placing a mark for a name that has one moves it. Case and surrounding spaces are ignored.
 - Shots may share a label. Cut 1 goes from the first shot to the second.
-- If one shot, mark, axis, title or photo is edited twice at once, the later save wins.
+- A shot's form is refused with 409, and changes nothing, if the shot's label, camera or move differs
+  from when the form was opened. The reply says so, and has a form for the shot as it now is.
+- But a form that asks for the label, camera and move that the shot now has is accepted, along with
+  any order that it gives. No other edit puts a form out of date, not even one to the order.
+- The later save wins for a mark, the axis, a title or a photo, for removing a shot, and for a script
+  that sends a shot without the form's hidden field, `seen`.
 - A script may repeat a form under one `idempotency-key`, and the edit is made once. But a repeated
   photo is attached again, in place of any newer one.
 - Scenes are listed and exported in the order that they were added. A production's sheet has each

@@ -54,8 +54,9 @@ Edits:
   character named to the second, or the shot is at its place in the order or gone. The other marks
   stay put, and the other shots keep their labels, their cameras and their order.
 - An edit is refused just when it names a mark or shot that isn't there, asks for a place outside
-  the order, adds to a full scene, or would leave the axis without two marks at different places.
-  It then changes nothing.
+  the order, adds to a full scene, would leave the axis without two marks at different places, or
+  would change a shot that's no longer as its form showed it. It then changes nothing.
+- An edit that says how it saw a shot loses no shot, or version of one, but the one that it saw.
 - The supervisor's edit is made to the diagram as it's stored, and its result is what's stored next.
   The scene keeps its title and photo, and no other scene changes.
 
@@ -81,6 +82,8 @@ each handler to pass on the real caller and the refusal.
 - That each form and link does what its label says, and that the tables, pictures and sheets show
   the scene and its flags. Random edits are entered through the forms and compared with a plain
   model, and each picture is read back against its own grid and its legend.
+- That a shot's form says how it saw the shot, and that its refusal shows the shot as it now is. Old
+  forms are saved among random edits, scripts and crashes, and several at once.
 - That a saved edit or photo survives crashes, disk faults and other edits at the same time.
 - That an outsider learns nothing from any other reply, such as their own production's page or a
   refused form, and that every route under a production gives them the same 404.

@@ -36,6 +36,7 @@ pub type Refusal =
   | axis_has_no_length
   | mark_is_on_axis
   | no_such_shot
+  | shot_has_changed
   | too_many_shots
   | bad_position
 
@@ -153,10 +154,14 @@ pub fn Diagram.add_shot(edit self, shot: Shot, position: Int?) {
 }
 
 // Replaces the shot that has the same id, and moves it to `position` if one is given.
-pub fn Diagram.replace_shot(edit self, shot: Shot, position: Int?) {
+// `seen` is the shot as its editor saw it, or none if they mean to replace whatever is there.
+pub fn Diagram.replace_shot(edit self, shot: Shot, position: Int?, seen: Shot?) {
   spec found = (old @shots).find_where(each => each.id == shot.id)
+  spec is_out_of_date =
+    found is some(at) and seen is some(was) and (old @shots)[at] != was and (old @shots)[at] != shot
 
-  claim succeeds == (found is not none and 1 <= (position else 1) <= old @shots.size)
+  claim succeeds
+    == (found is not none and not is_out_of_date and 1 <= (position else 1) <= old @shots.size)
   claim if fails { identical(self, old self) }
   claim if succeeds and found is some(from) {
     to = (position else (from + 1)) - 1
@@ -165,7 +170,16 @@ pub fn Diagram.replace_shot(edit self, shot: Shot, position: Int?) {
 
   claim @differs_only_in_shots(old self)
 
+  // The harm: no shot is lost but one that the editor saw.
+  claim if seen is some(was) {
+    every each in old @shots { each == was or @shots.has(each) }
+  }
+
   index = @index_of(shot.id)
+  if seen is some(was) and @shots[index] != was and @shots[index] != shot {
+    fail Refusal.shot_has_changed
+  }
+
   number = position else (index + 1)
   if not (1 <= number <= @shots.size) { fail Refusal.bad_position }
   _ = @shots.remove(index)

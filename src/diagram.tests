@@ -97,11 +97,11 @@ test "a shot can go anywhere in the shooting order, and nowhere outside it" {
   expect diagram.add_shot(shot("C", 0, 0), each(0, 4, Int.min_value())) fails :bad_position
   diagram.add_shot(shot("C", 0, 0), 1)
   expect order(diagram) == "CAB"
-  diagram.replace_shot(shot("C", 0, 0), 3)
-  diagram.replace_shot(shot("B", 5, 5), none)
+  diagram.replace_shot(shot("C", 0, 0), 3, none)
+  diagram.replace_shot(shot("B", 5, 5), none, none)
   expect order(diagram) == "ABC" and diagram.shots[1] == shot("B", 5, 5)
-  expect diagram.replace_shot(shot("A", 0, 0), each(0, 4)) fails :bad_position
-  expect diagram.replace_shot(shot("D", 0, 0), none) fails :no_such_shot
+  expect diagram.replace_shot(shot("A", 0, 0), each(0, 4), none) fails :bad_position
+  expect diagram.replace_shot(shot("D", 0, 0), none, none) fails :no_such_shot
   expect diagram.remove_shot("D") fails :no_such_shot
 }
 

@@ -59,7 +59,10 @@ pub fn crossed_scene(
   scene = submit(supervisor, "{production}/scenes", "title={title}")
   _ = submit(supervisor, "{scene}/marks", "name=Rick&x=0&y=0")
   _ = submit(supervisor, "{scene}/marks", "name={other.percent_encode()}&x=200&y=0")
-  if has_axis { _ = submit(supervisor, "{scene}/axis", "from=Rick&to={other.percent_encode()}") }
+  if has_axis {
+    _ = submit(supervisor, "{scene}/axis", "from=Rick&to={other.percent_encode()}")
+  }
+
   _ = submit(supervisor, "{scene}/shots", "label=1A&x=50&y=-100")
   _ = submit(supervisor, "{scene}/shots", "label=1B&x=150&y=100")
   scene

@@ -12,8 +12,8 @@ pub fn add_routes(edit router: http.Router<Text>) {
 }
 
 // A page for someone who has logged in.
-pub fn member_page(title: Str, body: Html) -> Response {
-  page.html(200, document(title, """
+pub fn member_page(title: Str, body: Html, status: u16 = 200) -> Response {
+  page.html(status, document(title, """
     <nav><a href="/">Productions</a>{button("/logout", "Log out")}</nav>
     <main>{body}</main>
     """))

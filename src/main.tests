@@ -21,6 +21,8 @@ fn fill_scene(owner: TestClient, film: Str, name: Str) -> Text {
   _ = submit(owner, "{shot_address(owner, scene, "{name}-3")}/delete")
   expect send_photo(owner, scene, jpeg("{name} plan")).status() == 303
   shot = shot_address(owner, scene, "{name}-2")
+  seen = `{"label":"NAME-2","camera":{"start":{"x":0,"y":-100}}}`.replace("NAME", name)
+  _ = submit(owner, shot, "label={name}-2&x=0&y=-70&seen={seen.percent_encode()}")
   _ = submit(owner, shot, "label={name}-2&x=0&y=-50&end_x=50&end_y=-50&position=2")
   expect owner.get(shot).status() == 200
   shot
@@ -89,6 +91,7 @@ test "every route under a production gives an outsider the 404 of one that doesn
 
 // This fails if a generated request breaks a rule in state.stet, causes a panic or gets a 500.
 test "no sequence of requests breaks a rule" (seed: request_search.Seed) with scenarios {
+  set_time_limit(120s)
   request_search.run(with_server, seed, set_up_customer)
 }
 

@@ -2,7 +2,7 @@
 import tasks
 import server/scenarios { TestClient, kill, start }
 import ./browser { Tab }
-import ./helpers { crossed_scene, shot_address, sign_up, submit, with_server }
+import ./helpers { add_crew, crossed_scene, shot_address, sign_up, status_of, submit, with_server }
 
 fn new_cafe(supervisor: TestClient) -> Text {
   crossed_scene(supervisor, submit(supervisor, "/productions", "title=Rope"))
@@ -21,6 +21,7 @@ test "an old form can't undo a correction, and its refusal has the shot to edit"
     ann = sign_up("ann")
     scene = new_cafe(ann)
     var laptop = open_form(ann, scene, "1B"), tablet = open_form(ann, scene, "1B")
+    expect tablet.page().one("main").all("form")[0].get("autocomplete") == "off"
     laptop.press("Save the shot", [("Camera y (cm)", "-100")])
     expect laptop.reply.contains("No flagged cuts")
 
@@ -75,6 +76,31 @@ test "an old form still removes its shot, and can't bring it back" with scenario
     tablet.press("Remove the shot")
     laptop.try_press("Save the shot")
     expect laptop.reply.status() == 404 and listed_shots(ann, scene) == ["1A | (50, -100)"]
+  })
+}
+
+test "a form whose record of the shot is damaged is refused, and not taken for a script's"
+    with scenarios {
+  with_server(() => {
+    ann = sign_up("ann")
+    scene = new_cafe(ann)
+    expect status_of(ann, shot_address(ann, scene, "1B"), "label=1C&x=0&y=0&seen=%7B") == 400
+    expect listed_shots(ann, scene) == ["1A | (50, -100)", "1B | (150, 100)"]
+  })
+}
+
+test "an old form's refusal shows the shot to nobody but the supervisor" with scenarios {
+  with_server(() => {
+    (ann, bo, cy) = (sign_up("ann"), sign_up("bo"), sign_up("cy"))
+    film = submit(ann, "/productions", "title=Rope")
+    _ = add_crew(ann, film, "bo")
+    tab = open_form(ann, crossed_scene(ann, film), "1B")
+    seen = tab.page().all("input").first_where(input => input.get("name") == "seen")?.get("value")
+    _ = submit(ann, tab.path, "label=Secret&x=0&y=0")
+    form = "label=1C&x=0&y=0&seen={(seen else "").percent_encode()}"
+    replies = [ann, bo, cy].map(client => client.post(tab.path, form, :form))
+    expect replies.map(reply => (reply.status(), reply.contains("Secret")))
+      == [(409, true), (403, false), (404, false)]
   })
 }
 

@@ -89,6 +89,7 @@ fn explain(refusal: Refusal) -> error.Error {
     :axis_has_no_length => error.conflict("The axis needs two marks at different places.")
     :mark_is_on_axis => error.conflict("The axis ends at that mark. Redraw the axis first.")
     :no_such_shot => error.not_found("This scene has no such shot.")
+    :shot_has_changed => error.conflict("This shot has changed.", code: "shot_has_changed")
     :too_many_shots => error.conflict("A scene has room for {diagram.max_shots} shots.")
     :bad_position => error.bad_request("The shooting order has no such position.")
   }

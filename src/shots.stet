@@ -1,5 +1,6 @@
 // Entering a scene's shots, and showing the verdict on each cut between them.
 import error
+import json { Json }
 import markup
 import server/http { Request, Response, SignedIn }
 import server/verbs { Verbs }
@@ -63,10 +64,22 @@ pub fn new_shot_form(scene: Href) -> Html {
   "<h2>Add a shot</h2>{shot_form("{scene}/shots", none, "Add the shot")}"
 }
 
+// A shot as its form showed it. The form sends this back, so that it can't undo a later edit.
+data Seen is Json { label: Name, camera: Camera }
+
 fn shot_form(action: Href, shot: Shot?, verb: Str) -> Html {
   (start, end) = (shot?.camera.start, shot?.camera.moves_to)
+  seen: Html = if shot is some(shown) {
+    value = json.encode(Seen { label: shown.label, camera: shown.camera })
+    "<input type='hidden' name='seen' value='{value}'>"
+  } else {
+    ""
+  }
+
+  // After Back, a browser would otherwise put old typing in a form whose `seen` is new.
+  autocomplete = if shot is none { "on" } else { "off" }
   """
-    <form method="post" action="{action}">
+    <form method="post" action="{action}" autocomplete="{autocomplete}">{seen}
     <label>Shot <input name="label" required size="8" placeholder="12A" value="{shot?.label}"></label>
     {number_input("Camera x (cm)", "x", start?.x, is_required: true)}
     {number_input("Camera y (cm)", "y", start?.y, is_required: true)}
@@ -86,6 +99,12 @@ data ShotForm is http.Form {
   end_x: Centimetres? = none,
   end_y: Centimetres? = none,
   position: Int? = none,
+  seen: Text? = none,  // A Seen, as JSON. A script may leave it out.
+}
+
+fn ShotForm.seen_shot(self, id: Str) -> Shot? {
+  seen = json.try_decode<Seen>(try @seen) else fail error.bad_request("Open the shot's form again.")
+  Shot { id, label: seen.label, camera: seen.camera }
 }
 
 fn ShotForm.shot(self, id: Str) -> Shot {
@@ -135,16 +154,26 @@ pub fn page(
   edit_page(viewer.scene(state, scene), scenes.address(production, scene), shot)
 }
 
-fn edit_page(shown: Scene, address: Href, shot: Str) -> Response {
+// `has_changed` says that this page is the reply to a form that was out of date.
+fn edit_page(shown: Scene, address: Href, shot: Str, has_changed: Bool = false) -> Response {
   found = error.found(shown.diagram.shots.first_where(each => each.id == shot))
+  warning: Html = if not has_changed {
+    ""
+  } else {
+    """
+      <p class="warning" role="alert">This shot has changed since you opened its form, so your edit wasn't saved. Here it is as it now is, for you to edit.</p>
+      """
+  }
+
   body: Html = """
     <p><a href="{address}">{shown.title}</a></p>
     <h1>Shot {found.label}</h1>
+    {warning}
     {shot_form("{address}/shots/{shot}", found, "Save the shot")}
     {layout.button("{address}/shots/{shot}/delete", "Remove the shot")}
     """
 
-  layout.member_page("Shot {found.label}", body)
+  layout.member_page("Shot {found.label}", body, status: if has_changed { 409 } else { 200 })
 }
 
 fn replace_shot(
@@ -155,11 +184,14 @@ fn replace_shot(
   shot: Str,
   form: ShotForm,
 ) -> Response {
-  edited = form.shot(shot)
+  (edited, seen) = (form.shot(shot), form.seen_shot(shot))
   database.write(request, caller, (state, tx) => {
     scenes.change_diagram(edit state, tx, production, scene, drawn => {
-      drawn.replace_shot(edited, form.position)
-    })
+      drawn.replace_shot(edited, form.position, seen)
+    }) catch error.Error { code: "shot_has_changed", .. } {
+      current = access.supervisor_for(state, tx, production).scene(state, scene)
+      edit_page(current, scenes.address(production, scene), shot, has_changed: true)
+    }
   })
 }
 
