@@ -109,3 +109,14 @@ test "a scene has at most 500 shots" {
   var diagram = with_shots(List.filled_by(500, i => shot("{i}", 0, 0)))
   expect diagram.add_shot(shot("A", 0, 0), none) fails :too_many_shots
 }
+
+// Rick and `first` hold the axis, and `second` is the same name spelled another way. No edit makes
+// two such marks, but a scene that was saved when more spellings counted may have them.
+pub fn with_doubled_mark(first: Name, second: Name) -> Diagram {
+  marks = [mark("Rick", 0, 0), mark(first, 200, 0), mark(second, 0, 200)]
+  Diagram {
+    marks: Map.of(marks, each => (unicode.name_key(each.name), each)),
+    axis_ends: AxisEnds { from: "rick", to: unicode.name_key(first) },
+    shots: [shot("1A", 50, -100), shot("1B", 150, 100)],
+  }
+}

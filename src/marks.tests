@@ -1,6 +1,13 @@
-import server/scenarios
+import error
+import system
+import server/members
+import server/rules
+import server/saved_state
+import server/scenarios { send_sigterm, start }
 import ./browser { Tab }
-import ./helpers { sign_up, status_of, submit, two_hander, with_server }
+import ./diagram { with_doubled_mark }
+import ./helpers { crossed_scene, refusal_in, sign_up, status_of, submit, two_hander, with_server }
+import ./main
 
 test "the page shows the marks and the axis as they change" with scenarios {
   with_server(() => {
@@ -68,5 +75,103 @@ test "the forms for marks and the axis do what their labels say" with scenarios 
     tab.press("Remove", in_row: odd)
     tab.press("Place the mark", [("Character", " RICK "), ("x (cm)", "1"), ("y (cm)", "2")])
     expect listed_marks(tab) == ["RICK (1, 2)", "Sam (50, 60)"]
+  })
+}
+
+fn try_placing(edit tab: Tab, name: Str, x: Int, y: Int) {
+  tab.try_press("Place the mark", [("Character", name), ("x (cm)", "{x}"), ("y (cm)", "{y}")])
+}
+
+test "a curly apostrophe moves the mark that has a straight one" with scenarios {
+  with_server(() => {
+    ann = sign_up("ann")
+    scene = crossed_scene(ann, submit(ann, "/productions", "title=Rope"), other: "O'Hara")
+    var tab = browser.open(ann, scene)
+    try_placing(edit tab, "O’Hara", 0, 0)
+    expect refusal_in(tab.reply) == "The axis needs two marks at different places."
+
+    tab = browser.open(ann, scene)
+    try_placing(edit tab, "O’Hara", 0, 200)
+    expect listed_marks(tab) == ["Rick (0, 0)", "O’Hara (0, 200)"]
+    expect says(tab, "The axis runs from Rick to O’Hara.")
+    expect tab.rows(["Side"]) == ["right", "right"] and tab.reply.contains("No flagged cuts")
+
+    // The menus still start at the axis, though a name has been spelled anew.
+    tab.press("Draw the axis")
+    expect says(tab, "The axis runs from Rick to O’Hara.")
+  })
+}
+
+test "any spaces inside a name count as one, but not as none" with scenarios {
+  with_server(() => {
+    ann = sign_up("ann")
+    film = submit(ann, "/productions", "title=Rope")
+    var tab = browser.open(ann, crossed_scene(ann, film, other: "Mary Ann"))
+    try_placing(edit tab, "MaryAnn", 0, 200)
+    expect listed_marks(tab) == ["Rick (0, 0)", "Mary Ann (200, 0)", "MaryAnn (0, 200)"]
+    expect tab.reply.contains(">1 flagged cut<")
+
+    name = each("mary  ann", "mary\u{a0}ann")
+    try_placing(edit tab, name, 0, 200)
+    expect listed_marks(tab).size == 3 and tab.reply.contains("No flagged cuts")
+    expect tab.reply.body.contains("<td>{name}</td><td>(0, 200)</td>")
+  })
+}
+
+// Saves a diagram that has a doubled mark in every scene, while the server is stopped.
+fn double_marks() {
+  opened =
+    database.open(saved_state.Options { members: members.Options { token_transport: :cookie } })
+  operator = opened.operator()
+  with saved_state.Store = take opened {
+    for (production, scene) in database.state().scenes.all().keys() {
+      database.change(rules.no_caller(), (stored, tx) => {
+        tx.act_for(operator, error.found(stored.productions.get(production)).supervisor)
+        _ = scenes.change_diagram(edit stored, tx, production, scene, drawn => {
+          drawn = with_doubled_mark("O’Hara", "O'Hara")
+        })
+      })
+    }
+
+    database.close()
+  }
+}
+
+fn main_that_may_double_marks() -> u8 {
+  if Env.get("DOUBLE") == "yes" {
+    double_marks() catch _ { return 1 }
+  }
+
+  main.main()
+}
+
+test "a saved scene keeps a doubled mark, until one of the two is removed" with scenarios {
+  scenarios.run(main_that_may_double_marks, () => {
+    ann = sign_up("ann")
+    scene = two_hander(ann, submit(ann, "/productions", "title=Rope"))
+    send_sigterm()
+    start(["DOUBLE=yes"])
+
+    var tab = browser.open(ann, scene)
+    expect listed_marks(tab) == ["Rick (0, 0)", "O’Hara (200, 0)", "O'Hara (0, 200)"]
+    expect says(tab, "The axis runs from Rick to O’Hara.") and tab.reply.contains(">1 flagged cut<")
+
+    for (route, form) in [
+      ("marks", "name=O‘Hara&x=5&y=5"),
+      ("marks/delete", "name=O‘Hara"),
+      ("axis", "from=Rick&to=O‘Hara"),
+      ("axis", "from=O‘Hara&to=Rick"),
+    ] {
+      reply = ann.post("{scene}/{route}", form, :form)
+      expect reply.status() == 409
+      expect refusal_in(reply).starts_with("That spelling could mean more than one mark")
+      expect ann.get(scene).body == tab.reply.body
+    }
+
+    tab.press("Remove", in_row: "O'Hara")
+    expect listed_marks(tab) == ["Rick (0, 0)", "O’Hara (200, 0)"]
+    try_placing(edit tab, "O'Hara", 0, 200)
+    expect listed_marks(tab) == ["Rick (0, 0)", "O'Hara (0, 200)"]
+    expect tab.reply.contains("No flagged cuts")
   })
 }
