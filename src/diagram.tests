@@ -110,12 +110,16 @@ test "a scene has at most 500 shots" {
   expect diagram.add_shot(shot("A", 0, 0), none) fails :too_many_shots
 }
 
-// Rick and `first` hold the axis, and `second` is the same name spelled another way. No edit makes
-// two such marks, but a scene that was saved when more spellings counted may have them.
+// A diagram as it was saved when only case and surrounding spaces were ignored in a name. It may
+// have two marks for one character, which no edit makes.
+pub fn as_saved(marks: [Mark]) -> Diagram {
+  Diagram { marks: Map.of(marks, each => (unicode.name_key(each.name), each)) }
+}
+
+// Rick and `first` hold the axis, and `second` is the same name spelled another way.
 pub fn with_doubled_mark(first: Name, second: Name) -> Diagram {
-  marks = [mark("Rick", 0, 0), mark(first, 200, 0), mark(second, 0, 200)]
   Diagram {
-    marks: Map.of(marks, each => (unicode.name_key(each.name), each)),
+    ..as_saved([mark("Rick", 0, 0), mark(first, 200, 0), mark(second, 0, 200)]),
     axis_ends: AxisEnds { from: "rick", to: unicode.name_key(first) },
     shots: [shot("1A", 50, -100), shot("1B", 150, 100)],
   }
