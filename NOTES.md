@@ -3,8 +3,6 @@
 ## Open questions about the spec
 - **Should a scene with no axis be in the sheet?** Here it has no rows, so in the continuity report
   it looks like a clean one. It could have a row that says "not judged".
-- **Are names that look alike one character?** Here "Mary Ann" with two spaces, or O’Hara with a
-  curly apostrophe, gets a second mark, and the axis stays on the first. They could be merged.
 
 ## Rules that must always hold
 1. A cut is flagged exactly when the camera jumps from one side of the axis to the other. A neutral
@@ -35,7 +33,11 @@
 - A scene has one axis, for all of its shots. Until it's drawn, no cut is judged: the pages say so,
   and the sheets have no rows for that scene.
 - The axis's two marks can't be removed, or put on the same spot.
-- Placing a mark for a name that has one moves it. Case and surrounding spaces are ignored.
+- Placing a mark for a name that has one moves it, and it shows the spelling last placed. README.md
+  says which spellings are one name. A space there is any that Unicode lists as one (Zs).
+- A scene that was saved with several marks for one name keeps them. Each is picked by its own
+  apostrophes and spaces, and any other spelling is refused with 409. Once just one is left, every
+  spelling picks that one, even on an old page's button for removing the other.
 - Shots may share a label. Cut 1 goes from the first shot to the second.
 - A shot's form is refused with 409, and changes nothing, if the shot's label, camera or move differs
   from when the form was opened. The reply says so, and has a form for the shot as it now is.

@@ -37,6 +37,15 @@ Every page is plain HTML with forms, so a script can use it too:
     Scene,Cut,From shot,From x (cm),From y (cm),From side,To shot,To x (cm),To y (cm),To side,Axis from,Axis to
     "Cafe","2","1B","250","100","left","1C","250","-100","right","Rick","Ilsa"
 
+## Characters' names
+When you place a mark, remove one or draw the axis, two names are one character if they differ only in:
+- case, or whether an accent was typed as part of its letter
+- the spaces around them, or the run of spaces between two words, no-break ones included
+- which of ' and ‘ and ’ they have
+
+No other guess is made. MaryAnn and Mary-Ann aren't Mary Ann, Zoe isn't Zoë, and Oʼ (U+02BC) isn't O'.
+Each of those gets a mark of its own, and the axis stays where it was.
+
 ## What's proved
 Flags:
 - A camera's side is the sign of the exact cross product, and it's neutral just when that is zero.
@@ -53,9 +62,11 @@ Edits:
 - An accepted edit does what was asked. The mark is placed or gone, the axis runs from the first
   character named to the second, or the shot is at its place in the order or gone. The other marks
   stay put, and the other shots keep their labels, their cameras and their order.
-- An edit is refused just when it names a mark or shot that isn't there, asks for a place outside
-  the order, adds to a full scene, would leave the axis without two marks at different places, or
-  would change a shot that's no longer as its form showed it. It then changes nothing.
+- An edit is refused just when it names a mark or shot that isn't there, has a spelling that could
+  mean several marks, asks for a place outside the order, adds to a full scene, would leave the axis
+  without two marks at different places, or would change a shot that's no longer as its form showed
+  it. It then changes nothing.
+- Placing a mark adds none if the scene has one that was placed with a spelling of that name.
 - An edit that says how it saw a shot loses no shot, or version of one, but the one that it saw.
 - The supervisor's edit is made to the diagram as it's stored, and its result is what's stored next.
   The scene keeps its title and photo, and no other scene changes.

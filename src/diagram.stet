@@ -4,7 +4,7 @@
 import unicode
 import server/store
 import ./axis { Axis, Camera, Point, Verdict }
-import ./words { Name }
+import ./words { Name, plainly_typed }
 
 pub const max_marks = 200
 pub const max_shots = 500
@@ -16,7 +16,8 @@ pub data Shot { id: Text, label: Name, camera: Camera }
 // The keys of the two marks that the axis runs through.
 pub data AxisEnds { from: Text, to: Text }
 
-// Marks are keyed by `unicode.name_key`, so "Ann" and "ann" are one character.
+// A mark's key is the `unicode.name_key` of the name that it was first placed with. `key_for` finds
+// it from any other spelling.
 pub type Diagram {
   pub readonly marks: Map<Text, Mark> = Map(),
   pub readonly axis_ends: AxisEnds? = none,
@@ -32,6 +33,7 @@ pub Diagram is store.Row
 // Why an edit was refused. The diagram is then as it was.
 pub type Refusal =
   | no_such_mark
+  | name_is_unclear
   | too_many_marks
   | axis_has_no_length
   | mark_is_on_axis
@@ -65,18 +67,24 @@ pub fn Diagram.axis(self) -> Axis? {
 
 // Adds a character's mark, or moves it if they have one. The axis moves with its marks.
 pub fn Diagram.place_mark(edit self, mark: Mark) {
-  spec placed = unicode.name_key(mark.name)
+  spec picked = (old self).key_for(mark.name)
+  spec placed = picked else ""
   spec is_one_too_many = not (old @marks).has(placed) and old @marks.size >= max_marks
   spec meets_other_end = (old @axis_ends) is some(ends)
     and ((placed == ends.from and mark.at == (old @marks)[ends.to].at)
       or (placed == ends.to and mark.at == (old @marks)[ends.from].at))
 
-  claim fails == (is_one_too_many or meets_other_end)
+  claim fails == (picked is none or is_one_too_many or meets_other_end)
   claim if fails { identical(self, old self) }
   claim if succeeds { @marks.get(placed) == mark }
   claim @differs_only_in_mark(old self, placed)
 
-  key = unicode.name_key(mark.name)
+  // The harm: someone who has a mark is never given another.
+  claim every had, _ in old @marks {
+    if is_alike(had, unicode.name_key(mark.name)) { @marks.size == old @marks.size }
+  }
+
+  key = @key_for(mark.name) else fail Refusal.name_is_unclear
   if not @marks.has(key) and @marks.size >= max_marks { fail Refusal.too_many_marks }
   if @other_end(key) is some(other) and @marks[other].at == mark.at {
     fail Refusal.axis_has_no_length
@@ -86,10 +94,11 @@ pub fn Diagram.place_mark(edit self, mark: Mark) {
 }
 
 pub fn Diagram.remove_mark(edit self, name: Str) {
-  spec removed = unicode.name_key(name)
+  spec picked = (old self).key_for(name)
+  spec removed = picked else ""
   spec holds_axis = (old @axis_ends) is some(ends) and (removed == ends.from or removed == ends.to)
 
-  claim succeeds == ((old @marks).has(removed) and not holds_axis)
+  claim succeeds == (picked is not none and (old @marks).has(removed) and not holds_axis)
   claim if fails { identical(self, old self) }
   claim if succeeds { not @marks.has(removed) }
   claim @differs_only_in_mark(old self, removed)
@@ -106,13 +115,15 @@ spec fn Diagram.differs_only_in_mark(self, was: Diagram, key: Str) -> Bool {
 }
 
 pub fn Diagram.draw_axis(edit self, from: Str, to: Str) {
-  spec first = (old @marks).get(unicode.name_key(from))
-  spec second = (old @marks).get(unicode.name_key(to))
+  spec first = (old self).mark_for(from)
+  spec second = (old self).mark_for(to)
 
   claim succeeds == (first is some(a) and second is some(b) and a.at != b.at)
   claim if fails { identical(self, old self) }
   claim if succeeds {
-    @axis_ends == AxisEnds { from: unicode.name_key(from), to: unicode.name_key(to) }
+    @axis_ends is some(drawn)
+      and (old self).key_for(from) == drawn.from
+      and (old self).key_for(to) == drawn.to
   }
 
   claim if succeeds {
@@ -126,8 +137,35 @@ pub fn Diagram.draw_axis(edit self, from: Str, to: Str) {
   @axis_ends = ends
 }
 
+// The key of the mark that a name picks, or of a new one if that character has none.
+//
+// A scene that was saved when more spellings counted may have several marks for one character. Each
+// is then picked only by its own spelling, and any other gives none.
+fn Diagram.key_for(self, name: Str) -> Text? {
+  spec typed = unicode.name_key(name)
+
+  claim if @marks.has(typed) { result == typed }
+  claim if result is some(key) { key == typed or (@marks.has(key) and is_alike(key, typed)) }
+  claim if result is some(key) and not @marks.has(typed) {
+    every other, _ in @marks {
+      if is_alike(other, typed) { other == key }
+    }
+  }
+
+  claim if result is none { @marks.keys().count(key => is_alike(key, typed)) > 1 }
+
+  spelled = unicode.name_key(name)
+  if @marks.has(spelled) { return spelled }
+  alike = @marks.keys().filter(key => is_alike(key, spelled))
+  if alike.size > 1 { none } else { alike.first() else spelled }
+}
+
+fn is_alike(key: Str, other: Str) -> Bool { plainly_typed(key) == plainly_typed(other) }
+
+spec fn Diagram.mark_for(self, name: Str) -> Mark? { @marks.get(try @key_for(name)) }
+
 fn Diagram.key_of(self, name: Str) -> Text {
-  key = unicode.name_key(name)
+  key = @key_for(name) else fail Refusal.name_is_unclear
   if not @marks.has(key) { fail Refusal.no_such_mark }
   key
 }

@@ -47,6 +47,9 @@ test "a full diagram takes no new mark, but its marks can move" {
   for i in 0..200 { diagram.place_mark(mark("{i}", 0, 0)) }
   expect diagram.place_mark(mark("Ann", 0, 0)) fails :too_many_marks
   diagram.place_mark(mark("7", 1, 1))
+
+  diagram.remove_mark("7")
+  for name in ["O'Hara", "O’Hara"] { diagram.place_mark(mark(name, 0, 0)) }
 }
 
 fn shot(label: Name, x: Centimetres, y: Centimetres) -> Shot {

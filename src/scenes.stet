@@ -85,6 +85,9 @@ pub fn diagram_edit_is_saved(
 fn explain(refusal: Refusal) -> error.Error {
   match refusal {
     :no_such_mark => error.not_found("This scene has no mark with that name.")
+    :name_is_unclear => error.conflict(
+      "That spelling could mean more than one mark. Copy the name from the list, or remove a mark."
+    )
     :too_many_marks => error.conflict("A scene has room for {diagram.max_marks} marks.")
     :axis_has_no_length => error.conflict("The axis needs two marks at different places.")
     :mark_is_on_axis => error.conflict("The axis ends at that mark. Redraw the axis first.")
