@@ -1,5 +1,5 @@
 import server/scenarios { Reply }
-import ./helpers { sign_up, submit, two_hander, with_server }
+import ./helpers { crossed_scene, sign_up, submit, two_hander, with_server }
 
 const header = "Scene,Cut,From shot,From x (cm),From y (cm),From side,To shot,To x (cm),To y (cm),To side,Axis from,Axis to"
 
@@ -85,5 +85,28 @@ test "a scene that has no axis never looks clean" with scenarios {
       expect page.contains("No axis yet, so no cut is judged")
       expect not page.contains("No flagged cuts") and not page.contains("OK: ")
     }
+  })
+}
+
+test "a scene whose cuts aren't judged has one row, until its axis is drawn" with scenarios {
+  with_server(() => {
+    ann = sign_up("ann")
+    film = submit(ann, "/productions", "title=Rope")
+    street = crossed_scene(ann, film, "Street", has_axis: false)
+    _ = crossed_scene(ann, film, "Cafe")
+    roof = submit(ann, "{film}/scenes", "title=Roof")
+    _ = submit(ann, "{roof}/shots", "label=3A&x=0&y=0")
+
+    unjudged: Text = "Street,not judged: no axis,,,,,,,,,,"
+    in_cafe: Text = "Cafe,1,1A,50,-100,right,1B,150,100,left,Rick,Ilsa"
+    expect rows(ann.get("{film}/flags.csv")) == [unjudged, in_cafe]
+    expect rows(ann.get("{street}/flags.csv")) == [unjudged]
+    expect rows(ann.get("{roof}/flags.csv")).is_empty()
+
+    _ = submit(ann, "{street}/axis", "from=Rick&to=Ilsa")
+    expect rows(ann.get("{film}/flags.csv")) == [in_cafe.replace("Cafe", "Street"), in_cafe]
+    _ = submit(ann, "{street}/marks", "name=Ilsa&x=0&y=200")
+    expect rows(ann.get("{film}/flags.csv")) == [in_cafe]
+    expect rows(ann.get("{street}/flags.csv")).is_empty()
   })
 }
