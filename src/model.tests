@@ -38,7 +38,13 @@ type Takes = List<Take> where 2 <= it.size <= 6
 type Edits = List<Edit> where it.size <= 10
 
 // `marks` has a point for each Character, in their order.
-data Model { marks: List<Point>, from: Character, to: Character, shots: List<(Text, Camera)> = [] }
+data Model {
+  marks: List<Point>,
+  has_axis: Bool = false,
+  from: Character = :rick,
+  to: Character = :ilsa,
+  shots: List<(Text, Camera)> = [],
+}
 
 fn Model.mark(self, who: Character) -> (Text, Point) { (who.name, @marks[Int(who)]) }
 
@@ -63,6 +69,7 @@ fn Model.jump(self, cut: Int) -> (Point, Point) {
 
 // The cuts at which the two characters swap places on screen.
 fn Model.flags(self) -> List<Int> {
+  if not @has_axis { return [] }
   var flags = List<Int>()
   for cut in 1..@shots.size {
     before = @sees_on_left(@jump(cut).0) else continue
@@ -80,10 +87,15 @@ fn Model.sheet_row(self, cut: Int) -> Text {
   "Cafe,{cut},{outgoing},{incoming},{@from.name},{@to.name}"
 }
 
+fn Model.sheet(self) -> List<Text> {
+  if not @has_axis and @shots.size >= 2 { return ["Cafe,not judged: no axis" + ",".repeat(10)] }
+  @flags().map(cut => @sheet_row(cut))
+}
+
 fn Model.plan(self, who: [Character], shots: [(Text, Camera)], cuts: [Int]) -> Plan {
   Plan {
     marks: who.map(each => @mark(each)),
-    axis: (@mark(@from).1, @mark(@to).1),
+    axis: if @has_axis { (@mark(@from).1, @mark(@to).1) } else { none },
     shots,
     jumps: cuts.map(cut => @jump(cut)),
   }
@@ -93,7 +105,7 @@ fn expect_to_agree(model: Model, client: TestClient, film: Str, scene: Str) {
   flags = model.flags()
   for sheet in [client.get("{film}/flags.csv"), client.get("{scene}/flags.csv")] {
     unquoted = sheet.body.replace(`"`, "")  // The sheet may put quotes around any cell.
-    expect unquoted.lines()[1..].map(line => copy line) == flags.map(cut => model.sheet_row(cut))
+    expect unquoted.lines()[1..].map(line => copy line) == model.sheet()
   }
 
   var tab = browser.open(client, scene)
@@ -139,6 +151,7 @@ fn enter_shot(edit tab: browser.Tab, button: Str, label: Str, camera: Camera, in
 test "after any edits, the pages and sheets flag just the cuts that swap the characters on screen" (
   spacing: Spacing,
   takes: Takes,
+  shots_after_axis: u8,
   edits: Edits,
 ) with scenarios {
   set_time_limit(120s)
@@ -147,12 +160,15 @@ test "after any edits, the pages and sheets flag just the cuts that swap the cha
     film = submit(ann, "/productions", "title=Rope")
     scene = submit(ann, "{film}/scenes", "title=Cafe")
     spots = [Spot { x: -1, y: 0 }, Spot { x: 1, y: 1 }, Spot { x: 0, y: -2 }]
-    var model = Model { marks: spots.map(spot => spacing.point(spot)), from: :rick, to: :ilsa }
+    var model = Model { marks: spots.map(spot => spacing.point(spot)) }
     var tab = browser.open(ann, scene)
     for who in Character.all { place(edit tab, who, model.mark(who).1) }
-    tab.press("Draw the axis", [("From", "rick"), ("To", "ilsa")])
 
-    for step, change in takes.map(shot => Edit.add_shot(shot, 0)) + edits {
+    // The axis may be drawn before the shots, among them or after them.
+    var opening = takes.map(shot => Edit.add_shot(shot, 0))
+    opening.insert(takes.size - Int(shots_after_axis) % (takes.size + 1), :draw_axis(:rick, :ilsa))
+
+    for step, change in opening + edits {
       var next = copy model
       tab = browser.open(ann, scene)
       match change {
@@ -161,7 +177,7 @@ test "after any edits, the pages and sheets flag just the cuts that swap the cha
           place(edit tab, who, spacing.point(spot))
         }
         :draw_axis(from, to) => {
-          (next.from, next.to) = (from, to)
+          (next.has_axis, next.from, next.to) = (true, from, to)
           tab.try_press("Draw the axis", [("From", from.name), ("To", to.name)])
         }
         :add_shot(shot, to) => {
@@ -187,9 +203,9 @@ test "after any edits, the pages and sheets flag just the cuts that swap the cha
         }
       }
 
-      has_no_axis = next.mark(next.from).1 == next.mark(next.to).1
-      expect tab.reply.status() == if has_no_axis { 409 } else { 200 }
-      if not has_no_axis { model = next }
+      has_no_length = next.mark(next.from).1 == next.mark(next.to).1
+      expect tab.reply.status() == if has_no_length { 409 } else { 200 }
+      if not has_no_length { model = next }
       expect_to_agree(model, ann, film, scene)
     }
   })

@@ -5,6 +5,7 @@ import server/http { Request, Response, SignedIn }
 import server/sheets
 import server/verbs { Verbs }
 import ./access
+import ./axis
 import ./diagram { Cut }
 import ./drawing
 import ./layout
@@ -78,9 +79,23 @@ fn new_sheet() -> csv.Writer {
 }
 
 fn write_flags(edit sheet: csv.Writer, scene: Scene) {
-  line = scene.diagram.axis() else return
+  for row in rows_for(scene) { sheet.write_row(row) }
+}
+
+fn rows_for(scene: Scene) -> List<List<Text>> {
+  spec drawn = scene.diagram
+
+  // The harm: a scene looks clean, though one of its cuts jumps the axis or was never judged.
+  claim if result.is_empty() {
+    every i in 1..drawn.shots.size {
+      drawn.axis() is some(line)
+        and not axis.jumps(line, drawn.shots[i - 1].camera, drawn.shots[i].camera)
+    }
+  }
+
+  line = scene.diagram.axis() else return []
   (first, second) = scene.diagram.axis_marks() else panic("an axis has two marks")
-  for cut in scene.diagram.flagged_cuts() {
+  scene.diagram.flagged_cuts().map(cut => {
     var cells: List<Text> = [scene.title, "{cut.number}"]
     for (shot, at) in [
       (cut.outgoing, cut.outgoing.camera.end()),
@@ -90,8 +105,8 @@ fn write_flags(edit sheet: csv.Writer, scene: Scene) {
     }
 
     cells.append([first.name, second.name])
-    sheet.write_row(cells)
-  }
+    cells
+  })
 }
 
 fn export_scene(caller: SignedIn<Text>, request: Request, production: Str, scene: Str) -> Response {
