@@ -1,8 +1,7 @@
 # Notes
 
 ## Open questions about the spec
-- **Should a scene with no axis be in the sheet?** Here it has no rows, so in the continuity report
-  it looks like a clean one. It could have a row that says "not judged".
+None.
 
 ## Rules that must always hold
 1. A cut is flagged exactly when the camera jumps from one side of the axis to the other. A neutral
@@ -13,6 +12,7 @@
 5. An edit that I was told is saved isn't lost to a crash, or to another edit, unless I replace it
    on purpose.
 6. A scene page that's open on set catches up with every edit.
+7. A scene with no row in the sheet has no cut that's flagged or unjudged.
 
 ## Other rules that a user would notice
 - Anyone may sign up with any free name, and nothing checks one that looks like an email address.
@@ -30,8 +30,9 @@
 - A moving shot counts as neutral at a cut only if its camera is on the axis at that cut.
 - The axis is the endless line through two marks, and moves with them. For an eyeline to a door or a
   car, give that a mark.
-- A scene has one axis, for all of its shots. Until it's drawn, no cut is judged: the pages say so,
-  and the sheets have no rows for that scene.
+- A scene has one axis, for all of its shots. Until it's drawn, no cut is judged, and the pages say
+  so. If it has two or more shots, it has one row in its own sheet and at its place in the
+  production's: its title, `not judged: no axis` under Cut, and ten empty cells.
 - The axis's two marks can't be removed, or put on the same spot.
 - Placing a mark for a name that has one moves it, and it shows the spelling last placed. README.md
   says which spellings are one name. A space there is any that Unicode lists as one (Zs).

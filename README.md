@@ -37,6 +37,8 @@ Every page is plain HTML with forms, so a script can use it too:
     Scene,Cut,From shot,From x (cm),From y (cm),From side,To shot,To x (cm),To y (cm),To side,Axis from,Axis to
     "Cafe","2","1B","250","100","left","1C","250","-100","right","Rick","Ilsa"
 
+A scene that has two or more shots and no axis gets one row, whose Cut is `not judged: no axis`.
+
 ## Characters' names
 When you place a mark, remove one or draw the axis, two names are one character if they differ only in:
 - case, or whether an accent was typed as part of its letter
@@ -54,8 +56,11 @@ Flags:
   its two marks as they stand now. Each other cut is given the right reason.
 - Those are exactly the cuts at which the two characters would swap sides on screen, whichever of
   them the axis was drawn from.
+- A scene gives the sheets as many rows as it has flags, or one if it has cuts and no axis. So a scene
+  that gives no row has no cut that's flagged or unjudged.
 
-These stop at the list of cuts. Putting it on a page, in a picture or in a sheet is only tested.
+These stop at the lists of cuts and rows. What's in a row's cells, writing every scene's rows to a
+sheet, and putting the cuts on a page or in a picture, are only tested.
 
 Edits:
 - Once drawn, the axis always runs through two marks at different places.

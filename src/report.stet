@@ -82,8 +82,15 @@ fn write_flags(edit sheet: csv.Writer, scene: Scene) {
   for row in rows_for(scene) { sheet.write_row(row) }
 }
 
+// A row for each flagged cut, or else one to say that the cuts haven't been judged.
 fn rows_for(scene: Scene) -> List<List<Text>> {
   spec drawn = scene.diagram
+
+  claim if drawn.axis() is none {
+    result.size == if drawn.shots.size >= 2 { 1 } else { 0 }
+  } else {
+    result.size == drawn.flagged_cuts().size
+  }
 
   // The harm: a scene looks clean, though one of its cuts jumps the axis or was never judged.
   claim if result.is_empty() {
@@ -93,7 +100,13 @@ fn rows_for(scene: Scene) -> List<List<Text>> {
     }
   }
 
-  line = scene.diagram.axis() else return []
+  line = scene.diagram.axis() else {
+    if scene.diagram.shots.size < 2 { return [] }
+    var cells: List<Text> = [scene.title, "not judged: no axis"]
+    cells.grow_to(columns.size, "")
+    return [cells]
+  }
+
   (first, second) = scene.diagram.axis_marks() else panic("an axis has two marks")
   scene.diagram.flagged_cuts().map(cut => {
     var cells: List<Text> = [scene.title, "{cut.number}"]

@@ -59,6 +59,8 @@ test "a spreadsheet can't take a title for a formula, or a shot for a number" wi
     _ = submit(ann, "{scene}/shots", "label=12&x=0&y=-1")
     expect rows(ann.get("{each(film, scene)}/flags.csv"))
       == ["'=SUM(A1),1,'12E3,0,1,left,12,0,-1,right,Rick,Ilsa"]
+    unjudged = crossed_scene(ann, film, "%3DSUM(A2)", has_axis: false)
+    expect rows(ann.get("{unjudged}/flags.csv")) == ["'=SUM(A2),not judged: no axis,,,,,,,,,,"]
     expect sign_up("bo").get("{film}/flags.csv").status() == 404
   })
 }
