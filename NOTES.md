@@ -38,7 +38,7 @@ None.
   says which spellings are one name. A space there is any that Unicode lists as one (Zs).
 - A scene that was saved with several marks for one name keeps them. Each is picked by its own
   apostrophes and spaces, and any other spelling is refused with 409. Once just one is left, every
-  spelling picks that one, even on an old page's button for removing the other.
+  spelling picks that one. But a page's Remove button for a mark that has gone gets 404.
 - Shots may share a label. Cut 1 goes from the first shot to the second.
 - A shot's form is refused with 409, and changes nothing, if the shot's label, camera or move differs
   from when the form was opened. The reply says so, and has a form for the shot as it now is.

@@ -77,8 +77,9 @@ Edits:
   The scene keeps its title and photo, and no other scene changes.
 
 These start once a form has been read, and stop before the disk. That each route asks for the right
-edit, which reason a refusal gives, which spellings count as one name, and that a scene is full at
-200 marks or 500 shots, are only tested. So are changes to titles and photos.
+edit, which reason a refusal gives, which spellings count as one name, that a Remove button is refused
+once its own mark has gone, and that a scene is full at 200 marks or 500 shots, are only tested. So
+are changes to titles and photos.
 
 Who may do what:
 - No route lets anyone but the supervisor change a production, its scenes or its crew, except that a

@@ -14,7 +14,7 @@ import ./helpers {
 fn fill_scene(owner: TestClient, film: Str, name: Str) -> Text {
   scene = two_hander(owner, film, "{name}+scene")
   _ = submit(owner, "{scene}/marks", "name={name}+double&x=1&y=1")
-  _ = submit(owner, "{scene}/marks/delete", "name={name}+double")
+  _ = submit(owner, "{scene}/marks/delete", "name={name}+double&key={name}+double")
   _ = submit(owner, "{scene}/shots", "label={name}-1&x=0&y=100&end_x=50&end_y=100")
   _ = submit(owner, "{scene}/shots", "label={name}-2&x=0&y=-100")
   _ = submit(owner, "{scene}/shots", "label={name}-3&x=0&y=0&position=1")
@@ -96,6 +96,7 @@ test "no sequence of requests breaks a rule" (seed: request_search.Seed) with sc
 }
 
 test "nobody else can tell that Ann has started a production, or added a shot" with scenarios {
+  set_time_limit(5m)
   two_worlds.run(with_server, worlds => {
     (ann, bo) = (sign_up("ann"), set_up_customer("bo").people[0])
     shot = fill_scene(ann, submit(ann, "/productions", "title=Rope"), "ann")

@@ -3,7 +3,7 @@ import markup
 import server/http { Request, Response, SignedIn }
 import server/verbs { Verbs }
 import ./axis { Centimetres, Point }
-import ./diagram { Diagram, Mark }
+import ./diagram { Diagram, Mark, Refusal }
 import ./layout
 import ./scenes
 import ./state { database }
@@ -18,12 +18,13 @@ pub fn add_routes(edit router: http.Router<Text>) {
 // `scene` is the address of the scene's page.
 pub fn section(drawn: Diagram, scene: Href, may_edit: Bool) -> Html {
   var rows = List<Html>()
-  for _, mark in drawn.marks {
+  for key, mark in drawn.marks {
     removal: Html = if not may_edit {
       ""
     } else {
       """
         <form method="post" action="{scene}/marks/delete">
+        <input type="hidden" name="key" value="{key}">
         <input type="hidden" name="name" value="{mark.name}"><button>Remove</button>
         </form>
         """
@@ -89,7 +90,8 @@ fn place(
   })
 }
 
-data NameForm is http.Form { name: Name }
+// A button also sends its mark's key. Once that mark has gone, its name may pick a look-alike.
+data NameForm is http.Form { name: Name, key: Text? = none }
 
 fn remove(
   caller: SignedIn<Text>,
@@ -99,7 +101,10 @@ fn remove(
   form: NameForm,
 ) -> Response {
   database.write(request, caller, (state, tx) => {
-    scenes.change_diagram(edit state, tx, production, scene, drawn => drawn.remove_mark(form.name))
+    scenes.change_diagram(edit state, tx, production, scene, drawn => {
+      if form.key is some(key) and not drawn.marks.has(key) { fail Refusal.no_such_mark }
+      drawn.remove_mark(form.name)
+    })
   })
 }
 

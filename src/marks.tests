@@ -175,3 +175,29 @@ test "a saved scene keeps a doubled mark, until one of the two is removed" with 
     expect tab.reply.contains("No flagged cuts")
   })
 }
+
+test "tapping Remove twice on one of a doubled mark doesn't remove the other" with scenarios {
+  scenarios.run(main_that_may_double_marks, () => {
+    ann = sign_up("ann")
+    scene = two_hander(ann, submit(ann, "/productions", "title=Rope"))
+    send_sigterm()
+    start(["DOUBLE=yes"])
+    _ = submit(ann, "{scene}/marks", "name=Sam&x=0&y=100")
+    _ = submit(ann, "{scene}/axis", "from=Rick&to=Sam")
+
+    page = browser.open(ann, scene)
+    for status in [200, 404] {
+      var tab = copy page
+      tab.try_press("Remove", in_row: "O'Hara")
+      expect listed_marks(browser.open(ann, scene))
+        == ["Rick (0, 0)", "O’Hara (200, 0)", "Sam (0, 100)"]
+      expect tab.reply.status() == status
+    }
+
+    // A mark's own button still works once its name has been spelled anew.
+    _ = submit(ann, "{scene}/marks", "name=O‘Hara&x=1&y=1")
+    var tab = copy page
+    tab.press("Remove", in_row: "O’Hara")
+    expect listed_marks(tab) == ["Rick (0, 0)", "Sam (0, 100)"]
+  })
+}
