@@ -12,6 +12,15 @@ add_full_scene "$film" -1
 expect "a mark too many" "$(status "$scene/marks" -d 'name=Sam&x=0&y=0')" 409
 expect "a shot too many" "$(status "$scene/shots" -d 'label=Z&x=0&y=0')" 409
 
+# A full scene still takes another spelling of a name, and refuses a form that's out of date.
+submit "$scene/marks/delete" -d "name=${wide}101" >/dev/null
+for name in "$wide' x" "$wide’ x"; do
+  submit "$scene/marks" -d "name=$name&x=0&y=0" >/dev/null
+done
+shot=$scene/shots/$(call "$scene" | grep -o '/shots/[0-9a-f]*' | tail -1 | cut -d/ -f3)
+seen="{\"label\":\"${wide}599\",\"camera\":{\"start\":{\"x\":0,\"y\":0}}}"
+expect "an old form" "$(status "$shot" -d "label=${wide}600&x=0&y=0&seen=$seen")" 409
+
 # An open page hears about the photo.
 curl -sN --noproxy '*' --max-time 120 -b cookies "$scene/changes" >events.txt &
 watcher=$!
