@@ -69,8 +69,8 @@ Edits:
   stay put, and the other shots keep their labels, their cameras and their order.
 - An edit is refused just when it names a mark or shot that isn't there, has a spelling that could
   mean several marks, asks for a place outside the order, adds to a full scene, would leave the axis
-  without two marks at different places, or would change a shot that's no longer as its form showed
-  it. It then changes nothing.
+  without two marks at different places, or would give another label, camera or move to a shot that's
+  no longer as its form showed it. It then changes nothing.
 - Placing a mark adds none if the scene has one that was placed with a spelling of that name.
 - An edit that says how it saw a shot loses no shot, or version of one, but the one that it saw.
 - The supervisor's edit is made to the diagram as it's stored, and its result is what's stored next.
