@@ -4,15 +4,20 @@
 None.
 
 ## Rules that must always hold
-1. A cut is flagged exactly when the camera jumps from one side of the axis to the other. A neutral
-   shot between, or a move that carried the camera across on screen, means that it didn't jump.
+1. A cut is flagged exactly when the camera jumps from one side of the line to the other, as the line
+   stands at that cut. A neutral shot between, or a move that carried the camera across on screen,
+   means that it didn't jump.
 2. A camera's side is exact. One on the axis is neutral, and one a centimetre off it isn't.
-3. The flags that I see or export are for the axis and the shots as they are now.
+3. The flags that I see or export are for the axis, shots, walks and turns as they are now.
 4. Only I, the supervisor, can change my production, and only my crew and I can see it.
 5. An edit that I was told is saved isn't lost to a crash, or to another edit, unless I replace it
    on purpose.
 6. A scene page that's open on set catches up with every edit.
 7. A scene with no row in the sheet has no cut that's flagged or unjudged.
+8. A walk or turn never changes the verdict on a cut before its shot.
+9. Once the axis is drawn, the line always joins two characters at different places.
+10. A scene with no walks or turns, even one saved before there were any, is judged and exported by
+    its opening axis alone.
 
 ## Other rules that a user would notice
 - Anyone may sign up with any free name, and nothing checks one that looks like an email address.
@@ -30,10 +35,24 @@ None.
 - A moving shot counts as neutral at a cut only if its camera is on the axis at that cut.
 - The axis is the endless line through two marks, and moves with them. For an eyeline to a door or a
   car, give that a mark.
-- A scene has one axis, for all of its shots. Until it's drawn, no cut is judged, and the pages say
-  so. If it has two or more shots, it has one row in its own sheet and at its place in the
-  production's: its title, `not judged: no axis` under Cut, and ten empty cells.
-- The axis's two marks can't be removed, or put on the same spot.
+- A scene's marks and axis say how it opens. Changing them leaves its walks and turns as entered.
+- Until the axis is drawn, a turn is refused with 409, no cut is judged, and the pages say so. If the
+  scene has two or more shots, it has one row in its own sheet and at its place in the production's:
+  its title, `not judged: no axis` under Cut, and ten empty cells.
+- A shot has at most one walk for each character, and one turn. They take effect together as it ends,
+  and last until a later shot changes them. They stay with it when it's saved, reordered or removed.
+- Both cameras of a cut are judged against the one line at that cut, and so is the start of the
+  outgoing move, for the reason that's given. A sheet's sides and axis are those at the cut too.
+- A shot's Side gives its start by the line as it begins, and its end by the line as it ends.
+- The opening axis's two marks can't be removed, or put on the same spot. Nor can a mark that a walk
+  or turn names be removed, and that 409 names the first such shot.
+- Any edit that would leave the line's two characters on one spot as a shot ends is refused with 409,
+  naming the first such shot by its label. So is a turn from a character to themselves.
+- A walk to where the character already stands, or a turn to the line that's already there, is kept
+  like any other. Removing a walk or turn that isn't there gets 404.
+- A scene's page has a diagram for the opening, and one for the end of each shot that has a walk or
+  turn. Each has the whole camera move of every shot that begins or ends while it applies, and only
+  the flagged cuts that its line judged.
 - Placing a mark for a name that has one moves it, and it shows the spelling last placed. README.md
   says which spellings are one name. A space there is any that Unicode lists as one (Zs).
 - A scene that was saved with several marks for one name keeps them. Each is picked by its own
@@ -43,9 +62,10 @@ None.
 - A shot's form is refused with 409, and changes nothing, if the shot's label, camera or move differs
   from when the form was opened. The reply says so, and has a form for the shot as it now is.
 - But a form that asks for the label, camera and move that the shot now has is accepted, along with
-  any order that it gives. No other edit puts a form out of date, not even one to the order.
-- The later save wins for a mark, the axis, a title or a photo, for removing a shot, and for a script
-  that sends a shot without the form's hidden field, `seen`.
+  any order that it gives. No other edit puts a form out of date, not even one to the order,
+  or to the shot's walks or turn.
+- The later save wins for a mark, the axis, a walk, a turn, a title or a photo, for removing a shot,
+  and for a script that sends a shot without the form's hidden field, `seen`.
 - A script may repeat a form under one `idempotency-key`, and the edit is made once. But a repeated
   photo is attached again, in place of any newer one.
 - Scenes are listed and exported in the order that they were added. A production's sheet has each
@@ -57,4 +77,4 @@ None.
 - In a sheet, a ' goes before text that a spreadsheet would run or turn into a number.
 - A title is one line of up to 120 characters, and a character's name or a shot's label up to 40.
 - A supervisor has up to 100 productions and 10 GB of photos, a production 1,000 scenes and 1,000
-  crew, and a scene 200 marks and 500 shots.
+  crew, and a scene 200 marks, 500 shots, and 50 walks and turns in all.
