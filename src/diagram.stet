@@ -1,6 +1,7 @@
 // One scene's overhead diagram, the edits that can be made to it, and its cuts.
 //
 // Verdicts are never stored. They're worked out from the diagram each time, so none can be stale.
+import json { Json }
 import unicode
 import server/store
 import ./axis { Axis, Camera, Point, Verdict }
@@ -12,6 +13,11 @@ pub const max_shots = 500
 pub data Mark { name: Name, at: Point }
 
 pub data Shot { id: Text, label: Name, camera: Camera }
+
+// The part of a shot that its form shows and saves.
+pub data Setup is Json { label: Name, camera: Camera }
+
+pub fn Shot.setup(self) -> Setup { Setup { label: @label, camera: @camera } }
 
 // The keys of the two marks that the axis runs through.
 pub data AxisEnds { from: Text, to: Text }
@@ -177,7 +183,8 @@ fn Diagram.other_end(self, key: Str) -> Text? {
 }
 
 // Adds a shot at `position` in the shooting order, which counts from 1, or else at the end.
-pub fn Diagram.add_shot(edit self, shot: Shot, position: Int?) {
+pub fn Diagram.add_shot(edit self, id: Str, setup: Setup, position: Int?) {
+  spec shot = Shot { id, label: setup.label, camera: setup.camera }
   spec to = (position else (old @shots.size + 1)) - 1
 
   claim succeeds == (old @shots.size < max_shots and 0 <= to <= old @shots.size)
@@ -188,40 +195,42 @@ pub fn Diagram.add_shot(edit self, shot: Shot, position: Int?) {
   if @shots.size >= max_shots { fail Refusal.too_many_shots }
   number = position else (@shots.size + 1)
   if not (1 <= number <= @shots.size + 1) { fail Refusal.bad_position }
-  @shots.insert(number - 1, shot)
+  @shots.insert(number - 1, Shot { id, label: setup.label, camera: setup.camera })
 }
 
-// Replaces the shot that has the same id, and moves it to `position` if one is given.
-// `seen` is the shot as its editor saw it, or none if they mean to replace whatever is there.
-pub fn Diagram.replace_shot(edit self, shot: Shot, position: Int?, seen: Shot?) {
-  spec found = (old @shots).find_where(each => each.id == shot.id)
-  spec is_out_of_date =
-    found is some(at) and seen is some(was) and (old @shots)[at] != was and (old @shots)[at] != shot
+// Replaces a shot's setup, and moves the shot to `position` if one is given.
+// `seen` is the setup as its editor saw it, or none if they mean to replace whatever is there.
+pub fn Diagram.replace_shot(edit self, id: Str, setup: Setup, position: Int?, seen: Setup?) {
+  spec found = (old @shots).find_where(each => each.id == id)
+  spec is_out_of_date = found is some(at)
+    and seen is some(was)
+    and (old @shots)[at].setup() != was
+    and (old @shots)[at].setup() != setup
 
   claim succeeds
     == (found is not none and not is_out_of_date and 1 <= (position else 1) <= old @shots.size)
   claim if fails { identical(self, old self) }
   claim if succeeds and found is some(from) {
     to = (position else (from + 1)) - 1
-    @shots.get(to) == shot and without(@shots, to) == without(old @shots, from)
+    @shots.get(to) == Shot { ..(old @shots)[from], label: setup.label, camera: setup.camera }
+      and without(@shots, to) == without(old @shots, from)
   }
 
   claim @differs_only_in_shots(old self)
 
   // The harm: no shot is lost but one that the editor saw.
   claim if seen is some(was) {
-    every each in old @shots { each == was or @shots.has(each) }
+    every each in old @shots { (each.id == id and each.setup() == was) or @shots.has(each) }
   }
 
-  index = @index_of(shot.id)
-  if seen is some(was) and @shots[index] != was and @shots[index] != shot {
-    fail Refusal.shot_has_changed
-  }
+  index = @index_of(id)
+  stored = @shots[index].setup()
+  if seen is some(was) and stored != was and stored != setup { fail Refusal.shot_has_changed }
 
   number = position else (index + 1)
   if not (1 <= number <= @shots.size) { fail Refusal.bad_position }
-  _ = @shots.remove(index)
-  @shots.insert(number - 1, shot)
+  shot = @shots.remove(index)
+  @shots.insert(number - 1, Shot { ..shot, label: setup.label, camera: setup.camera })
 }
 
 pub fn Diagram.remove_shot(edit self, id: Str) {

@@ -56,9 +56,11 @@ fn shot(label: Name, x: Centimetres, y: Centimetres) -> Shot {
   Shot { id: label, label, camera: Camera { start: Point { x, y } } }
 }
 
+fn setup(label: Name, x: Centimetres, y: Centimetres) -> Setup { shot(label, x, y).setup() }
+
 fn with_shots(shots: [Shot]) -> Diagram {
   var diagram = three_hander()
-  for each in shots { diagram.add_shot(each, none) }
+  for each in shots { diagram.add_shot(each.id, each.setup(), none) }
   diagram
 }
 
@@ -70,7 +72,10 @@ fn order(diagram: Diagram) -> Text { diagram.shots.map(each => each.id).join("")
 
 test "nothing is flagged without an axis, or without two shots" {
   var diagram = Diagram()
-  for each in [shot("A", 0, 100), shot("B", 0, -100)] { diagram.add_shot(each, none) }
+  for each in [shot("A", 0, 100), shot("B", 0, -100)] {
+    diagram.add_shot(each.id, each.setup(), none)
+  }
+
   expect diagram.cuts().is_empty()
   expect with_shots([]).cuts().is_empty() and with_shots([shot("A", 0, 100)]).cuts().is_empty()
 }
@@ -78,7 +83,7 @@ test "nothing is flagged without an axis, or without two shots" {
 test "a neutral shot clears only the jump that it comes in the middle of" {
   var diagram = with_shots([shot("A", 50, 100), shot("B", 50, -100), shot("C", 90, 100)])
   expect flags(diagram) == "A>B B>C"
-  diagram.add_shot(shot("N", -300, 0), 2)
+  diagram.add_shot("N", setup("N", -300, 0), 2)
   expect flags(diagram) == "B>C"
   diagram.remove_shot("N")
   expect flags(diagram) == "A>B B>C"
@@ -97,20 +102,20 @@ test "redrawing the axis judges every cut again" {
 
 test "a shot can go anywhere in the shooting order, and nowhere outside it" {
   var diagram = with_shots([shot("A", 0, 0), shot("B", 0, 0)])
-  expect diagram.add_shot(shot("C", 0, 0), each(0, 4, Int.min_value())) fails :bad_position
-  diagram.add_shot(shot("C", 0, 0), 1)
+  expect diagram.add_shot("C", setup("C", 0, 0), each(0, 4, Int.min_value())) fails :bad_position
+  diagram.add_shot("C", setup("C", 0, 0), 1)
   expect order(diagram) == "CAB"
-  diagram.replace_shot(shot("C", 0, 0), 3, none)
-  diagram.replace_shot(shot("B", 5, 5), none, none)
+  diagram.replace_shot("C", setup("C", 0, 0), 3, none)
+  diagram.replace_shot("B", setup("B", 5, 5), none, none)
   expect order(diagram) == "ABC" and diagram.shots[1] == shot("B", 5, 5)
-  expect diagram.replace_shot(shot("A", 0, 0), each(0, 4), none) fails :bad_position
-  expect diagram.replace_shot(shot("D", 0, 0), none, none) fails :no_such_shot
+  expect diagram.replace_shot("A", setup("A", 0, 0), each(0, 4), none) fails :bad_position
+  expect diagram.replace_shot("D", setup("D", 0, 0), none, none) fails :no_such_shot
   expect diagram.remove_shot("D") fails :no_such_shot
 }
 
 test "a scene has at most 500 shots" {
   var diagram = with_shots(List.filled_by(500, i => shot("{i}", 0, 0)))
-  expect diagram.add_shot(shot("A", 0, 0), none) fails :too_many_shots
+  expect diagram.add_shot("A", setup("A", 0, 0), none) fails :too_many_shots
 }
 
 // A diagram as it was saved when only case and surrounding spaces were ignored in a name. It may

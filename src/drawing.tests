@@ -1,4 +1,5 @@
 import ./axis { Camera }
+import ./diagram { Setup }
 import ./elements
 import ./picture { Plan, expect_to_show }
 
@@ -15,7 +16,7 @@ fn sample() -> Diagram {
     ("B", Camera { start: at(100, 0) }),
     ("C", Camera { start: at(100, 0) }),
   ] {
-    drawn.add_shot(Shot { id: name, label: name, camera }, none)
+    drawn.add_shot(name, Setup { label: name, camera }, none)
   }
 
   drawn
@@ -57,7 +58,7 @@ test "any scene's picture has all of it, and a flagged cut's has just that cut" 
   shots = List.filled_by(cameras.size, i => ("S{i}", cameras[i]))
   var drawn = Diagram()
   for (name, point) in marks { drawn.place_mark(Mark { name, at: point }) }
-  for (label, camera) in shots { drawn.add_shot(Shot { id: label, label, camera }, none) }
+  for (label, camera) in shots { drawn.add_shot(label, Setup { label, camera }, none) }
   expect_to_show(svg_of(of_scene(drawn)), Plan { marks, axis: none, shots, jumps: [] })
 
   drawn.draw_axis("Ann", "Bo")

@@ -1,12 +1,12 @@
 // Entering a scene's shots, and showing the verdict on each cut between them.
 import error
-import json { Json }
+import json
 import markup
 import server/http { Request, Response, SignedIn }
 import server/verbs { Verbs }
 import ./access
 import ./axis { Axis, Camera, Centimetres, Point, Verdict }
-import ./diagram { Diagram, Shot }
+import ./diagram { Diagram, Setup }
 import ./layout { number_input }
 import ./scenes
 import ./state { database, Scene, State }
@@ -64,14 +64,12 @@ pub fn new_shot_form(scene: Href) -> Html {
   "<h2>Add a shot</h2>{shot_form("{scene}/shots", none, "Add the shot")}"
 }
 
-// A shot as its form showed it. The form sends this back, so that it can't undo a later edit.
-data Seen is Json { label: Name, camera: Camera }
-
-fn shot_form(action: Href, shot: Shot?, verb: Str) -> Html {
+fn shot_form(action: Href, shot: Setup?, verb: Str) -> Html {
   (start, end) = (shot?.camera.start, shot?.camera.moves_to)
+
+  // The form sends back what it showed, so that it can't undo a later edit.
   seen: Html = if shot is some(shown) {
-    value = json.encode(Seen { label: shown.label, camera: shown.camera })
-    "<input type='hidden' name='seen' value='{value}'>"
+    "<input type='hidden' name='seen' value='{json.encode(shown)}'>"
   } else {
     ""
   }
@@ -99,22 +97,21 @@ data ShotForm is http.Form {
   end_x: Centimetres? = none,
   end_y: Centimetres? = none,
   position: Int? = none,
-  seen: Text? = none,  // A Seen, as JSON. A script may leave it out.
+  seen: Text? = none,  // A Setup, as JSON. A script may leave it out.
 }
 
-fn ShotForm.seen_shot(self, id: Str) -> Shot? {
-  seen = json.try_decode<Seen>(try @seen) else fail error.bad_request("Open the shot's form again.")
-  Shot { id, label: seen.label, camera: seen.camera }
+fn ShotForm.seen_setup(self) -> Setup? {
+  json.try_decode<Setup>(try @seen) else fail error.bad_request("Open the shot's form again.")
 }
 
-fn ShotForm.shot(self, id: Str) -> Shot {
+fn ShotForm.setup(self) -> Setup {
   moves_to: Point? = match (@end_x, @end_y) {
     (some(x), some(y)) => Point { x, y }
     (none, none) => none
     else => fail error.bad_request("A camera move needs both an x and a y.")
   }
 
-  Shot { id, label: @label, camera: Camera { start: Point { x: @x, y: @y }, moves_to } }
+  Setup { label: @label, camera: Camera { start: Point { x: @x, y: @y }, moves_to } }
 }
 
 fn add(
@@ -125,9 +122,9 @@ fn add(
   form: ShotForm,
 ) -> Response {
   database.write(request, caller, (state, tx) => {
-    shot = form.shot(tx.new_id())
+    (id, setup) = (tx.new_id(), form.setup())
     scenes.change_diagram(edit state, tx, production, scene, drawn => {
-      drawn.add_shot(shot, form.position)
+      drawn.add_shot(id, setup, form.position)
     })
   })
 }
@@ -169,7 +166,7 @@ fn edit_page(shown: Scene, address: Href, shot: Str, has_changed: Bool = false) 
     <p><a href="{address}">{shown.title}</a></p>
     <h1>Shot {found.label}</h1>
     {warning}
-    {shot_form("{address}/shots/{shot}", found, "Save the shot")}
+    {shot_form("{address}/shots/{shot}", found.setup(), "Save the shot")}
     {layout.button("{address}/shots/{shot}/delete", "Remove the shot")}
     """
 
@@ -184,10 +181,10 @@ fn replace_shot(
   shot: Str,
   form: ShotForm,
 ) -> Response {
-  (edited, seen) = (form.shot(shot), form.seen_shot(shot))
+  (edited, seen) = (form.setup(), form.seen_setup())
   database.write(request, caller, (state, tx) => {
     scenes.change_diagram(edit state, tx, production, scene, drawn => {
-      drawn.replace_shot(edited, form.position, seen)
+      drawn.replace_shot(shot, edited, form.position, seen)
     }) catch error.Error { code: "shot_has_changed", .. } {
       current = access.supervisor_for(state, tx, production).scene(state, scene)
       edit_page(current, scenes.address(production, scene), shot, has_changed: true)
