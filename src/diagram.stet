@@ -5,6 +5,7 @@ import json { Json }
 import unicode
 import server/store
 import ./axis { Axis, Camera, Point, Verdict }
+import ./blocking { Line }
 import ./words { Name, plainly_typed }
 
 pub const max_marks = 200
@@ -12,7 +13,17 @@ pub const max_shots = 500
 
 pub data Mark { name: Name, at: Point }
 
-pub data Shot { id: Text, label: Name, camera: Camera }
+// Its walks and its turn take effect together, as it ends.
+pub data Shot {
+  id: Text,
+  label: Name,
+  camera: Camera,
+  walks: Map<Text, Point> = Map(),  // where each walker ends up, by their mark's key
+  turn: AxisEnds? = none,
+}
+
+// Whether anyone walks or turns in this shot.
+pub fn Shot.has_action(self) -> Bool { not @walks.is_empty() or @turn is not none }
 
 // The part of a shot that its form shows and saves.
 pub data Setup is Json { label: Name, camera: Camera }
@@ -22,6 +33,8 @@ pub fn Shot.setup(self) -> Setup { Setup { label: @label, camera: @camera } }
 // The keys of the two marks that the axis runs through.
 pub data AxisEnds { from: Text, to: Text }
 
+// The marks and the axis say how the scene opens.
+//
 // A mark's key is the `unicode.name_key` of the name that it was first placed with. `key_for` finds
 // it from any other spelling.
 pub type Diagram {
@@ -69,6 +82,22 @@ pub fn Diagram.axis(self) -> Axis? {
 
   (from, to) = try @axis_marks()
   Axis { from: from.at, to: to.at }
+}
+
+// The line once `count` shots have ended, or none if the axis hasn't been drawn.
+pub fn Diagram.line_after(self, count: Int) -> Line? {
+  blocking.line_after(@marks, @axis_ends, @shots[..count])
+}
+
+// The line as the scene opens, and then as each shot ends. It's empty until the axis is drawn.
+pub fn Diagram.lines(self) -> List<Line> {
+  var lines: List<Line> = [@line_after(0) else return []]
+  for i, shot in @shots {
+    line = if shot.has_action() { @line_after(i + 1) } else { copy lines[i] }
+    lines.push(line else panic("no edit leaves the line without a length"))
+  }
+
+  lines
 }
 
 // Adds a character's mark, or moves it if they have one. The axis moves with its marks.
@@ -257,8 +286,8 @@ fn Diagram.index_of(self, id: Str) -> Int {
   @shots.find_where(shot => shot.id == id) else fail Refusal.no_such_shot
 }
 
-// Cut 1 goes from the first shot to the second.
-pub data Cut { number: Int, outgoing: Shot, incoming: Shot, verdict: Verdict }
+// Cut 1 goes from the first shot to the second. `line` is the one that it's judged against.
+pub data Cut { number: Int, outgoing: Shot, incoming: Shot, line: Line, verdict: Verdict }
 
 // Every cut, in shooting order. There's nothing to judge until the axis has been drawn.
 pub fn Diagram.cuts(self) -> List<Cut> {
@@ -269,13 +298,16 @@ pub fn Diagram.cuts(self) -> List<Cut> {
 
   claim every i, cut in result { (cut.verdict is :flagged) == @jumps_after(i) }
   claim every cut in result {
-    @axis() is some(line) and cut.verdict == line.judge(cut.outgoing.camera, cut.incoming.camera)
+    @line_after(cut.number) == cut.line
+      and cut.verdict == cut.line.axis().judge(cut.outgoing.camera, cut.incoming.camera)
   }
 
-  line = @axis() else return []
+  if @axis_ends is none { return [] }
+  lines = @lines()
   List.filled_by(max(@shots.size - 1, 0), i => {
-    (outgoing, incoming) = (@shots[i], @shots[i + 1])
-    Cut { number: i + 1, outgoing, incoming, verdict: line.judge(outgoing.camera, incoming.camera) }
+    (outgoing, incoming, line) = (@shots[i], @shots[i + 1], lines[i + 1])
+    verdict = line.axis().judge(outgoing.camera, incoming.camera)
+    Cut { number: i + 1, outgoing, incoming, line, verdict }
   })
 }
 
@@ -294,9 +326,9 @@ pub fn Diagram.flagged_cuts(self) -> List<Cut> {
   @cuts().filter(cut => cut.verdict is :flagged)
 }
 
-// Whether the cut after the shot at index `i` jumps the axis, where its two marks now stand.
-spec fn Diagram.jumps_after(self, i: Int) -> Bool {
-  @axis() is some(line)
-    and 0 <= i < @shots.size - 1
-    and axis.jumps(line, @shots[i].camera, @shots[i + 1].camera)
+// Whether the cut after the shot at index `i` jumps the line, as that stands at the cut.
+pub spec fn Diagram.jumps_after(self, i: Int) -> Bool {
+  0 <= i < @shots.size - 1
+    and @line_after(i + 1) is some(line)
+    and axis.jumps(line.axis(), @shots[i].camera, @shots[i + 1].camera)
 }

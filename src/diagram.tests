@@ -132,3 +132,56 @@ pub fn with_doubled_mark(first: Name, second: Name) -> Diagram {
     shots: [shot("1A", 50, -100), shot("1B", 150, 100)],
   }
 }
+
+fn with_walk(shot: Shot, key: Text, x: Centimetres, y: Centimetres) -> Shot {
+  var walks = copy shot.walks
+  walks[key] = Point { x, y }
+  Shot { ..shot, walks }
+}
+
+fn with_turn(shot: Shot, from: Text, to: Text) -> Shot {
+  Shot { ..shot, turn: AxisEnds { from, to } }
+}
+
+fn lines_in_words(diagram: Diagram) -> List<Text> {
+  diagram.lines().map(line => {
+    "{line.from.name} {line.from.at.text()} {line.to.name} {line.to.at.text()}"
+  })
+}
+
+test "walks and a turn take effect together as their shot ends, and last until they're changed" {
+  shots: List<Shot> = [
+    with_walk(shot("A", 0, 0), "cy", 5, 5),
+    with_walk(with_walk(shot("B", 0, 0), "ann", 200, 0), "bo", 0, 0),
+    shot("C", 0, 0),
+    with_turn(shot("D", 0, 0), "cy", "ann"),
+    with_turn(with_walk(shot("E", 0, 0), "cy", 200, 0), "bo", "cy"),
+  ]
+
+  expect lines_in_words(Diagram { ..three_hander(), shots }) == [
+    "Ann (0, 0) Bo (200, 0)",
+    "Ann (0, 0) Bo (200, 0)",
+    "Ann (200, 0) Bo (0, 0)",
+    "Ann (200, 0) Bo (0, 0)",
+    "Cy (5, 5) Ann (200, 0)",
+    "Bo (0, 0) Cy (200, 0)",
+  ]
+}
+
+test "both of a cut's cameras are judged against the line as it stands at that cut" {
+  (a, b, c) = (shot("A", 50, 100), shot("B", 50, -100), shot("C", -50, -100))
+  expect flags(Diagram { ..three_hander(), shots: [a, b, c] }) == "A>B"
+
+  // Each of these has the line run north from Ann.
+  (early, late) = each(
+    (with_walk(a, "bo", 0, 300), with_walk(b, "bo", 0, 300)),
+    (with_turn(a, "ann", "cy"), with_turn(b, "ann", "cy")),
+  )
+
+  expect flags(Diagram { ..three_hander(), shots: [early, b, c] }) == "B>C"
+  expect flags(Diagram { ..three_hander(), shots: [a, late, c] }) == "A>B B>C"
+
+  // Turning the line round swaps every camera's side, and so flags nothing.
+  reversed = Diagram { ..three_hander(), shots: [with_turn(b, "bo", "ann"), c] }
+  expect reversed.cuts().map(cut => cut.verdict) == [:same_side]
+}

@@ -17,10 +17,9 @@ pub fn of_scene(drawn: Diagram) -> Html {
   draw(drawn.marks.values(), drawn.axis(), drawn.shots, drawn.flagged_cuts())
 }
 
-// Just the axis, its two marks and the shots on either side of one flagged cut.
-pub fn of_cut(drawn: Diagram, cut: Cut) -> Html {
-  (from, to) = drawn.axis_marks() else panic("a scene that has a flagged cut has an axis")
-  draw([from, to], drawn.axis(), [cut.outgoing, cut.incoming], [cut])
+// Just one flagged cut: the line that judged it, its two characters and the shots on either side.
+pub fn of_cut(cut: Cut) -> Html {
+  draw([cut.line.from, cut.line.to], cut.line.axis(), [cut.outgoing, cut.incoming], [cut])
 }
 
 fn draw(marks: [Mark], line: Axis?, shots: [Shot], flagged: [Cut]) -> Html {

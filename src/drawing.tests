@@ -65,7 +65,7 @@ test "any scene's picture has all of it, and a flagged cut's has just that cut" 
   var plan = Plan { marks, axis: (line.from, line.to), shots, jumps: [] }
   for cut in drawn.flagged_cuts() {
     jump = (cameras[cut.number - 1].end(), cameras[cut.number].start)
-    expect_to_show(svg_of(of_cut(drawn, cut)), Plan {
+    expect_to_show(svg_of(of_cut(cut)), Plan {
       marks: marks[..2],
       axis: plan.axis,
       shots: shots[cut.number - 1..cut.number + 1],

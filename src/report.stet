@@ -5,7 +5,6 @@ import server/http { Request, Response, SignedIn }
 import server/sheets
 import server/verbs { Verbs }
 import ./access
-import ./axis
 import ./diagram { Cut }
 import ./drawing
 import ./layout
@@ -34,23 +33,27 @@ pub fn flags_page(state: State, caller: SignedIn<Text>, production: Str, scene: 
 }
 
 fn list_flags(shown: Scene, address: Href) -> Response {
+  // If the line changes, the opening's may have judged none of these cuts.
+  has_one_line = not shown.diagram.shots.any(shot => shot.has_action())
+  opening: Html = if has_one_line { "<p>{marks.axis_in_words(shown.diagram)}</p>" } else { "" }
   body: Html = """
     <h1>Flagged cuts in <a href="{address}">{shown.title}</a></h1>
     <p>{scenes.summary(shown.diagram)} · <a href="{address}/flags.csv">Download as CSV</a></p>
-    <p>{marks.axis_in_words(shown.diagram)}</p>
-    {shown.diagram.flagged_cuts().map(cut => describe(shown, cut))}
+    {opening}
+    {shown.diagram.flagged_cuts().map(cut => describe(cut))}
     """
 
   layout.member_page("Flagged cuts in {shown.title}", body)
 }
 
-fn describe(scene: Scene, cut: Cut) -> Html {
-  line = scene.diagram.axis() else panic("a scene that has a flagged cut has an axis")
+fn describe(cut: Cut) -> Html {
+  line = cut.line.axis()
   (from, to) = (cut.outgoing.camera.end(), cut.incoming.camera.start)
   """
     <h2>Cut {cut.number}: {cut.outgoing.label} to {cut.incoming.label}</h2>
     <p>The camera jumps from {from.text()} on the {line.side_of(from).name} of the axis to {to.text()} on its {line.side_of(to).name}.</p>
-    {drawing.of_cut(scene.diagram, cut)}
+    <p>At this cut, the axis runs {cut.line.text()}.</p>
+    {drawing.of_cut(cut)}
     """
 }
 
@@ -95,29 +98,27 @@ fn rows_for(scene: Scene) -> List<List<Text>> {
   // The harm: a scene looks clean, though one of its cuts jumps the axis or was never judged.
   claim if result.is_empty() {
     every i in 1..drawn.shots.size {
-      drawn.axis() is some(line)
-        and not axis.jumps(line, drawn.shots[i - 1].camera, drawn.shots[i].camera)
+      drawn.line_after(i) is not none and not drawn.jumps_after(i - 1)
     }
   }
 
-  line = scene.diagram.axis() else {
+  if scene.diagram.axis() is none {
     if scene.diagram.shots.size < 2 { return [] }
     var cells: List<Text> = [scene.title, "not judged: no axis"]
     cells.grow_to(columns.size, "")
     return [cells]
   }
 
-  (first, second) = scene.diagram.axis_marks() else panic("an axis has two marks")
   scene.diagram.flagged_cuts().map(cut => {
     var cells: List<Text> = [scene.title, "{cut.number}"]
     for (shot, at) in [
       (cut.outgoing, cut.outgoing.camera.end()),
       (cut.incoming, cut.incoming.camera.start),
     ] {
-      cells.append([shot.label, "{at.x}", "{at.y}", line.side_of(at).name])
+      cells.append([shot.label, "{at.x}", "{at.y}", cut.line.axis().side_of(at).name])
     }
 
-    cells.append([first.name, second.name])
+    cells.append([cut.line.from.name, cut.line.to.name])
     cells
   })
 }

@@ -5,7 +5,8 @@ import markup
 import server/http { Request, Response, SignedIn }
 import server/verbs { Verbs }
 import ./access
-import ./axis { Axis, Camera, Centimetres, Point, Verdict }
+import ./axis { Camera, Centimetres, Point, Verdict }
+import ./blocking { Line }
 import ./diagram { Diagram, Setup }
 import ./layout { number_input }
 import ./scenes
@@ -21,10 +22,10 @@ pub fn add_routes(edit router: http.Router<Text>) {
 
 // `scene` is the address of the scene's page.
 pub fn section(drawn: Diagram, scene: Href, may_edit: Bool) -> Html {
-  (line, cuts) = (drawn.axis(), drawn.cuts())
+  (lines, cuts) = (drawn.lines(), drawn.cuts())
   var rows = List<Html>()
   for i, shot in drawn.shots {
-    side = if line is some(known) { sides(known, shot.camera) } else { "" }
+    side = if lines.is_empty() { "" } else { sides(shot.camera, lines[i], lines[i + 1]) }
     cut: Html = if cuts.get(i) is some(next) { verdict_in_words(next.verdict) } else { "" }
     link: Html = if may_edit { "<a href='{scene}/shots/{shot.id}'>Edit</a>" } else { "" }
     rows.push("""
@@ -46,8 +47,8 @@ fn path(camera: Camera) -> Text {
   "{camera.start.text()} → {end.text()}"
 }
 
-fn sides(line: Axis, camera: Camera) -> Text {
-  (start, end) = (line.side_of(camera.start), line.side_of(camera.end()))
+fn sides(camera: Camera, at_start: Line, at_end: Line) -> Text {
+  (start, end) = (at_start.axis().side_of(camera.start), at_end.axis().side_of(camera.end()))
   if start == end { start.name } else { "{start.name} → {end.name}" }
 }
 
