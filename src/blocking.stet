@@ -26,3 +26,14 @@ pub fn line_after(marks: Map<Text, Mark>, opening: AxisEnds?, ended: [Shot]) -> 
   (from, to) = (try mark_after(marks, ended, ends.from), try mark_after(marks, ended, ends.to))
   if from.at == to.at { none } else { Line { from, to } }
 }
+
+// The index of the first shot that would end with the line's two characters on one spot.
+pub fn first_collision(marks: Map<Text, Mark>, opening: AxisEnds?, shots: [Shot]) -> Int? {
+  if opening is none { return none }
+
+  for i, shot in shots {
+    if shot.has_action() and line_after(marks, opening, shots[..i + 1]) is none { return i }
+  }
+
+  none
+}

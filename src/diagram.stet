@@ -10,6 +10,7 @@ import ./words { Name, plainly_typed }
 
 pub const max_marks = 200
 pub const max_shots = 500
+pub const max_actions = 50  // walks and turns, in all of a scene's shots
 
 pub data Mark { name: Name, at: Point }
 
@@ -24,6 +25,15 @@ pub data Shot {
 
 // Whether anyone walks or turns in this shot.
 pub fn Shot.has_action(self) -> Bool { not @walks.is_empty() or @turn is not none }
+
+fn Shot.action_count(self) -> Int {
+  @walks.size + if @turn is none { 0 } else { 1 }
+}
+
+// Whether one of its walks, or its turn, names the mark that has this key.
+fn Shot.names(self, key: Str) -> Bool {
+  @walks.has(key) or (@turn is some(ends) and (key == ends.from or key == ends.to))
+}
 
 // The part of a shot that its form shows and saves.
 pub data Setup is Json { label: Name, camera: Camera }
@@ -60,6 +70,12 @@ pub type Refusal =
   | shot_has_changed
   | too_many_shots
   | bad_position
+  | no_axis_to_turn
+  | no_such_walk
+  | no_such_turn
+  | too_many_actions
+  | mark_is_named_in(shot: Name)
+  | line_has_no_length_after(shot: Name)
 
 pub fn Diagram.new() -> Diagram { Diagram {} }
 
@@ -125,7 +141,10 @@ pub fn Diagram.place_mark(edit self, mark: Mark) {
     fail Refusal.axis_has_no_length
   }
 
-  @marks[key] = mark
+  var marks = copy @marks
+  marks[key] = mark
+  check_lines(marks, @axis_ends, @shots)
+  @marks = marks
 }
 
 pub fn Diagram.remove_mark(edit self, name: Str) {
@@ -139,6 +158,10 @@ pub fn Diagram.remove_mark(edit self, name: Str) {
   claim @differs_only_in_mark(old self, removed)
 
   key = @key_of(name)
+  if @shots.first_where(shot => shot.names(key)) is some(shot) {
+    fail Refusal.mark_is_named_in(shot.label)
+  }
+
   if @other_end(key) is not none { fail Refusal.mark_is_on_axis }
   @marks.retain((each, _) => each != key)
 }
@@ -169,7 +192,15 @@ pub fn Diagram.draw_axis(edit self, from: Str, to: Str) {
 
   ends = AxisEnds { from: @key_of(from), to: @key_of(to) }
   if @marks[ends.from].at == @marks[ends.to].at { fail Refusal.axis_has_no_length }
+  check_lines(@marks, ends, @shots)
   @axis_ends = ends
+}
+
+// Refuses a scene in which some shot would end with the line's two characters on one spot.
+fn check_lines(marks: Map<Text, Mark>, opening: AxisEnds?, shots: [Shot]) {
+  if blocking.first_collision(marks, opening, shots) is some(index) {
+    fail Refusal.line_has_no_length_after(shots[index].label)
+  }
 }
 
 // The key of the mark that a name picks, or of a new one if that character has none.
@@ -227,8 +258,9 @@ pub fn Diagram.add_shot(edit self, id: Str, setup: Setup, position: Int?) {
   @shots.insert(number - 1, Shot { id, label: setup.label, camera: setup.camera })
 }
 
-// Replaces a shot's setup, and moves the shot to `position` if one is given.
-// `seen` is the setup as its editor saw it, or none if they mean to replace whatever is there.
+// Replaces a shot's setup, and moves the shot to `position` if one is given, with its walks and
+// turn. `seen` is the setup as its editor saw it, or none if they mean to replace whatever is
+// there.
 pub fn Diagram.replace_shot(edit self, id: Str, setup: Setup, position: Int?, seen: Setup?) {
   spec found = (old @shots).find_where(each => each.id == id)
   spec is_out_of_date = found is some(at)
@@ -258,8 +290,10 @@ pub fn Diagram.replace_shot(edit self, id: Str, setup: Setup, position: Int?, se
 
   number = position else (index + 1)
   if not (1 <= number <= @shots.size) { fail Refusal.bad_position }
-  shot = @shots.remove(index)
-  @shots.insert(number - 1, Shot { ..shot, label: setup.label, camera: setup.camera })
+  var shots = copy @shots
+  shot = shots.remove(index)
+  shots.insert(number - 1, Shot { ..shot, label: setup.label, camera: setup.camera })
+  @set_shots(shots)
 }
 
 pub fn Diagram.remove_shot(edit self, id: Str) {
@@ -270,7 +304,54 @@ pub fn Diagram.remove_shot(edit self, id: Str) {
   claim if found is some(from) { @shots == without(old @shots, from) }
   claim @differs_only_in_shots(old self)
 
-  _ = @shots.remove(@index_of(id))
+  var shots = copy @shots
+  _ = shots.remove(@index_of(id))
+  @set_shots(shots)
+}
+
+// Has a character walk to `to` during a shot, in place of any walk that they have in it.
+pub fn Diagram.set_walk(edit self, id: Str, name: Str, to: Point) {
+  index = @index_of(id)
+  var shot = copy @shots[index]
+  shot.walks[@key_of(name)] = to
+  @put_shot(index, shot)
+}
+
+pub fn Diagram.remove_walk(edit self, id: Str, name: Str) {
+  (index, key) = (@index_of(id), @key_of(name))
+  var shot = copy @shots[index]
+  if not shot.walks.has(key) { fail Refusal.no_such_walk }
+  shot.walks.retain((each, _) => each != key)
+  @put_shot(index, shot)
+}
+
+// Has the axis turn during a shot, in place of any turn that it has.
+pub fn Diagram.set_turn(edit self, id: Str, from: Str, to: Str) {
+  index = @index_of(id)
+  if @axis_ends is none { fail Refusal.no_axis_to_turn }
+  @put_shot(index, Shot {
+    ..@shots[index],
+    turn: AxisEnds { from: @key_of(from), to: @key_of(to) },
+  })
+}
+
+pub fn Diagram.remove_turn(edit self, id: Str) {
+  index = @index_of(id)
+  if @shots[index].turn is none { fail Refusal.no_such_turn }
+  @put_shot(index, Shot { ..@shots[index], turn: none })
+}
+
+// Replaces the shot at `index` with one that has other walks, or another turn.
+fn Diagram.put_shot(edit self, index: Int, take shot: Shot) {
+  var shots = copy @shots
+  shots[index] = shot
+  if shots.sum(each => each.action_count()) > max_actions { fail Refusal.too_many_actions }
+  @set_shots(shots)
+}
+
+fn Diagram.set_shots(edit self, take shots: List<Shot>) {
+  check_lines(@marks, @axis_ends, shots)
+  @shots = shots
 }
 
 // All the shots but the one at `index`, with their labels and cameras, in their order.

@@ -81,7 +81,7 @@ pub fn error_page(request: Request, failure: error.Error) -> Response {
   )
 }
 
-// The library's own words for these are a bare code, or need some context.
+// The errors' own words for these are a bare code, or need some context.
 fn explanation(failure: error.Error) -> Text {
   match failure.code {
     "bad_password" if failure.status == 401 => "That name or password is wrong."
@@ -90,6 +90,9 @@ fn explanation(failure: error.Error) -> Text {
     "taken" => "Someone has already signed up with that name."
     "too_many" => "There have been too many tries. Wait a little, and try again."
     "over_quota" => "You have no room for that photo. Remove another first."
+    "shot_in_the_way" if failure.sentence() is some((sentence, [(_, label)])) => {
+      sentence.replace(`{shot}`, label)
+    }
     code if code == failure.public_message() => error.new(failure.status).public_message()
     else => failure.public_message()
   }

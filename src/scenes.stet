@@ -95,7 +95,24 @@ fn explain(refusal: Refusal) -> error.Error {
     :shot_has_changed => error.conflict("This shot has changed.", code: "shot_has_changed")
     :too_many_shots => error.conflict("A scene has room for {diagram.max_shots} shots.")
     :bad_position => error.bad_request("The shooting order has no such position.")
+    :no_axis_to_turn => error.conflict("Draw the scene's axis before you turn it.")
+    :no_such_walk => error.not_found("That character has no walk in this shot.")
+    :no_such_turn => error.not_found("This shot has no turn.")
+    :too_many_actions =>
+      error.conflict("A scene has room for {diagram.max_actions} walks and turns in all.")
+    :mark_is_named_in(shot) =>
+      conflict_in(shot, `A walk or turn in shot {shot} names that mark. Remove that first.`)
+    :line_has_no_length_after(shot) => conflict_in(
+      shot,
+      `That would leave the axis's two characters on one spot as shot {shot} ends.`,
+    )
   }
+}
+
+// An error's reason may be logged, so a shot's label goes beside it, for the error page to fill in.
+fn conflict_in(shot: Str, sentence: Literal) -> error.Error {
+  conflict = error.conflict("A shot is in the way.", code: "shot_in_the_way")
+  error.with_sentence(conflict, sentence, [("shot", shot)])
 }
 
 // The part of a production's page that lists its scenes, in the order that they were added.
