@@ -13,6 +13,7 @@ import server/private_rows
 import server/saved_state
 import ./access
 import ./accounts
+import ./actions
 import ./crew
 import ./layout
 import ./marks
@@ -42,6 +43,7 @@ fn add_routes(edit router: http.Router<Text>) {
   scene_page.add_routes(edit router)
   marks.add_routes(edit router)
   shots.add_routes(edit router)
+  actions.add_routes(edit router)
   report.add_routes(edit router)
   photos.add_routes(edit router)
   router.health("/healthz", () => true)

@@ -24,6 +24,12 @@ fn fill_scene(owner: TestClient, film: Str, name: Str) -> Text {
   seen = `{"label":"NAME-2","camera":{"start":{"x":0,"y":-100}}}`.replace("NAME", name)
   _ = submit(owner, shot, "label={name}-2&x=0&y=-70&seen={seen.percent_encode()}")
   _ = submit(owner, shot, "label={name}-2&x=0&y=-50&end_x=50&end_y=-50&position=2")
+  _ = submit(owner, "{shot}/walks", "name=Rick&x=5&y=5")
+  _ = submit(owner, "{shot}/walks/delete", "name=Rick&key=rick")
+  _ = submit(owner, "{shot}/turn", "from=Ilsa&to=Rick")
+  _ = submit(owner, "{shot}/turn/delete")
+  _ = submit(owner, "{shot}/walks", "name=Rick&x=5&y=5")
+  _ = submit(owner, "{shot}/turn", "from=Ilsa&to=Rick")
   expect owner.get(shot).status() == 200
   shot
 }

@@ -3,7 +3,7 @@ import markup
 import server/http { Request, Response, SignedIn }
 import server/verbs { Verbs }
 import ./axis { Centimetres, Point }
-import ./diagram { Diagram, Mark, Refusal }
+import ./diagram { AxisEnds, Diagram, Mark, Refusal }
 import ./layout
 import ./scenes
 import ./state { database }
@@ -22,12 +22,7 @@ pub fn section(drawn: Diagram, scene: Href, may_edit: Bool) -> Html {
     removal: Html = if not may_edit {
       ""
     } else {
-      """
-        <form method="post" action="{scene}/marks/delete">
-        <input type="hidden" name="key" value="{key}">
-        <input type="hidden" name="name" value="{mark.name}"><button>Remove</button>
-        </form>
-        """
+      remove_button("{scene}/marks/delete", key, mark.name, "Remove")
     }
 
     rows.push("<tr><td>{mark.name}</td><td>{mark.at.text()}</td><td>{removal}</td></tr>")
@@ -36,22 +31,26 @@ pub fn section(drawn: Diagram, scene: Href, may_edit: Bool) -> Html {
   "<h2>Marks</h2><p>{axis_in_words(drawn)}</p><table>{rows}</table>"
 }
 
+// Sends a NameForm for one mark.
+pub fn remove_button(action: Href, key: Str, name: Str, label: Str) -> Html {
+  """
+    <form method="post" action="{action}">
+    <input type="hidden" name="key" value="{key}">
+    <input type="hidden" name="name" value="{name}"><button>{label}</button>
+    </form>
+    """
+}
+
 pub fn axis_in_words(drawn: Diagram) -> Text {
   (from, to) = drawn.axis_marks() else return "The axis hasn't been drawn yet."
   "The axis runs from {from.name} to {to.name}."
 }
 
 pub fn forms(drawn: Diagram, scene: Href) -> Html {
-  axis_form: Html = if drawn.marks.size < 2 {
+  for_axis: Html = if drawn.marks.size < 2 {
     "<p class='hint'>Place two marks to draw the axis.</p>"
   } else {
-    """
-      <form method="post" action="{scene}/axis">
-      <label>From <select name="from" required>{choices(drawn, drawn.axis_ends?.from)}</select></label>
-      <label>To <select name="to" required>{choices(drawn, drawn.axis_ends?.to)}</select></label>
-      <button>Draw the axis</button>
-      </form>
-      """
+    axis_form(drawn, "{scene}/axis", drawn.axis_ends, "Draw the axis")
   }
 
   """
@@ -62,11 +61,21 @@ pub fn forms(drawn: Diagram, scene: Href) -> Html {
     {layout.number_input("y (cm)", "y", none, is_required: true)}
     <button>Place the mark</button>
     </form>
-    {axis_form}
+    {for_axis}
     """
 }
 
-fn choices(drawn: Diagram, chosen: Text?) -> List<Html> {
+pub fn axis_form(drawn: Diagram, action: Href, chosen: AxisEnds?, verb: Str) -> Html {
+  """
+    <form method="post" action="{action}">
+    <label>From <select name="from" required>{choices(drawn, chosen?.from)}</select></label>
+    <label>To <select name="to" required>{choices(drawn, chosen?.to)}</select></label>
+    <button>{verb}</button>
+    </form>
+    """
+}
+
+pub fn choices(drawn: Diagram, chosen: Text?) -> List<Html> {
   var options: List<Html> = ["<option value=''>Choose a mark</option>"]
   for key, mark in drawn.marks {
     options.push("<option value='{mark.name}' selected={chosen == key}>{mark.name}</option>")
@@ -75,7 +84,7 @@ fn choices(drawn: Diagram, chosen: Text?) -> List<Html> {
   options
 }
 
-data MarkForm is http.Form { name: Name, x: Centimetres, y: Centimetres }
+pub data MarkForm is http.Form { name: Name, x: Centimetres, y: Centimetres }
 
 fn place(
   caller: SignedIn<Text>,
@@ -91,7 +100,11 @@ fn place(
 }
 
 // A button also sends its mark's key. Once that mark has gone, its name may pick a look-alike.
-data NameForm is http.Form { name: Name, key: Text? = none }
+pub data NameForm is http.Form { name: Name, key: Text? = none }
+
+pub fn NameForm.check_key(self, drawn: Diagram) {
+  if @key is some(key) and not drawn.marks.has(key) { fail Refusal.no_such_mark }
+}
 
 fn remove(
   caller: SignedIn<Text>,
@@ -102,13 +115,13 @@ fn remove(
 ) -> Response {
   database.write(request, caller, (state, tx) => {
     scenes.change_diagram(edit state, tx, production, scene, drawn => {
-      if form.key is some(key) and not drawn.marks.has(key) { fail Refusal.no_such_mark }
+      form.check_key(drawn)
       drawn.remove_mark(form.name)
     })
   })
 }
 
-data AxisForm is http.Form { from: Name, to: Name }
+pub data AxisForm is http.Form { from: Name, to: Name }
 
 fn draw_axis(
   caller: SignedIn<Text>,

@@ -22,6 +22,10 @@ test "an open page hears of every edit to its scene, and finds it in the live pa
     for (path, form) in [
       ("{scene}/shots", "label=B&x=0&y=-100"),
       (shot, "label=A&x=0&y=0"),
+      ("{shot}/walks", "name=Rick&x=5&y=5"),
+      ("{shot}/turn", "from=Ilsa&to=Rick"),
+      ("{shot}/walks/delete", "name=Rick"),
+      ("{shot}/turn/delete", ""),
       ("{shot}/delete", ""),
       ("{scene}/marks", "name=Sam&x=0&y=100"),
       ("{scene}/axis", "from=Rick&to=Sam"),

@@ -5,6 +5,7 @@ import markup
 import server/http { Request, Response, SignedIn }
 import server/verbs { Verbs }
 import ./access
+import ./actions
 import ./axis { Camera, Centimetres, Point, Verdict }
 import ./blocking { Line }
 import ./diagram { Diagram, Setup }
@@ -29,14 +30,14 @@ pub fn section(drawn: Diagram, scene: Href, may_edit: Bool) -> Html {
     cut: Html = if cuts.get(i) is some(next) { verdict_in_words(next.verdict) } else { "" }
     link: Html = if may_edit { "<a href='{scene}/shots/{shot.id}'>Edit</a>" } else { "" }
     rows.push("""
-      <tr><td>{i + 1}</td><td>{shot.label}</td><td>{path(shot.camera)}</td><td>{side}</td><td>{cut}</td><td>{link}</td></tr>
+      <tr><td>{i + 1}</td><td>{shot.label}</td><td>{path(shot.camera)}</td><td>{side}</td><td>{cut}</td><td>{actions.in_words(drawn, shot)}</td><td>{link}</td></tr>
       """)
   }
 
   """
     <h2>Shots</h2>
     <table>
-    <tr><th>Order</th><th>Shot</th><th>Camera (cm)</th><th>Side</th><th>Cut to the next shot</th><th></th></tr>
+    <tr><th>Order</th><th>Shot</th><th>Camera (cm)</th><th>Side</th><th>Cut to the next shot</th><th>Walks and turn</th><th></th></tr>
     {rows}
     </table>
     """
@@ -169,6 +170,7 @@ fn edit_page(shown: Scene, address: Href, shot: Str, has_changed: Bool = false) 
     {warning}
     {shot_form("{address}/shots/{shot}", found.setup(), "Save the shot")}
     {layout.button("{address}/shots/{shot}/delete", "Remove the shot")}
+    {actions.section(shown.diagram, found, "{address}/shots/{shot}")}
     """
 
   layout.member_page("Shot {found.label}", body, status: if has_changed { 409 } else { 200 })

@@ -11,7 +11,7 @@ fn new_scene(supervisor: TestClient) -> Text {
 
 // A shot's camera, its side and the verdict on the cut from it, as the page has them.
 fn row(page: Reply, label: Str) -> Text {
-  between(page.body, "<td>{label}</td><td>", "</td><td><a").replace("</td><td>", " | ")
+  between(page.body, "<td>{label}</td><td>", "</td><td></td><td><a").replace("</td><td>", " | ")
 }
 
 test "the page gives each shot's side, and each cut's verdict" with scenarios {
