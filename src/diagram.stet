@@ -100,6 +100,11 @@ pub fn Diagram.axis(self) -> Axis? {
   Axis { from: from.at, to: to.at }
 }
 
+// Where a character who has a mark stands once `count` shots have ended.
+pub fn Diagram.mark_after(self, count: Int, key: Str) -> Mark {
+  blocking.mark_after(@marks, @shots[..count], key) else panic("the key is one of the marks'")
+}
+
 // The line once `count` shots have ended, or none if the axis hasn't been drawn.
 pub fn Diagram.line_after(self, count: Int) -> Line? {
   blocking.line_after(@marks, @axis_ends, @shots[..count])

@@ -8,13 +8,49 @@ const height = 440
 const margin = 56        // pixels around the outermost points, which leaves room for their labels
 const min_span = 300     // centimetres, so that a lone mark doesn't fill the picture
 const min_grid_gap = 56  // pixels
+const mark_radius = 9    // pixels
 
 pub const legend: Html = """
-  <p class="hint">Circles are marks, and squares are cameras. The dashed line is the axis, and its left side is tinted. A blue line is a camera move, and a red one is a flagged cut.</p>
+  <p class="hint">Circles are marks, and squares are cameras. The dashed line is the axis, and its left side is tinted. A blue line is a camera move, and a red one is a flagged cut. A green arrow is a walk.</p>
   """
 
+// A figure for the opening, and another for the end of each shot that has a walk or turn.
 pub fn of_scene(drawn: Diagram) -> Html {
-  draw(drawn.marks.values(), drawn.axis(), drawn.shots, drawn.flagged_cuts())
+  flagged = drawn.flagged_cuts()
+  var figures = List<Html>(), ended = 0
+  for i, shot in drawn.shots {
+    if shot.has_action() {
+      figures.push(figure(drawn, flagged, ended, i + 1))
+      ended = i + 1
+    }
+  }
+
+  figures.push(figure(drawn, flagged, ended, drawn.shots.size))
+  "{figures}"
+}
+
+data Walk { from: Point, to: Point }
+
+// The scene as it stands from when `ended` shots have ended, until `until` have. The shots at both
+// ends of that time are in it, but the cut after the last of them belongs to the next figure.
+fn figure(drawn: Diagram, flagged: [Cut], ended: Int, until: Int) -> Html {
+  var when = "As the scene opens", walks = List<Walk>()
+  if drawn.shots.get(ended - 1) is some(shot) {
+    when = "From the end of shot {shot.label} (order {ended})"
+    walks = shot.walks.map((key, to) => Walk { from: drawn.mark_after(ended - 1, key).at, to })
+  }
+
+  line = drawn.line_after(ended)
+  joined = if line is some(known) { "the axis runs {known.text()}" } else { "there's no axis yet" }
+  picture = draw(
+    drawn.marks.map((key, _) => drawn.mark_after(ended, key)),
+    line?.axis(),
+    drawn.shots[max(ended - 1, 0)..until],
+    flagged.filter(cut => ended <= cut.number < until),
+    walks,
+  )
+
+  "<figure><figcaption>{when}, {joined}.</figcaption>{picture}</figure>"
 }
 
 // Just one flagged cut: the line that judged it, its two characters and the shots on either side.
@@ -22,8 +58,8 @@ pub fn of_cut(cut: Cut) -> Html {
   draw([cut.line.from, cut.line.to], cut.line.axis(), [cut.outgoing, cut.incoming], [cut])
 }
 
-fn draw(marks: [Mark], line: Axis?, shots: [Shot], flagged: [Cut]) -> Html {
-  var points = marks.map(mark => mark.at)
+fn draw(marks: [Mark], line: Axis?, shots: [Shot], flagged: [Cut], walks: [Walk] = []) -> Html {
+  var points = marks.map(mark => mark.at) + walks.map(walk => walk.from)
   for shot in shots { points.extend([shot.camera.start, shot.camera.end()]) }
   view = View.around(points)
 
@@ -33,6 +69,10 @@ fn draw(marks: [Mark], line: Axis?, shots: [Shot], flagged: [Cut]) -> Html {
     parts.push(
       segment("jump", view.pixel(cut.outgoing.camera.end()), view.pixel(cut.incoming.camera.start))
     )
+  }
+
+  for walk in walks {
+    parts.push(arrow(view.pixel(walk.from), view.pixel(walk.to)))
   }
 
   parts.append(view.marks(marks))
@@ -124,7 +164,9 @@ fn View.marks(self, marks: [Mark]) -> List<Html> {
   var parts = List<Html>(), names = Map<Pixel, List<Text>>()
   for mark in marks { names.get_or_insert(@pixel(mark.at), []).push(mark.name) }
   for at, here in names {
-    parts.push("<circle class='mark' cx='{at.x}' cy='{at.y}' r='9'/>{label(at.x, at.y - 15, here)}")
+    parts.push(
+      "<circle class='mark' cx='{at.x}' cy='{at.y}' r='{mark_radius}'/>{label(at.x, at.y - 15, here)}"
+    )
   }
 
   parts
@@ -150,6 +192,18 @@ fn View.cameras(self, shots: [Shot]) -> List<Html> {
 
 fn segment(class: Literal, from: Pixel, to: Pixel) -> Html {
   "<line class='{class}' x1='{from.x}' y1='{from.y}' x2='{to.x}' y2='{to.y}'/>"
+}
+
+// Its tip touches the mark at `to`. A walk that's too short to see has no direction to point in.
+fn arrow(from: Pixel, to: Pixel) -> Html {
+  shaft = segment("walk", from, to)
+  if from == to { return shaft }
+
+  degrees = F64(to.y - from.y).atan2(F64(to.x - from.x)).to_degrees()
+  (tip, base) = (-mark_radius, -mark_radius - 14)
+  """
+    {shaft}<polygon class="walk-head" points="{tip},0 {base},-6 {base},6" transform="translate({to.x} {to.y}) rotate({degrees})"/>
+    """
 }
 
 fn square(class: Literal, at: Pixel) -> Html {

@@ -91,3 +91,44 @@ test "the tint is on the axis's left, whichever way it points" {
   expect_to_show(svg_of(of_scene(drawn)), plan)
   expect legend.into_text().contains("its left side is tinted")
 }
+
+fn captions(drawn: Diagram) -> List<Text> {
+  elements.parse(of_scene(drawn).into_text()).texts("figcaption")
+}
+
+test "each shot that has a walk or turn ends with a figure of its own, even the last" {
+  var drawn = sample()
+  expect captions(drawn) == ["As the scene opens, the axis runs from Ann to <Bo>."]
+  drawn.set_turn("C", "<Bo>", "Ann")
+  drawn.set_walk("A", "Ann", at(0, -164))
+  expect captions(drawn) == [
+    "As the scene opens, the axis runs from Ann to <Bo>.",
+    "From the end of shot A (order 1), the axis runs from Ann to <Bo>.",
+    "From the end of shot C (order 3), the axis runs from <Bo> to Ann.",
+  ]
+
+  figures = elements.parse(of_scene(drawn).into_text()).all("figure")
+  expect figures.map(each => each.all("rect.camera").size) == [1, 3, 1]
+  expect figures.map(each => each.all("line.jump").size) == [0, 1, 0]
+}
+
+test "a walk's arrow runs from where the character last stood, wherever that is" (
+  first: Point,
+  second: Point,
+  third: Point,
+  camera: Camera,
+) {
+  var drawn = Diagram()
+  drawn.place_mark(Mark { name: "Ann", at: first })
+  for label in ["A", "B"] { drawn.add_shot(label, Setup { label, camera }, none) }
+  drawn.set_walk("A", "Ann", second)
+  drawn.set_walk("B", "Ann", third)
+  expect captions(drawn)[1] == "From the end of shot A (order 1), there's no axis yet."
+  expect_to_show(elements.parse(of_scene(drawn).into_text()).all("svg")[2], Plan {
+    marks: [("Ann", third)],
+    axis: none,
+    shots: [("B", camera)],
+    jumps: [],
+    walks: [(second, third)],
+  })
+}

@@ -28,7 +28,7 @@ pub fn section(drawn: Diagram, scene: Href, may_edit: Bool) -> Html {
     rows.push("<tr><td>{mark.name}</td><td>{mark.at.text()}</td><td>{removal}</td></tr>")
   }
 
-  "<h2>Marks</h2><p>{axis_in_words(drawn)}</p><table>{rows}</table>"
+  "<h2>Marks, as the scene opens</h2><p>{axis_in_words(drawn)}</p><table>{rows}</table>"
 }
 
 // Sends a NameForm for one mark.

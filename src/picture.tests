@@ -9,11 +9,14 @@ pub data Plan {
   axis: (Point, Point)?,
   shots: List<(Text, Camera)>,
   jumps: List<(Point, Point)>,
+  walks: List<(Point, Point)> = [],
 }
 
 pub fn expect_to_show(svg: Element, plan: Plan) {
   grid = Grid.of(svg)
   expect_lines(svg.all("line.jump"), plan.jumps, grid)
+  expect_lines(svg.all("line.walk"), plan.walks, grid)
+  expect_arrowheads(svg.all("polygon.walk-head"), svg.all("line.walk"))
   expect_shapes(svg.all("circle.mark"), plan.marks.map(mark => mark.1), grid)
   expect_shapes(svg.all("rect.camera"), plan.shots.map(shot => shot.1.start), grid)
 
@@ -95,6 +98,23 @@ fn expect_lines(lines: [Element], expected: [(Point, Point)], grid: Grid) {
   for i, (from, to) in expected {
     expect place(lines[i], "x1", "y1").is_near(grid.place_of(from))
     expect place(lines[i], "x2", "y2").is_near(grid.place_of(to))
+  }
+}
+
+// Each line that has any length has a head near its end, which points away from its start.
+fn expect_arrowheads(heads: [Element], lines: [Element]) {
+  shafts = lines.filter(line => place(line, "x1", "y1") != place(line, "x2", "y2"))
+  expect heads.size == shafts.size
+  for i, head in heads {
+    corners = (head.get("points") else "").words().map(pair => {
+      Place { x: number(pair.cut(',').0), y: number(pair.cut(',').1) }
+    })
+
+    [tip, left, right] = corners else panic("an arrowhead is a triangle")
+    (start, end) =
+      (inside(head, place(shafts[i], "x1", "y1")), inside(head, place(shafts[i], "x2", "y2")))
+    expect tip.is_near(end, reach: 10.0) and (start.y - tip.y).abs() < 0.5
+    expect start.x < end.x and left.x == right.x and left.x < tip.x and left.y < tip.y < right.y
   }
 }
 

@@ -107,6 +107,8 @@ test "the page's style sheet gives the diagram the colours that its legend names
 
     expect hue(style(sheet.body, "jump", "stroke")) == "red"
     expect hue(style(sheet.body, "move", "stroke")) == "blue"
+    expect hue(style(sheet.body, "walk", "stroke")) == "green"
+    expect hue(style(sheet.body, "walk-head", "fill")) == "green"
     expect hue(style(sheet.body, "axis", "stroke")) == "dark"
     expect style(sheet.body, "axis", "stroke-dasharray").words().count() == 2
 
@@ -126,6 +128,7 @@ fn style(sheet: Str, class: Str, property: Str) -> Text {
 fn hue(colour: Str) -> Str {
   match [1, 3, 5].map(at => (colour[at..at + 2].parse_digits(16) else 0) >= 0x80) {
     [true, false, false] => "red"
+    [false, true, false] => "green"
     [false, false, true] => "blue"
     [true, true, false] => "yellow"
     [false, false, false] => "dark"

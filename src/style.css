@@ -18,6 +18,8 @@ th, td { text-align: left; padding: 0.35rem 0.6rem; border-bottom: 1px solid #e4
 .clear { color: #047857; }
 input[type="number"] { width: 6rem; }
 
+figure { margin: 1rem 0; }
+figcaption { margin-bottom: 0.25rem; overflow-wrap: anywhere; }
 .diagram { display: block; width: 100%; max-width: 48rem; border: 1px solid #d5dae0; }
 .diagram .grid { stroke: #e4e7eb; }
 .diagram .scale { fill: #616e7c; font-size: 11px; }
@@ -25,6 +27,8 @@ input[type="number"] { width: 6rem; }
 .diagram .axis { stroke: #1f2933; stroke-width: 2; stroke-dasharray: 9 6; }
 .diagram .jump { stroke: #c81e1e; stroke-width: 3; }
 .diagram .move { stroke: #1d4ed8; stroke-width: 2; }
+.diagram .walk { stroke: #0a8a4a; stroke-width: 2; }
+.diagram .walk-head { fill: #0a8a4a; }
 .diagram .mark { fill: #1f2933; }
 .diagram .camera { fill: #1d4ed8; }
 .diagram .move-end { fill: #fff; stroke: #1d4ed8; stroke-width: 2; }
