@@ -1,7 +1,9 @@
 # Notes
 
 ## Open questions about the spec
-None.
+- Should a sheet write the label 1E bare? The examples for walks and turns show `1E`, "without their
+  quotes", but the sheets have always written `'1E`, since it looks like the start of a number such as
+  1E5. Rule 10 keeps those sheets as they were, so it's still `'1E`.
 
 ## Rules that must always hold
 1. A cut is flagged exactly when the camera jumps from one side of the line to the other, as the line
@@ -16,8 +18,8 @@ None.
 7. A scene with no row in the sheet has no cut that's flagged or unjudged.
 8. A walk or turn never changes the verdict on a cut before its shot.
 9. Once the axis is drawn, the line always joins two characters at different places.
-10. A scene with no walks or turns, even one saved before there were any, is judged and exported by
-    its opening axis alone.
+10. A scene with no walks or turns, whenever it was saved, has the verdicts and the sheet that it had
+    before those were added.
 
 ## Other rules that a user would notice
 - Anyone may sign up with any free name, and nothing checks one that looks like an email address.
