@@ -3,7 +3,7 @@
 import server/scenarios { TestClient, kill, start }
 import ./axis { Camera, Point }
 import ./browser
-import ./helpers { sign_up, submit, with_server }
+import ./helpers { refusal_in, sign_up, submit, with_server }
 import ./picture { Plan, expect_to_show }
 
 // On so small a floor, cameras often stand exactly on the axis, and marks often meet.
@@ -26,24 +26,65 @@ fn Spacing.camera(self, shot: Take) -> Camera {
   Camera { start: @point(shot.start), moves_to: shot.end.map(spot => @point(spot)) }
 }
 
+type Action = walk(Character, Spot) | turn(Character, Character)
+
 type Edit =
   | place(Character, Spot)
   | draw_axis(Character, Character)
   | add_shot(Take, u8)
   | move_shot(Take, u8, u8)
   | remove_shot(u8)
+  | act(u8, Action)
+  | remove_action(u8)
   | crash
 
 type Takes = List<Take> where 2 <= it.size <= 6
+type Actions = List<(u8, Action)> where it.size <= 6
 type Edits = List<Edit> where it.size <= 10
 
-// `marks` has a point for each Character, in their order.
+// `marks` has a point for each Character, in their order. Walks and turns go by their shot's label.
 data Model {
   marks: List<Point>,
   has_axis: Bool = false,
   from: Character = :rick,
   to: Character = :ilsa,
   shots: List<(Text, Camera)> = [],
+  walks: List<(Text, Character, Point)> = [],
+  turns: List<(Text, Character, Character)> = [],
+}
+
+// Plays the first `count` shots, and returns a scene that opens as they leave this one.
+fn Model.after(self, count: Int) -> Model {
+  var now = copy self
+  for (label, _) in @shots[..count] {
+    for (shot, who, to) in @walks {
+      if shot == label { now.marks[Int(who)] = to }
+    }
+
+    for (shot, from, to) in @turns {
+      if shot == label { (now.from, now.to) = (from, to) }
+    }
+  }
+
+  now
+}
+
+// How many shots have ended when the line first has no length, if it ever does.
+fn Model.first_meeting(self) -> Int? {
+  if not @has_axis { return none }
+  for count in 0..=@shots.size {
+    now = @after(count)
+    if now.mark(now.from).1 == now.mark(now.to).1 { return count }
+  }
+
+  none
+}
+
+fn Model.actions_in_words(self, label: Str) -> List<Text> {
+  walks = @walks.filter(walk => walk.0 == label)
+  turns = @turns.filter(turn => turn.0 == label)
+  walks.map(((_, who, to)) => "{who.name} walks to ({to.x}, {to.y}).")
+    + turns.map(((_, from, to)) => "The axis turns to run from {from.name} to {to.name}.")
 }
 
 fn Model.mark(self, who: Character) -> (Text, Point) { (who.name, @marks[Int(who)]) }
@@ -61,6 +102,14 @@ fn Model.side(self, camera: Point) -> Str {
   if (@sees_on_left(camera) else return "neutral") { "right" } else { "left" }
 }
 
+fn Model.sides_of_shot(self, index: Int) -> Text {
+  if not @has_axis { return "" }
+  camera = @shots[index].1
+  (begins, ends) = (@after(index), @after(index + 1))
+  (first, last) = (begins.side(camera.start), ends.side(camera.moves_to else camera.start))
+  if first == last { first } else { "{first} → {last}" }
+}
+
 // Where the camera is just before and just after a cut. Cut 1 follows the first shot.
 fn Model.jump(self, cut: Int) -> (Point, Point) {
   (outgoing, incoming) = (@shots[cut - 1].1, @shots[cut].1)
@@ -72,8 +121,8 @@ fn Model.flags(self) -> List<Int> {
   if not @has_axis { return [] }
   var flags = List<Int>()
   for cut in 1..@shots.size {
-    before = @sees_on_left(@jump(cut).0) else continue
-    after = @sees_on_left(@jump(cut).1) else continue
+    before = @after(cut).sees_on_left(@jump(cut).0) else continue
+    after = @after(cut).sees_on_left(@jump(cut).1) else continue
     if before != after { flags.push(cut) }
   }
 
@@ -89,7 +138,7 @@ fn Model.sheet_row(self, cut: Int) -> Text {
 
 fn Model.sheet(self) -> List<Text> {
   if not @has_axis and @shots.size >= 2 { return ["Cafe,not judged: no axis" + ",".repeat(10)] }
-  @flags().map(cut => @sheet_row(cut))
+  @flags().map(cut => @after(cut).sheet_row(cut))
 }
 
 fn Model.plan(self, who: [Character], shots: [(Text, Camera)], cuts: [Int]) -> Plan {
@@ -101,6 +150,26 @@ fn Model.plan(self, who: [Character], shots: [(Text, Camera)], cuts: [Int]) -> P
   }
 }
 
+// What each diagram on the scene's page shows, in order.
+fn Model.plans(self) -> List<Plan> {
+  var plans: List<Plan> = [@plan(Character.all, [], [])]
+  for i, shot in @shots {
+    plans[plans.size - 1].shots.push(shot)
+    if not @actions_in_words(shot.0).is_empty() {
+      var plan = @after(i + 1).plan(Character.all, [shot], [])
+      for (label, who, to) in @walks {
+        if label == shot.0 { plan.walks.push((@after(i).mark(who).1, to)) }
+      }
+
+      plans.push(plan)
+    }
+
+    if @flags().has(i + 1) { plans[plans.size - 1].jumps.push(@jump(i + 1)) }
+  }
+
+  plans
+}
+
 fn expect_to_agree(model: Model, client: TestClient, film: Str, scene: Str) {
   flags = model.flags()
   for sheet in [client.get("{film}/flags.csv"), client.get("{scene}/flags.csv")] {
@@ -109,14 +178,17 @@ fn expect_to_agree(model: Model, client: TestClient, film: Str, scene: Str) {
   }
 
   var tab = browser.open(client, scene)
-  rows = tab.rows(["Shot", "Cut to the next shot"])
+  rows = tab.rows(["Shot", "Side", "Walks and turn", "Cut to the next shot"])
   expect rows.size == model.shots.size
   for i, (label, _) in model.shots {
-    expect rows[i].starts_with("{label} |")
+    actions = model.actions_in_words(label).join(" ")
+    expect rows[i].starts_with("{label} | {model.sides_of_shot(i)} | {actions} |")
     expect rows[i].contains("Crosses the axis") == flags.has(i + 1)
   }
 
-  expect_to_show(tab.page().one("#live").one("svg"), model.plan(Character.all, model.shots, flags))
+  pictures = tab.page().one("#live").all("svg")
+  expect pictures.size == model.plans().size
+  for i, plan in model.plans() { expect_to_show(pictures[i], plan) }
 
   tab.click("List the flagged cuts")
   page = tab.page()
@@ -124,8 +196,12 @@ fn expect_to_agree(model: Model, client: TestClient, film: Str, scene: Str) {
     == flags.map(cut => "Cut {cut}: {model.shots[cut - 1].0} to {model.shots[cut].0}")
   expect page.all("svg").size == flags.size
   for i, cut in flags {
-    plan = model.plan([model.from, model.to], model.shots[cut - 1..cut + 1], [cut])
-    expect_to_show(page.all("svg")[i], plan)
+    now = model.after(cut)
+    expect_to_show(page.all("svg")[i], now.plan([now.from, now.to], now.shots[cut - 1..cut + 1], [
+      cut,
+    ]))
+    expect page.texts("p").filter(text => text.starts_with("At this cut"))[i]
+      == "At this cut, the axis runs from {now.from.name} to {now.to.name}."
   }
 }
 
@@ -138,7 +214,7 @@ fn place(edit tab: browser.Tab, who: Character, at: Point) {
 }
 
 fn enter_shot(edit tab: browser.Tab, button: Str, label: Str, camera: Camera, index: Int) {
-  tab.press(button, [
+  tab.try_press(button, [
     ("Shot", label),
     ("Camera x (cm)", "{camera.start.x}"),
     ("Camera y (cm)", "{camera.start.y}"),
@@ -148,10 +224,49 @@ fn enter_shot(edit tab: browser.Tab, button: Str, label: Str, camera: Camera, in
   ])
 }
 
+// Sets a walk or turn in the model, and on the page of the shot that has this label.
+fn act(edit model: Model, edit tab: browser.Tab, label: Str, action: Action, spacing: Spacing) {
+  match action {
+    :walk(who, spot) => {
+      to = spacing.point(spot)
+      match model.walks.find_where(walk => walk.0 == label and walk.1 == who) {
+        some(index) => model.walks[index].2 = to
+        none => model.walks.push((label, who, to))
+      }
+
+      tab.click("Edit", in_row: label)
+      tab.try_press("Set the walk", [
+        ("Character", who.name),
+        ("Walks to x (cm)", "{to.x}"),
+        ("Walks to y (cm)", "{to.y}"),
+      ])
+    }
+    :turn(from, to) => if model.has_axis {
+      model.turns.retain(turn => turn.0 != label)
+      model.turns.push((label, from, to))
+      tab.click("Edit", in_row: label)
+      tab.try_press("Set the turn", [("From", from.name), ("To", to.name)])
+    }
+  }
+}
+
+fn remove_action(edit model: Model, edit tab: browser.Tab, which: Int) {
+  if which < model.walks.size {
+    (label, who, to) = model.walks.remove(which)
+    tab.click("Edit", in_row: label)
+    tab.try_press("Remove the walk", in_row: "{who.name} walks to ({to.x}, {to.y}).")
+  } else {
+    (label, _, _) = model.turns.remove(which - model.walks.size)
+    tab.click("Edit", in_row: label)
+    tab.try_press("Remove the turn")
+  }
+}
+
 test "after any edits, the pages and sheets flag just the cuts that swap the characters on screen" (
   spacing: Spacing,
   takes: Takes,
-  shots_after_axis: u8,
+  actions: Actions,
+  steps_before_axis: u8,
   edits: Edits,
 ) with scenarios {
   set_time_limit(120s)
@@ -164,9 +279,10 @@ test "after any edits, the pages and sheets flag just the cuts that swap the cha
     var tab = browser.open(ann, scene)
     for who in Character.all { place(edit tab, who, model.mark(who).1) }
 
-    // The axis may be drawn before the shots, among them or after them.
+    // The axis may be drawn before the shots and their walks, among them or after them.
     var opening = takes.map(shot => Edit.add_shot(shot, 0))
-    opening.insert(takes.size - Int(shots_after_axis) % (takes.size + 1), :draw_axis(:rick, :ilsa))
+      + actions.map(((which, action)) => Edit.act(which, action))
+    opening.insert(Int(steps_before_axis) % (opening.size + 1), :draw_axis(:rick, :ilsa))
 
     for step, change in opening + edits {
       var next = copy model
@@ -195,7 +311,16 @@ test "after any edits, the pages and sheets flag just the cuts that swap the cha
         :remove_shot(which) => if not next.shots.is_empty() {
           (label, _) = next.shots.remove(Int(which) % next.shots.size)
           tab.click("Edit", in_row: label)
-          tab.press("Remove the shot")
+          tab.try_press("Remove the shot")
+          next.walks.retain(walk => walk.0 != label)
+          next.turns.retain(turn => turn.0 != label)
+        }
+        :act(which, action) => if not next.shots.is_empty() {
+          act(edit next, edit tab, model.shots[Int(which) % model.shots.size].0, action, spacing)
+        }
+        :remove_action(which) => {
+          count = next.walks.size + next.turns.size
+          if count > 0 { remove_action(edit next, edit tab, Int(which) % count) }
         }
         :crash => {
           kill()
@@ -203,9 +328,13 @@ test "after any edits, the pages and sheets flag just the cuts that swap the cha
         }
       }
 
-      has_no_length = next.mark(next.from).1 == next.mark(next.to).1
-      expect tab.reply.status() == if has_no_length { 409 } else { 200 }
-      if not has_no_length { model = next }
+      meeting = next.first_meeting()
+      expect tab.reply.status() == if meeting is none { 200 } else { 409 }
+      if meeting is some(count) and count > 0 {
+        expect refusal_in(tab.reply).ends_with("as shot {next.shots[count - 1].0} ends.")
+      }
+
+      if meeting is none { model = next }
       expect_to_agree(model, ann, film, scene)
     }
   })
