@@ -111,11 +111,16 @@ pub fn Diagram.line_after(self, count: Int) -> Line? {
 }
 
 // The line as the scene opens, and then as each shot ends. It's empty until the axis is drawn.
-pub fn Diagram.lines(self) -> List<Line> {
-  var lines: List<Line> = [@line_after(0) else return []]
+// Shots that leave the line alone share it, since a production's page judges every scene's cuts.
+pub fn Diagram.lines(self) -> List<Frozen<Line>> {
+  var line = Frozen.of(@line_after(0) else return [])
+  var lines: List<Frozen<Line>> = [line]
   for i, shot in @shots {
-    line = if shot.has_action() { @line_after(i + 1) } else { copy lines[i] }
-    lines.push(line else panic("no edit leaves the line without a length"))
+    if shot.has_action() {
+      line = Frozen.of(@line_after(i + 1) else panic("no edit leaves the line without a length"))
+    }
+
+    lines.push(line)
   }
 
   lines
@@ -373,7 +378,13 @@ fn Diagram.index_of(self, id: Str) -> Int {
 }
 
 // Cut 1 goes from the first shot to the second. `line` is the one that it's judged against.
-pub data Cut { number: Int, outgoing: Shot, incoming: Shot, line: Line, verdict: Verdict }
+pub data Cut {
+  number: Int,
+  outgoing: read Shot,
+  incoming: read Shot,
+  line: Frozen<Line>,
+  verdict: Verdict,
+}
 
 // Every cut, in shooting order. There's nothing to judge until the axis has been drawn.
 pub fn Diagram.cuts(self) -> List<Cut> {
