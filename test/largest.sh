@@ -11,6 +11,10 @@ film=$(submit "$URL/productions" -d title=Rope)
 add_full_scene "$film" -1
 expect "a mark too many" "$(status "$scene/marks" -d 'name=Sam&x=0&y=0')" 409
 expect "a shot too many" "$(status "$scene/shots" -d 'label=Z&x=0&y=0')" 409
+add_all_actions
+first=$scene$(call "$scene" | grep -o '/shots/[0-9a-f]\{1,\}' | sed -n 1p)
+expect "a walk too many" "$(status "$first/walks" -d "name=${wide}200&x=0&y=0")" 409
+expect "a turn too many" "$(status "$first/turn" -d "from=${wide}100&to=${wide}200")" 409
 
 # A full scene still takes another spelling of a name, and refuses a form that's out of date.
 submit "$scene/marks/delete" -d "name=${wide}101" >/dev/null
@@ -40,6 +44,8 @@ kill -9 $server
 wait $server 2>/dev/null || true
 start
 expect "flags on the scene's page" "$(call "$scene" | grep -o 'Crosses the axis' | wc -l)" 499
+expect "diagrams" "$(call "$scene" | grep -o '<figure>' | wc -l)" 51
+expect "flags in the diagrams" "$(call "$scene" | grep -o "class='jump'" | wc -l)" 499
 expect "flags on their own page" "$(call "$scene/flags" | grep -o '<h2>Cut ' | wc -l)" 499
 expect "lines in the scene's sheet" "$(call "$scene/flags.csv" | wc -l)" 500
 expect "lines in the production's sheet" "$(call "$film/flags.csv" | wc -l)" 500

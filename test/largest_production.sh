@@ -33,6 +33,7 @@ clean=$(submit "$URL/productions" -d title=Clean)
 add_full_scene "$clean" 1
 flagged=$(submit "$URL/productions" -d title=Flagged)
 add_full_scene "$flagged" -1
+add_all_actions
 stop
 DATA=$PWD/data stet run "$tools/fill_productions.stet"
 start

@@ -43,4 +43,18 @@ add_full_scene() {
   done
 }
 
+# Gives that scene all the walks and turns that it can have, without changing a verdict. Each has a
+# shot to itself, for the most diagrams, and they come last, with the most shots to look back over.
+add_all_actions() {
+  i=250
+  for id in $(call "$scene" | grep -o '/shots/[0-9a-f]\{1,\}' | tail -50); do
+    if [ $i -lt 299 ]; then
+      submit "$scene$id/walks" -d "name=$wide$i&x=-${i}000&y=${i}000" >/dev/null
+    else
+      submit "$scene$id/turn" -d "from=${wide}299&to=${wide}100" >/dev/null
+    fi
+    i=$((i + 1))
+  done
+}
+
 trap 'kill -9 $server $watcher 2>/dev/null || true' EXIT
