@@ -5,7 +5,7 @@ import json { Json }
 import unicode
 import server/store
 import ./axis { Axis, Camera, Point, Verdict }
-import ./blocking { Line }
+import ./blocking { Line, stays_apart }
 import ./words { Name, plainly_typed }
 
 pub const max_marks = 200
@@ -57,6 +57,10 @@ pub type Diagram {
     @marks.get(ends.from) is some(from) and @marks.get(ends.to) is some(to) and from.at != to.at
   }
 
+  // So does the line, as each shot ends. Saved data is tested against the first way of saying that.
+  claim blocking.first_collision(@marks, @axis_ends, @shots) is none
+  claim stays_apart(@marks, @axis_ends, @shots)
+
 pub Diagram is store.Row
 
 // Why an edit was refused. The diagram is then as it was.
@@ -107,15 +111,28 @@ pub fn Diagram.mark_after(self, count: Int, key: Str) -> Mark {
 
 // The line once `count` shots have ended, or none if the axis hasn't been drawn.
 pub fn Diagram.line_after(self, count: Int) -> Line? {
+  require 0 <= count <= @shots.size
+
+  claim (result is none) == (@axis_ends is none)
+  claim if result is some(line) and @axis_ends is some(opening) {
+    line.is_after(@marks, opening, @shots[..count])
+  }
+
   blocking.line_after(@marks, @axis_ends, @shots[..count])
 }
 
 // The line as the scene opens, and then as each shot ends. It's empty until the axis is drawn.
 // Shots that leave the line alone share it, since a production's page judges every scene's cuts.
 pub fn Diagram.lines(self) -> List<Frozen<Line>> {
+  claim result.size == if @axis_ends is none { 0 } else { @shots.size + 1 }
+  claim every count, each in result { @line_after(count) == each.value }
+
   var line = Frozen.of(@line_after(0) else return [])
   var lines: List<Frozen<Line>> = [line]
   for i, shot in @shots {
+    invariant lines.size == i + 1 and @line_after(i) == line.value
+    invariant every count, each in lines { @line_after(count) == each.value }
+
     if shot.has_action() {
       line = Frozen.of(@line_after(i + 1) else panic("no edit leaves the line without a length"))
     }
@@ -134,8 +151,10 @@ pub fn Diagram.place_mark(edit self, mark: Mark) {
   spec meets_other_end = (old @axis_ends) is some(ends)
     and ((placed == ends.from and mark.at == (old @marks)[ends.to].at)
       or (placed == ends.to and mark.at == (old @marks)[ends.from].at))
+  spec meets_later =
+    not stays_apart(with_entry(old @marks, placed, mark), old @axis_ends, old @shots)
 
-  claim fails == (picked is none or is_one_too_many or meets_other_end)
+  claim fails == (picked is none or is_one_too_many or meets_other_end or meets_later)
   claim if fails { identical(self, old self) }
   claim if succeeds { @marks.get(placed) == mark }
   claim @differs_only_in_mark(old self, placed)
@@ -151,18 +170,27 @@ pub fn Diagram.place_mark(edit self, mark: Mark) {
     fail Refusal.axis_has_no_length
   }
 
-  var marks = copy @marks
-  marks[key] = mark
+  marks = with_entry(@marks, key, mark)
   check_lines(marks, @axis_ends, @shots)
   @marks = marks
+}
+
+fn with_entry<T: Copy + Owned>(map: Map<Text, T>, key: Str, take value: T) -> Map<Text, T> {
+  var changed = copy map
+  changed[key] = value
+  changed
 }
 
 pub fn Diagram.remove_mark(edit self, name: Str) {
   spec picked = (old self).key_for(name)
   spec removed = picked else ""
   spec holds_axis = (old @axis_ends) is some(ends) and (removed == ends.from or removed == ends.to)
+  spec is_named = any shot in old @shots {
+    shot.walks.has(removed) or shot.turn?.from == removed or shot.turn?.to == removed
+  }
 
-  claim succeeds == (picked is not none and (old @marks).has(removed) and not holds_axis)
+  claim succeeds
+    == (picked is not none and (old @marks).has(removed) and not holds_axis and not is_named)
   claim if fails { identical(self, old self) }
   claim if succeeds { not @marks.has(removed) }
   claim @differs_only_in_mark(old self, removed)
@@ -185,8 +213,16 @@ spec fn Diagram.differs_only_in_mark(self, was: Diagram, key: Str) -> Bool {
 pub fn Diagram.draw_axis(edit self, from: Str, to: Str) {
   spec first = (old self).mark_for(from)
   spec second = (old self).mark_for(to)
+  spec asked = AxisEnds {
+    from: (old self).key_for(from) else "",
+    to: (old self).key_for(to) else "",
+  }
 
-  claim succeeds == (first is some(a) and second is some(b) and a.at != b.at)
+  claim succeeds
+    == (first is some(a)
+      and second is some(b)
+      and a.at != b.at
+      and stays_apart(old @marks, asked, old @shots))
   claim if fails { identical(self, old self) }
   claim if succeeds {
     @axis_ends is some(drawn)
@@ -208,6 +244,10 @@ pub fn Diagram.draw_axis(edit self, from: Str, to: Str) {
 
 // Refuses a scene in which some shot would end with the line's two characters on one spot.
 fn check_lines(marks: Map<Text, Mark>, opening: AxisEnds?, shots: [Shot]) {
+  proved require stays_apart(marks, opening, [])
+
+  claim succeeds == stays_apart(marks, opening, shots)
+
   if blocking.first_collision(marks, opening, shots) is some(index) {
     fail Refusal.line_has_no_length_after(shots[index].label)
   }
@@ -265,6 +305,7 @@ pub fn Diagram.add_shot(edit self, id: Str, setup: Setup, position: Int?) {
   if @shots.size >= max_shots { fail Refusal.too_many_shots }
   number = position else (@shots.size + 1)
   if not (1 <= number <= @shots.size + 1) { fail Refusal.bad_position }
+  proof blocking.still_shot_fits(@marks, @axis_ends, @shots, to, shot)
   @shots.insert(number - 1, Shot { id, label: setup.label, camera: setup.camera })
 }
 
@@ -277,12 +318,24 @@ pub fn Diagram.replace_shot(edit self, id: Str, setup: Setup, position: Int?, se
     and seen is some(was)
     and (old @shots)[at].setup() != was
     and (old @shots)[at].setup() != setup
+  spec from = found else 0
+  spec to = (position else (from + 1)) - 1
 
   claim succeeds
-    == (found is not none and not is_out_of_date and 1 <= (position else 1) <= old @shots.size)
+    == (found is not none
+      and not is_out_of_date
+      and 0 <= to < old @shots.size
+      and stays_apart(
+        old @marks,
+        old @axis_ends,
+        with_inserted(without(old @shots, from), to, Shot {
+          ..(old @shots)[from],
+          label: setup.label,
+          camera: setup.camera,
+        }),
+      ))
   claim if fails { identical(self, old self) }
-  claim if succeeds and found is some(from) {
-    to = (position else (from + 1)) - 1
+  claim if succeeds {
     @shots.get(to) == Shot { ..(old @shots)[from], label: setup.label, camera: setup.camera }
       and without(@shots, to) == without(old @shots, from)
   }
@@ -309,9 +362,10 @@ pub fn Diagram.replace_shot(edit self, id: Str, setup: Setup, position: Int?, se
 pub fn Diagram.remove_shot(edit self, id: Str) {
   spec found = (old @shots).find_where(each => each.id == id)
 
-  claim succeeds == (found is not none)
+  claim succeeds
+    == (found is some(from) and stays_apart(old @marks, old @axis_ends, without(old @shots, from)))
   claim if fails { identical(self, old self) }
-  claim if found is some(from) { @shots == without(old @shots, from) }
+  claim if succeeds and found is some(from) { @shots == without(old @shots, from) }
   claim @differs_only_in_shots(old self)
 
   var shots = copy @shots
@@ -360,6 +414,10 @@ fn Diagram.put_shot(edit self, index: Int, take shot: Shot) {
 }
 
 fn Diagram.set_shots(edit self, take shots: List<Shot>) {
+  claim succeeds == stays_apart(old @marks, old @axis_ends, old shots)
+  claim if fails { identical(self, old self) }
+  claim if succeeds { identical(self, Diagram { ..old self, shots: old shots }) }
+
   check_lines(@marks, @axis_ends, shots)
   @shots = shots
 }
@@ -367,6 +425,10 @@ fn Diagram.set_shots(edit self, take shots: List<Shot>) {
 // All the shots but the one at `index`, with their labels and cameras, in their order.
 spec fn without(shots: [Shot], index: Int) -> [Shot] {
   if 0 <= index < shots.size { shots[..index] + shots[index + 1..] } else { shots }
+}
+
+spec fn with_inserted(shots: [Shot], index: Int, shot: Shot) -> [Shot] {
+  if 0 <= index <= shots.size { shots[..index] + [shot] + shots[index..] } else { shots }
 }
 
 spec fn Diagram.differs_only_in_shots(self, was: Diagram) -> Bool {
@@ -395,7 +457,7 @@ pub fn Diagram.cuts(self) -> List<Cut> {
 
   claim every i, cut in result { (cut.verdict is :flagged) == @jumps_after(i) }
   claim every cut in result {
-    @line_after(cut.number) == cut.line
+    @line_after(cut.number) == cut.line.value
       and cut.verdict == cut.line.axis().judge(cut.outgoing.camera, cut.incoming.camera)
   }
 
