@@ -6,6 +6,8 @@ import ./diagram { AxisEnds, Mark, Shot }
 
 // The rule for walks: each takes effect as its shot ends, and lasts until a later shot changes it.
 pub spec fn spot_after(start: Point, ended: [Shot], key: Str) -> Point {
+  claim result == start or any shot in ended { shot.walks.has(key) }
+
   last = ended.last() else return start
   last.walks.get(key) else spot_after(start, ended[..ended.size - 1], key)
 }

@@ -38,7 +38,11 @@ fn Shot.names(self, key: Str) -> Bool {
 // The part of a shot that its form shows and saves.
 pub data Setup is Json { label: Name, camera: Camera }
 
-pub fn Shot.setup(self) -> Setup { Setup { label: @label, camera: @camera } }
+pub fn Shot.setup(self) -> Setup {
+  claim result.label == @label and result.camera == @camera
+
+  Setup { label: @label, camera: @camera }
+}
 
 // The keys of the two marks that the axis runs through.
 pub data AxisEnds { from: Text, to: Text }
@@ -178,6 +182,12 @@ pub fn Diagram.place_mark(edit self, mark: Mark) {
 fn with_entry<T: Copy + Owned>(map: Map<Text, T>, key: Str, take value: T) -> Map<Text, T> {
   var changed = copy map
   changed[key] = value
+  changed
+}
+
+fn without_entry<T: Copy + Owned>(map: Map<Text, T>, key: Str) -> Map<Text, T> {
+  var changed = copy map
+  changed.retain((each, _) => each != key)
   changed
 }
 
@@ -375,40 +385,136 @@ pub fn Diagram.remove_shot(edit self, id: Str) {
 
 // Has a character walk to `to` during a shot, in place of any walk that they have in it.
 pub fn Diagram.set_walk(edit self, id: Str, name: Str, to: Point) {
-  index = @index_of(id)
-  var shot = copy @shots[index]
-  shot.walks[@key_of(name)] = to
-  @put_shot(index, shot)
+  spec found = (old @shots).find_where(each => each.id == id)
+  spec walker = (old self).key_for(name) else ""
+
+  claim succeeds
+    == (found is some(at)
+      and (old self).mark_for(name) is not none
+      and (old self).allows(
+        at,
+        with_entry((old @shots)[at].walks, walker, to),
+        (old @shots)[at].turn,
+      ))
+  claim if fails { identical(self, old self) }
+  claim if succeeds and found is some(at) {
+    @shots[at].walks.get(walker) == to and @differs_only_in_walk(old self, at, walker)
+  }
+
+  (index, key) = (@index_of(id), @key_of(name))
+  @set_action(index, with_entry(@shots[index].walks, key, to), @shots[index].turn)
 }
 
 pub fn Diagram.remove_walk(edit self, id: Str, name: Str) {
+  spec found = (old @shots).find_where(each => each.id == id)
+  spec walker = (old self).key_for(name) else ""
+
+  claim succeeds
+    == (found is some(at)
+      and (old self).mark_for(name) is not none
+      and (old @shots)[at].walks.has(walker)
+      and (old self).allows(
+        at,
+        without_entry((old @shots)[at].walks, walker),
+        (old @shots)[at].turn,
+      ))
+  claim if fails { identical(self, old self) }
+  claim if succeeds and found is some(at) {
+    not @shots[at].walks.has(walker) and @differs_only_in_walk(old self, at, walker)
+  }
+
   (index, key) = (@index_of(id), @key_of(name))
-  var shot = copy @shots[index]
-  if not shot.walks.has(key) { fail Refusal.no_such_walk }
-  shot.walks.retain((each, _) => each != key)
-  @put_shot(index, shot)
+  if not @shots[index].walks.has(key) { fail Refusal.no_such_walk }
+  @set_action(index, without_entry(@shots[index].walks, key), @shots[index].turn)
 }
 
 // Has the axis turn during a shot, in place of any turn that it has.
 pub fn Diagram.set_turn(edit self, id: Str, from: Str, to: Str) {
+  spec found = (old @shots).find_where(each => each.id == id)
+  spec asked = AxisEnds {
+    from: (old self).key_for(from) else "",
+    to: (old self).key_for(to) else "",
+  }
+
+  claim succeeds
+    == (found is some(at)
+      and (old @axis_ends) is not none
+      and (old self).mark_for(from) is not none
+      and (old self).mark_for(to) is not none
+      and (old self).allows(at, (old @shots)[at].walks, asked))
+  claim if fails { identical(self, old self) }
+  claim if succeeds and found is some(at) {
+    @shots[at].turn == asked and @differs_only_in_turn(old self, at)
+  }
+
   index = @index_of(id)
   if @axis_ends is none { fail Refusal.no_axis_to_turn }
-  @put_shot(index, Shot {
-    ..@shots[index],
-    turn: AxisEnds { from: @key_of(from), to: @key_of(to) },
-  })
+  ends = AxisEnds { from: @key_of(from), to: @key_of(to) }
+  @set_action(index, @shots[index].walks, ends)
 }
 
 pub fn Diagram.remove_turn(edit self, id: Str) {
+  spec found = (old @shots).find_where(each => each.id == id)
+
+  claim succeeds
+    == (found is some(at)
+      and (old @shots)[at].turn is not none
+      and (old self).allows(at, (old @shots)[at].walks, none))
+  claim if fails { identical(self, old self) }
+  claim if succeeds and found is some(at) {
+    @shots[at].turn is none and @differs_only_in_turn(old self, at)
+  }
+
   index = @index_of(id)
   if @shots[index].turn is none { fail Refusal.no_such_turn }
-  @put_shot(index, Shot { ..@shots[index], turn: none })
+  @set_action(index, @shots[index].walks, none)
 }
 
-// Replaces the shot at `index` with one that has other walks, or another turn.
-fn Diagram.put_shot(edit self, index: Int, take shot: Shot) {
+// Whether the scene has room for the shot at `index` to have just these walks and this turn, and
+// the line's characters would stay apart.
+spec fn Diagram.allows(self, index: Int, walks: Map<Text, Point>, turn: AxisEnds?) -> Bool {
+  shot = @shots.get(index) else return false
+  shots = @shots[..index] + [Shot { ..shot, walks, turn }] + @shots[index + 1..]
+  shots.sum(each => each.walks.size + if each.turn is none { 0 } else { 1 }) <= max_actions
+    and stays_apart(@marks, @axis_ends, shots)
+}
+
+spec fn Diagram.differs_only_in_walk(self, was: Diagram, index: Int, key: Str) -> Bool {
+  @differs_only_in_action(was, index)
+    and @shots[index].turn == was.shots[index].turn
+    and every other: Text {
+      other == key or @shots[index].walks.get(other) == was.shots[index].walks.get(other)
+    }
+}
+
+spec fn Diagram.differs_only_in_turn(self, was: Diagram, index: Int) -> Bool {
+  @differs_only_in_action(was, index) and @shots[index].walks == was.shots[index].walks
+}
+
+// Whether nothing has changed but the walks and the turn of the shot at `index`.
+spec fn Diagram.differs_only_in_action(self, was: Diagram, index: Int) -> Bool {
+  @differs_only_in_shots(was)
+    and 0 <= index < @shots.size
+    and @shots.size == was.shots.size
+    and identical(@shots[..index], was.shots[..index])
+    and identical(@shots[index + 1..], was.shots[index + 1..])
+    and @shots[index].id == was.shots[index].id
+    and @shots[index].setup() == was.shots[index].setup()
+}
+
+fn Diagram.set_action(edit self, index: Int, walks: Map<Text, Point>, turn: AxisEnds?) {
+  require 0 <= index < @shots.size
+
+  claim succeeds == (old self).allows(index, walks, turn)
+  claim if fails { identical(self, old self) }
+  claim if succeeds {
+    @differs_only_in_action(old self, index)
+      and identical(@shots[index].walks, walks)
+      and @shots[index].turn == turn
+  }
+
   var shots = copy @shots
-  shots[index] = shot
+  shots[index] = Shot { ..@shots[index], walks, turn }
   if shots.sum(each => each.action_count()) > max_actions { fail Refusal.too_many_actions }
   @set_shots(shots)
 }
@@ -490,4 +596,20 @@ pub spec fn Diagram.jumps_after(self, i: Int) -> Bool {
   0 <= i < @shots.size - 1
     and @line_after(i + 1) is some(line)
     and axis.jumps(line.axis(), @shots[i].camera, @shots[i + 1].camera)
+}
+
+// The harm: a walk or turn reaches back, and changes the verdict on a cut before its shot. Each of
+// the four edits that set or remove one claims what this requires.
+pub proof fn earlier_cuts_stand(was: Diagram, now: Diagram, index: Int) {
+  require now.differs_only_in_action(was, index) and was.axis_ends is not none
+
+  claim every i in 0..index { now.cuts()[i].verdict == was.cuts()[i].verdict }
+}
+
+// A scene with no walks or turns is judged by its opening axis throughout.
+pub proof fn still_scene_has_one_line(scene: Diagram, count: Int) {
+  require 0 <= count <= scene.shots.size
+  require every shot in scene.shots { shot.walks.is_empty() and shot.turn is none }
+
+  claim scene.line_after(count).map(line => (line.from, line.to)) == scene.axis_marks()
 }
