@@ -32,9 +32,18 @@ pub fn change(
   claim identical(state, State { ..old state, scenes: state.scenes })
   claim if fails { identical(state, old state) }
 
+  // This holds whatever the edit does, so the rule on revisions needn't look inside each one.
+  claim if succeeds {
+    reader = private_rows.read_as(production)
+    (old state).scenes.row((production, id))?.read(reader) is some(was)
+      and state.scenes.row((production, id))?.read(reader) is some(now)
+      and now.revision > was.revision
+  }
+
   var scene = access.supervisor_for(state, tx, production).scene(state, id)
+  revision = scene.revision + 1
   make_edit(edit scene)
-  scene.revision += 1
+  scene.revision = revision
   state.scenes.put((production, id), Private(production, scene))
   http.redirect(address(production, id))
 }
