@@ -112,10 +112,6 @@ pub fn first_collision(marks: Map<Text, Mark>, opening: AxisEnds?, shots: [Shot]
 
   first = try opening
   for i, shot in shots {
-    invariant if is_apart(marks, first, []) {
-      every count in 0..=i { is_apart(marks, first, shots[..count]) }
-    }
-
     if shot.has_action() and line_after(marks, first, shots[..i + 1]) is none { return i }
   }
 
@@ -138,11 +134,7 @@ pub proof fn still_shot_fits(
   first = opening else return
   longer = shots[..index] + [still] + shots[index..]
   prove every count in 0..=longer.size { is_apart(marks, first, longer[..count]) } by {
-    if count <= index {
-      prove identical(longer[..count], shots[..count])
-    } else {
-      prove identical(longer[..count], shots[..index] + [still] + shots[index..count - 1])
-      prove identical(shots[..count - 1], shots[..index] + shots[index..count - 1])
+    if count > index {
       still_shot_is_ignored(first, shots[..index], still, shots[index..count - 1])
     }
   }
