@@ -6,7 +6,9 @@ import server/saved_state
 import server/scenarios { send_sigterm, start }
 import ./browser { Tab }
 import ./diagram { with_doubled_mark }
-import ./helpers { crossed_scene, refusal_in, sign_up, status_of, submit, two_hander, with_server }
+import ./helpers {
+  crossed_scene, refusal_in, shot_address, sign_up, status_of, submit, two_hander, with_server,
+}
 import ./main
 
 test "the page shows the marks and the axis as they change" with scenarios {
@@ -173,6 +175,27 @@ test "a saved scene keeps a doubled mark, until one of the two is removed" with 
     try_placing(edit tab, "O'Hara", 0, 200)
     expect listed_marks(tab) == ["Rick (0, 0)", "O'Hara (0, 200)"]
     expect tab.reply.contains("No flagged cuts")
+  })
+}
+
+test "an old button for the walk of one of a doubled mark doesn't remove the other's"
+    with scenarios {
+  scenarios.run(main_that_may_double_marks, () => {
+    ann = sign_up("ann")
+    scene = two_hander(ann, submit(ann, "/productions", "title=Rope"))
+    send_sigterm()
+    start(["DOUBLE=yes"])
+    shot = shot_address(ann, scene, "1A")
+    expect status_of(ann, "{shot}/walks", "name=O‘Hara&x=5&y=5") == 409
+    for name in ["O’Hara", "O'Hara"] { _ = submit(ann, "{shot}/walks", "name={name}&x=5&y=5") }
+
+    var first = browser.open(ann, shot)
+    var second = copy first
+    first.press("Remove the walk", in_row: "O'Hara walks to (5, 5).")
+    first.press("Remove", in_row: "O'Hara")
+    second.try_press("Remove the walk", in_row: "O'Hara walks to (5, 5).")
+    expect second.reply.status() == 404
+    expect browser.open(ann, scene).rows(["Walks and turn"]) == ["O’Hara walks to (5, 5).", ""]
   })
 }
 
