@@ -1,8 +1,9 @@
 # Screen Direction Checker
 
 A web service for script supervisors. For each scene you enter the characters' marks on a centimetre
-grid, the action axis between two of them, and each shot's camera in shooting order. It draws the
-diagram, and flags every cut that jumps across the axis. You can attach a photo of the floor plan,
+grid, the action axis between two of them, and each shot's camera in shooting order. If the actors
+walk or turn to someone else during a shot, you enter that too, and the line goes with them. It draws
+the diagrams, and flags every cut that jumps across the line. You can attach a photo of the floor plan,
 let your crew watch the scene's page update, and download the flags as CSV for the continuity report.
 
 ## Running it
@@ -39,8 +40,23 @@ Every page is plain HTML with forms, so a script can use it too:
 
 A scene that has two or more shots and no axis gets one row, whose Cut is `not judged: no axis`.
 
+## Walks and turns
+The marks and the axis say how a scene opens. A walk takes a character to a new point, and a turn makes
+the axis run between two named characters. They take effect as their shot ends, and each cut is judged
+against the line as it then stands.
+
+Enter them on a shot's page, which its Edit link leads to. A script posts below that page's address:
+
+    post $shot/walks -d 'name=Ilsa&x=0&y=300'
+    post $shot/walks/delete -d name=Ilsa
+    post $shot/turn -d 'from=Ilsa&to=Rick'
+    post $shot/turn/delete -d ''
+
+Data from before there were walks and turns opens as it is. But an older build refuses data that this
+one has saved, so take a backup before you upgrade.
+
 ## Characters' names
-When you place a mark, remove one or draw the axis, two names are one character if they differ only in:
+For a mark, the axis, a walk or a turn, two names are one character if they differ only in:
 - case, or whether an accent was typed as part of its letter
 - the spaces around them, or the run of spaces between two words, no-break ones included
 - which of ' and ‘ and ’ they have
@@ -52,34 +68,41 @@ Each of those gets a mark of its own, and the axis stays where it was.
 Flags:
 - A camera's side is the sign of the exact cross product, and it's neutral just when that is zero.
 - A scene's list of flags has exactly the cuts where the outgoing camera ends on one side of the
-  axis and the incoming one starts on the other, each once and in order. The axis is the one through
-  its two marks as they stand now. Each other cut is given the right reason.
+  line and the incoming one starts on the other, each once and in order. Each other cut is given the
+  right reason.
+- The line at a cut joins the characters of the latest turn before it, or else those of the opening
+  axis. Each stands where their latest walk before the cut took them, or else on their mark. So in a
+  scene with no walks or turns, it's always the opening axis.
+- Setting or removing a walk or turn changes no verdict on a cut before its shot.
 - Those are exactly the cuts at which the two characters would swap sides on screen, whichever of
   them the axis was drawn from.
 - A scene gives the sheets as many rows as it has flags, or one if it has cuts and no axis. So a scene
   that gives no row has no cut that's flagged or unjudged.
 
 These stop at the lists of cuts and rows. What's in a row's cells, writing every scene's rows to a
-sheet, and putting the cuts on a page or in a picture, are only tested.
+sheet, a shot's Side, and putting the cuts on a page or in the right picture, are only tested.
 
 Edits:
-- Once drawn, the axis always runs through two marks at different places.
+- Once the axis is drawn, the line joins two characters at different places, as the scene opens and as
+  each shot ends.
 - An accepted edit does what was asked. The mark is placed or gone, the axis runs from the first
-  character named to the second, or the shot is at its place in the order or gone. The other marks
-  stay put, and the other shots keep their labels, their cameras and their order.
-- An edit is refused just when it names a mark or shot that isn't there, has a spelling that could
-  mean several marks, asks for a place outside the order, adds to a full scene, would leave the axis
-  without two marks at different places, or would give another label, camera or move to a shot that's
-  no longer as its form showed it. It then changes nothing.
+  character named to the second, the walk or turn is set or gone, or the shot is at its place in the
+  order, with its walks and turn, or gone. The other marks, walks and turns stay as entered, and the
+  other shots keep their labels, their cameras and their order.
+- An edit is refused just when it names a mark, shot, walk or turn that isn't there, has a spelling
+  that could mean several marks, asks for a place outside the order, leaves a scene over its limits,
+  turns an axis that isn't drawn, removes a mark that a walk or turn names, would leave the line
+  without two characters at different places, or would give another label, camera or move to a shot
+  that no longer has the ones that its form showed. It then changes nothing.
 - Placing a mark adds none if the scene has one that was placed with a spelling of that name.
 - An edit that says how it saw a shot loses no shot, or version of one, but the one that it saw.
 - The supervisor's edit is made to the diagram as it's stored, and its result is what's stored next.
   The scene keeps its title and photo, and no other scene changes.
 
 These start once a form has been read, and stop before the disk. That each route asks for the right
-edit, which reason a refusal gives, which spellings count as one name, that a Remove button is refused
-once its own mark has gone, and that a scene is full at 200 marks or 500 shots, are only tested. So
-are changes to titles and photos.
+edit, which reason and which shot a refusal gives, which spellings count as one name, that a Remove
+button is refused once its own mark has gone, and that the limits are 200 marks, 500 shots, and 50
+walks and turns, are only tested. So are changes to titles and photos.
 
 Who may do what:
 - No route lets anyone but the supervisor change a production, its scenes or its crew, except that a
@@ -115,6 +138,6 @@ is left to the library, and tested with a smaller one than 10 GB. No test runs a
 runs in a small stand-in for one, and of src/style.css only the diagram's colours are checked.
 
 ## Where things are
-src/axis.stet and src/diagram.stet have the rules of screen direction. src/state.stet has the stored
-data, src/access.stet says who may see it, and src/privacy.stet has the proofs about outsiders. The
-other modules have the routes and pages.
+src/axis.stet and src/diagram.stet have the rules of screen direction, and src/blocking.stet says where
+walks and turns leave the line. src/state.stet has the stored data, src/access.stet says who may see
+it, and src/privacy.stet has the proofs about outsiders. The other modules have the routes and pages.
