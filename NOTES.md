@@ -1,9 +1,10 @@
 # Notes
 
 ## Open questions about the spec
-- Should a sheet write the label 1E bare? The examples for walks and turns show `1E`, "without their
-  quotes", but the sheets have always written `'1E`, since it looks like the start of a number such as
-  1E5. Rule 10 keeps those sheets as they were, so it's still `'1E`.
+- On a slanted line, is it all right that "Put it on the axis" may take a camera a long way, or onto a
+  character's own spot? Only a whole-centimetre point that's exactly on the line is neutral (rules 2
+  and 11), so the camera goes to the nearest of those, and they can be far apart. The line from (0, 0)
+  to (200, 1) has none between its two characters, so a camera at (20, 300) goes to (0, 0).
 
 ## Rules that must always hold
 1. A cut is flagged exactly when the camera jumps from one side of the line to the other, as the line
@@ -19,7 +20,9 @@
 8. A walk or turn never changes the verdict on a cut before its shot.
 9. Once the axis is drawn, the line always joins two characters at different places.
 10. A scene with no walks or turns, whenever it was saved, has the verdicts and the sheet that it had
-    before those were added.
+    before those were added, except that text such as 12E has lost its '.
+11. Once "Put it on the axis" is accepted, the shot starts neutral.
+12. That press changes nothing but where that one camera starts.
 
 ## Other rules that a user would notice
 - Anyone may sign up with any free name, and nothing checks one that looks like an email address.
@@ -46,6 +49,11 @@
 - Both cameras of a cut are judged against the one line at that cut, and so is the start of the
   outgoing move, for the reason that's given. A sheet's sides and axis are those at the cut too.
 - A shot's Side gives its start by the line as it begins, and its end by the line as it ends.
+- "Put it on the axis" moves a camera's start to the nearest point of the grid that's exactly on the
+  line as its shot begins. Of two as near, it takes the one further in the direction that the line runs.
+- It acts on the camera as it's saved at that moment, and not on what the page shows or has typed in it.
+  If the camera moves, that puts the shot's open forms out of date. It doesn't follow the line later.
+- Until the axis is drawn, that press is refused with 409. A missing shot gets 404, axis or not.
 - The opening axis's two marks can't be removed, or put on the same spot. Nor can a mark that a walk
   or turn names be removed, and that 409 names the first such shot.
 - Any edit that would leave the line's two characters on one spot as a shot ends is refused with 409,
@@ -76,7 +84,8 @@
   network takes up to 80 seconds, or two seconds when its tab is shown again.
 - A scene has one photo, a JPEG, PNG or WebP of up to 25 MB. It's kept as sent, with any record of
   where it was taken.
-- In a sheet, a ' goes before text that a spreadsheet would run or turn into a number.
+- In a sheet, a ' goes before text that a spreadsheet would run or turn into a number. But a title,
+  label or name that's only digits (0 to 9) and then one E or e, such as 12E, is written bare.
 - A title is one line of up to 120 characters, and a character's name or a shot's label up to 40.
 - A supervisor has up to 100 productions and 10 GB of photos, a production 1,000 scenes and 1,000
   crew, and a scene 200 marks, 500 shots, and 50 walks and turns in all.
