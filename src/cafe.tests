@@ -19,8 +19,7 @@ const cameras: List<(Text, Camera)> = [
   ("1E", Camera { start: at(20, 300) }),
 ]
 
-// The sheets mark the label 1E with a ', as they do any that looks like a number with an exponent.
-const cut_4: Text = "Cafe,4,1D,190,-90,right,'1E,20,300,left,Rick,Ilsa"
+const cut_4: Text = "Cafe,4,1D,190,-90,right,1E,20,300,left,Rick,Ilsa"
 
 data Cafe { ann: TestClient, film: Text, scene: Text }
 
@@ -150,7 +149,7 @@ test "changing the opening leaves a turn as it was entered" with scenarios {
     ]
     expect cafe.rows() == redrawn
     cafe.post("{cafe.scene}/marks", "name=Sam&x=300&y=250")
-    expect cafe.rows() == redrawn + ["Cafe,4,1D,190,-90,right,'1E,20,300,left,Ilsa,Sam"]
+    expect cafe.rows() == redrawn + ["Cafe,4,1D,190,-90,right,1E,20,300,left,Ilsa,Sam"]
   })
 }
 
@@ -185,7 +184,7 @@ test "a walk stays with its shot, and doesn't put its form out of date" with sce
     expect cafe.tab().rows(["Shot", "Walks and turn"])[0] == first_row
     expect cafe.flags() == ["2", "3"]
     cafe.post("{shot}/delete")
-    expect cafe.rows() == ["Cafe,3,1D,190,-90,right,'1E,20,300,left,Rick,Ilsa"]
+    expect cafe.rows() == ["Cafe,3,1D,190,-90,right,1E,20,300,left,Rick,Ilsa"]
   })
 }
 

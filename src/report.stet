@@ -76,13 +76,26 @@ const columns: List<(Text, csv.ColumnFormat)> = [
 ]
 
 fn new_sheet() -> csv.Writer {
-  var sheet = csv.Writer.for_people(',', columns.map(column => column.1))
+  var sheet = csv.Writer.for_people(',')
   sheet.write_row(columns.map(column => column.0))
   sheet
 }
 
 fn write_flags(edit sheet: csv.Writer, scene: Scene) {
-  for row in rows_for(scene) { sheet.write_row(row) }
+  for row in rows_for(scene) {
+    formats =
+      List.filled_by(row.size, i => if is_e_slate(row[i]) { :general } else { columns[i].1 })
+
+    // There are no nulls, but this is the call that takes a format for each cell.
+    sheet.write_row_with_nulls(row, [], formats)
+  }
+}
+
+// Whether a text is only digits and then one E or e. A column of words would give it a ', though a
+// spreadsheet leaves it alone.
+fn is_e_slate(text: Str) -> Bool {
+  digits = text.strip_suffix("E") else text.strip_suffix("e") else return false
+  not digits.is_empty() and digits.bytes.all(byte => byte.is_digit())
 }
 
 // A row for each flagged cut, or else one to say that the cuts haven't been judged.

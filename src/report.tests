@@ -1,4 +1,4 @@
-import server/scenarios { Reply }
+import server/scenarios { Reply, TestClient }
 import ./helpers { crossed_scene, sign_up, submit, two_hander, with_server }
 
 const header = "Scene,Cut,From shot,From x (cm),From y (cm),From side,To shot,To x (cm),To y (cm),To side,Axis from,Axis to"
@@ -62,6 +62,53 @@ test "a spreadsheet can't take a title for a formula, or a shot for a number" wi
     unjudged = crossed_scene(ann, film, "%3DSUM(A2)", has_axis: false)
     expect rows(ann.get("{unjudged}/flags.csv")) == ["'=SUM(A2),not judged: no axis,,,,,,,,,,"]
     expect sign_up("bo").get("{film}/flags.csv").status() == 404
+  })
+}
+
+// Puts `text` in every cell that someone types, and expects both sheets to have `written` there.
+fn expect_sheets_to_write(ann: TestClient, text: Str, written: Str) {
+  film = submit(ann, "/productions", "title=Rope")
+  typed = text.percent_encode()
+  scene = two_hander(ann, film, typed)
+  _ = submit(ann, "{scene}/marks", "name={typed}&x=-200&y=0")
+  for y in [1, -1] { _ = submit(ann, "{scene}/shots", "label={typed}&x=0&y={y}") }
+  _ = crossed_scene(ann, film, typed, has_axis: false)
+  unjudged = "{written},not judged: no axis,,,,,,,,,,"
+  for (ends, row) in [
+    ("from={typed}&to=Rick", "{written},0,1,left,{written},0,-1,right,{written},Rick"),
+    ("from=Rick&to={typed}", "{written},0,1,right,{written},0,-1,left,Rick,{written}"),
+  ] {
+    _ = submit(ann, "{scene}/axis", ends)
+    expect rows(ann.get("{scene}/flags.csv")) == ["{written},1,{row}"]
+    expect rows(ann.get("{film}/flags.csv")) == ["{written},1,{row}", unjudged]
+  }
+}
+
+test "a slate such as 12E is written bare, and nothing else loses its '" with scenarios {
+  with_server(() => {
+    ann = sign_up("ann")
+    for text in ["12E", "1e", "007E", "{"9".repeat(39)}E"] {
+      expect_sheets_to_write(ann, text, text)
+    }
+
+    for text in ["1E5", "1EE", "1eE", "1E+", "1.5E", "1 2E", "-1E", "+1E", "=1E", "007", "TRUE"] {
+      expect_sheets_to_write(ann, text, "'{text}")
+    }
+  })
+}
+
+test "a bare slate doesn't unguard the rest of its row" with scenarios {
+  with_server(() => {
+    ann = sign_up("ann")
+    scene = two_hander(ann, submit(ann, "/productions", "title=Rope"), "%3DSUM(A1)")
+    for form in ["label=12E&x=0&y=1", "label=12E3&x=0&y=-1", "label=+12E&x=0&y=1"] {
+      _ = submit(ann, "{scene}/shots", form)
+    }
+
+    expect rows(ann.get("{scene}/flags.csv")) == [
+      "'=SUM(A1),1,12E,0,1,left,'12E3,0,-1,right,Rick,Ilsa",
+      "'=SUM(A1),2,'12E3,0,-1,right,' 12E,0,1,left,Rick,Ilsa",
+    ]
   })
 }
 
