@@ -2,6 +2,7 @@
 
 // The grid reaches 10 km each way, so every cross product fits in an Int.
 pub type Centimetres = Int where -1_000_000 <= it <= 1_000_000
+const reach: Centimetres = 1_000_000
 
 // Seen from above, x runs to the right and y runs up the page.
 pub data Point { x: Centimetres, y: Centimetres }
@@ -36,6 +37,30 @@ pub fn Axis.side_of(self, point: Point) -> Side {
 
   product = (@to.x - @from.x) * (point.y - @from.y) - (@to.y - @from.y) * (point.x - @from.x)
   if product > 0 { :left } else if product < 0 { :right } else { :neutral }
+}
+
+// The nearest point of the grid that's exactly on the axis. Of two as near, it's the one further in
+// the axis's direction.
+//
+// Rounding the foot of the perpendicular would leave a slanted axis. The grid meets the axis only
+// at whole steps from `from`, so this rounds the number of steps.
+pub fn Axis.nearest_to(self, point: Point) -> Point {
+  (dx, dy) = (@to.x - @from.x, @to.y - @from.y)
+  parts = dx.gcd(dy)
+  (step_x, step_y) = (dx / parts, dy / parts)
+  along = (point.x - @from.x) * step_x + (point.y - @from.y) * step_y
+  square = step_x * step_x + step_y * step_y
+  rounded = (2 * along + square).floor_div(2 * square)
+  steps = steps_on_grid(@from.y, step_y, steps_on_grid(@from.x, step_x, rounded))
+  Point { x: @from.x + steps * step_x, y: @from.y + steps * step_y }
+}
+
+// As many of the `wanted` steps, forward or back, as keep one coordinate on the grid.
+fn steps_on_grid(start: Centimetres, step: Int, wanted: Int) -> Int {
+  end = start + wanted * step
+  if end > reach { return (reach - start) / step }
+  if end < -reach { return (-reach - start) / step }
+  wanted
 }
 
 // Whether a cut is flagged, or else why it isn't.
