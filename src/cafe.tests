@@ -1,4 +1,4 @@
-// Worked examples of walks and turns, which each start from the same scene.
+// Worked examples, which each start from the same scene.
 import server/scenarios { TestClient, kill, start }
 import ./axis { Camera, Centimetres, Point }
 import ./browser { Tab }
@@ -51,6 +51,12 @@ fn Cafe.turn(self, label: Str, from: Str, to: Str) {
   @post("{@shot(label)}/turn", "from={from}&to={to}")
 }
 
+fn Cafe.put_on_axis(self, label: Str) {
+  var tab = browser.open(@ann, @shot(label))
+  tab.press("Put it on the axis")
+  expect tab.path == @scene
+}
+
 fn Cafe.expect_conflict(self, path: Str, form: Str, naming: Str) {
   before = @ann.get(@scene).body
   reply = @ann.post(path, form, :form)
@@ -67,6 +73,9 @@ fn Cafe.rows(self) -> List<Text> {
 }
 
 fn Cafe.flags(self) -> List<Text> { @rows().map(row => copy row.split(',').list()[1]) }
+
+// Each shot's camera and side, as in "(20, 300) | left".
+fn Cafe.cameras(self) -> List<Text> { @tab().rows(["Camera (cm)", "Side"]) }
 
 fn Cafe.verdicts(self) -> List<Text> { @tab().rows(["Cut to the next shot"]) }
 
@@ -220,5 +229,117 @@ test "a scene with no axis takes a walk, but not a turn" with scenarios {
     expect cafe.rows() == ["Cafe,not judged: no axis,,,,,,,,,,"]
     cafe.post("{cafe.scene}/axis", "from=Rick&to=Ilsa")
     expect cafe.rows().is_empty()
+  })
+}
+
+test "a camera that's put on the axis clears its cut, for the crew too, and stays there"
+    with scenarios {
+  with_server(() => {
+    (cafe, bo) = (Cafe(), sign_up("bo"))
+    _ = add_crew(cafe.ann, cafe.film, "bo")
+    events = bo.stream("{cafe.scene}/changes")
+    expect events.next(2s).contains("changed")
+    expected = cafe.cameras()[..4] + ["(20, 0) | neutral"]
+
+    cafe.put_on_axis("1E")
+    expect cafe.cameras() == expected and cafe.rows().is_empty()
+    expect events.next(2s).contains("changed")
+    expect browser.open(bo, cafe.scene).page().one("#live").texts("td").has("(20, 0)")
+
+    expect submit(cafe.ann, "{cafe.shot("1E")}/neutral") == cafe.scene
+    kill()
+    start([])
+    expect cafe.cameras() == expected
+  })
+}
+
+test "a camera may go on the axis behind a character" with scenarios {
+  with_server(() => {
+    cafe = Cafe()
+    cafe.put_on_axis("1B")
+    expect cafe.cameras()[1] == "(-80, 0) | neutral" and cafe.rows() == [cut_4]
+    cafe.post(cafe.shot("1E"), "label=1E5&x=20&y=300")
+    expect cafe.rows() == ["Cafe,4,1D,190,-90,right,'1E5,20,300,left,Rick,Ilsa"]
+  })
+}
+
+test "a camera goes on the line as its shot begins, and doesn't follow it later" with scenarios {
+  with_server(() => {
+    cafe = Cafe()
+    cafe.walk("1C", "Ilsa", 0, 300)
+    cafe.put_on_axis("1D")
+    cafe.put_on_axis("1C")
+    expect cafe.cameras()[2..4] == ["(280, 0) | neutral → right", "(0, -90) | neutral"]
+    expect cafe.tab().rows(["Walks and turn"])[2] == "Ilsa walks to (0, 300)."
+
+    cafe.post("{cafe.shot("1C")}/walks/delete", "name=Ilsa")
+    expect cafe.cameras()[3] == "(0, -90) | right"
+    expect cafe.rows() == ["Cafe,4,1D,0,-90,right,1E,20,300,left,Rick,Ilsa"]
+  })
+}
+
+test "a camera move that's put on the axis keeps its end" with scenarios {
+  with_server(() => {
+    cafe = Cafe()
+    cafe.post(cafe.shot("1D"), "label=1D&x=190&y=-90&end_x=150&end_y=-200")
+    cafe.put_on_axis("1D")
+    expect cafe.cameras()[3] == "(190, 0) → (150, -200) | neutral → right"
+    expect cafe.rows() == ["Cafe,4,1D,150,-200,right,1E,20,300,left,Rick,Ilsa"]
+  })
+}
+
+test "a camera goes on a slanted axis, even if the perpendicular lands between centimetres"
+    with scenarios {
+  with_server(() => {
+    cafe = Cafe()
+    cafe.post("{cafe.scene}/marks", "name=Ilsa&x=200&y=200")
+    expect cafe.flags() == ["1", "2", "4"]
+    cafe.put_on_axis("1E")
+    expect cafe.cameras()[4] == "(160, 160) | neutral" and cafe.flags() == ["1", "2"]
+
+    cafe.turn("1A", "Rick", "Sam")
+    cafe.put_on_axis("1B")
+    expect cafe.cameras()[1] == "(-32, -80) | neutral"
+  })
+}
+
+test "putting a camera on the axis puts its form out of date, unless it was there" with scenarios {
+  with_server(() => {
+    cafe = Cafe()
+    var form = browser.open(cafe.ann, cafe.shot("1E"))
+    cafe.put_on_axis("1E")
+    form.try_press("Save the shot", [("Shot", "1X")])
+    expect form.reply.status() == 409
+    expect cafe.tab().rows(["Shot", "Camera (cm)"])[4] == "1E | (20, 0)"
+
+    cafe.put_on_axis("1E")
+    form.press("Save the shot", [("Shot", "1X")])
+    expect form.rows(["Shot", "Camera (cm)"])[4] == "1X | (20, 0)"
+  })
+}
+
+test "only the supervisor can put a camera on the axis, and only if its shot is there"
+    with scenarios {
+  with_server(() => {
+    (cafe, bo, cy) = (Cafe(), sign_up("bo"), sign_up("cy"))
+    _ = add_crew(cafe.ann, cafe.film, "bo")
+    (shot, before) = (cafe.shot("1E"), cafe.tab().reply.body)
+    expect [bo, cy].map(client => status_of(client, "{shot}/neutral")) == [403, 404]
+    expect cafe.tab().reply.body == before
+
+    cafe.post("{shot}/delete")
+    without_it = cafe.tab().reply.body
+    expect status_of(cafe.ann, "{shot}/neutral") == 404 and cafe.tab().reply.body == without_it
+  })
+}
+
+test "a camera can't be put on an axis that isn't drawn" with scenarios {
+  with_server(() => {
+    cafe = Cafe(has_axis: false)
+    before = cafe.tab().reply.body
+    reply = cafe.ann.post("{cafe.shot("1E")}/neutral", "", :form)
+    expect reply.status() == 409 and refusal_in(reply).starts_with("Draw the scene's axis")
+    expect status_of(cafe.ann, "{cafe.scene}/shots/none/neutral") == 404
+    expect cafe.tab().reply.body == before
   })
 }

@@ -78,6 +78,7 @@ pub type Refusal =
   | shot_has_changed
   | too_many_shots
   | bad_position
+  | no_axis_to_put_it_on
   | no_axis_to_turn
   | no_such_walk
   | no_such_turn
@@ -367,6 +368,13 @@ pub fn Diagram.replace_shot(edit self, id: Str, setup: Setup, position: Int?, se
   shot = shots.remove(index)
   shots.insert(number - 1, Shot { ..shot, label: setup.label, camera: setup.camera })
   @set_shots(shots)
+}
+
+// Moves the start of a shot's camera to the nearest spot on the line, as that shot begins.
+pub fn Diagram.put_on_axis(edit self, id: Str) {
+  index = @index_of(id)
+  line = @line_after(index) else fail Refusal.no_axis_to_put_it_on
+  @shots[index].camera.start = line.axis().nearest_to(@shots[index].camera.start)
 }
 
 pub fn Diagram.remove_shot(edit self, id: Str) {

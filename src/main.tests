@@ -18,6 +18,7 @@ fn fill_scene(owner: TestClient, film: Str, name: Str) -> Text {
   _ = submit(owner, "{scene}/shots", "label={name}-1&x=0&y=100&end_x=50&end_y=100")
   _ = submit(owner, "{scene}/shots", "label={name}-2&x=0&y=-100")
   _ = submit(owner, "{scene}/shots", "label={name}-3&x=0&y=0&position=1")
+  _ = submit(owner, "{shot_address(owner, scene, "{name}-3")}/neutral")
   _ = submit(owner, "{shot_address(owner, scene, "{name}-3")}/delete")
   expect send_photo(owner, scene, jpeg("{name} plan")).status() == 303
   shot = shot_address(owner, scene, "{name}-2")

@@ -104,6 +104,7 @@ fn explain(refusal: Refusal) -> error.Error {
     :shot_has_changed => error.conflict("This shot has changed.", code: "shot_has_changed")
     :too_many_shots => error.conflict("A scene has room for {diagram.max_shots} shots.")
     :bad_position => error.bad_request("The shooting order has no such position.")
+    :no_axis_to_put_it_on => error.conflict("Draw the scene's axis before you put a camera on it.")
     :no_axis_to_turn => error.conflict("Draw the scene's axis before you turn it.")
     :no_such_walk => error.not_found("That character has no walk in this shot.")
     :no_such_turn => error.not_found("This shot has no turn.")

@@ -18,6 +18,7 @@ pub fn add_routes(edit router: http.Router<Text>) {
   router.write("POST /productions/:production/scenes/:scene/shots", add)
   router.read("GET /productions/:production/scenes/:scene/shots/:shot", show)
   router.write("POST /productions/:production/scenes/:scene/shots/:shot", replace_shot)
+  router.write("POST /productions/:production/scenes/:scene/shots/:shot/neutral", put_on_axis)
   router.write("POST /productions/:production/scenes/:scene/shots/:shot/delete", remove)
 }
 
@@ -169,6 +170,8 @@ fn edit_page(shown: Scene, address: Href, shot: Str, has_changed: Bool = false) 
     <h1>Shot {found.label}</h1>
     {warning}
     {shot_form("{address}/shots/{shot}", found.setup(), "Save the shot")}
+    {layout.button("{address}/shots/{shot}/neutral", "Put it on the axis")}
+    <p class="hint">That moves the camera's start to the nearest whole-centimetre spot that's exactly on the axis. Save anything that you've typed first.</p>
     {layout.button("{address}/shots/{shot}/delete", "Remove the shot")}
     {actions.section(shown.diagram, found, "{address}/shots/{shot}")}
     """
@@ -192,6 +195,18 @@ fn replace_shot(
       current = access.supervisor_for(state, tx, production).scene(state, scene)
       edit_page(current, scenes.address(production, scene), shot, has_changed: true)
     }
+  })
+}
+
+fn put_on_axis(
+  caller: SignedIn<Text>,
+  request: Request,
+  production: Str,
+  scene: Str,
+  shot: Str,
+) -> Response {
+  database.write(request, caller, (state, tx) => {
+    scenes.change_diagram(edit state, tx, production, scene, drawn => drawn.put_on_axis(shot))
   })
 }
 
