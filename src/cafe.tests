@@ -1,4 +1,5 @@
 // Worked examples, which each start from the same scene.
+import tasks
 import server/scenarios { TestClient, kill, start }
 import ./axis { Camera, Centimetres, Point }
 import ./browser { Tab }
@@ -315,6 +316,27 @@ test "putting a camera on the axis puts its form out of date, unless it was ther
     cafe.put_on_axis("1E")
     form.press("Save the shot", [("Shot", "1X")])
     expect form.rows(["Shot", "Camera (cm)"])[4] == "1X | (20, 0)"
+  })
+}
+
+test "a press goes wholly before or after a typed edit and a walk that are made at the same time"
+    with scenarios {
+  with_server(() => {
+    cafe = Cafe()
+    (earlier, shot) = (cafe.shot("1C"), cafe.shot("1E"))
+    statuses = simulate(
+      only: [],
+      () => tasks.all(
+        () => status_of(cafe.ann, "{shot}/neutral"),
+        () => status_of(cafe.ann, shot, "label=1X&x=70&y=80&end_x=5&end_y=6"),
+        () => status_of(cafe.ann, "{earlier}/walks", "name=Ilsa&x=0&y=300"),
+      ),
+    )
+
+    expect statuses == (303, 303, 303)
+    rows = cafe.tab().rows(["Shot", "Camera (cm)", "Walks and turn"])
+    expect rows[2] == "1C | (280, -60) | Ilsa walks to (0, 300)."
+    expect ["(70, 80)", "(70, 0)", "(0, 80)"].any(start => rows[4] == "1X | {start} → (5, 6) | ")
   })
 }
 

@@ -33,6 +33,7 @@ type Edit =
   | draw_axis(Character, Character)
   | add_shot(Take, u8)
   | move_shot(Take, u8, u8)
+  | put_on_axis(u8)
   | remove_shot(u8)
   | act(u8, Action)
   | remove_action(u8)
@@ -110,6 +111,24 @@ fn Model.sides_of_shot(self, index: Int) -> Text {
   if first == last { first } else { "{first} → {last}" }
 }
 
+// Tries the point of the axis in each column and row of the grid, as far out as its first mark.
+fn Model.nearest_in_line(self, camera: Point) -> Point {
+  (a, b) = (@mark(@from).1, @mark(@to).1)
+  (dx, dy) = (b.x - a.x, b.y - a.y)
+  radius = (camera.x - a.x).abs() + (camera.y - a.y).abs()
+  var spots = List<Point>()
+  for offset in -radius..=radius {
+    (x, y) = (camera.x + offset, camera.y + offset)
+    if dx != 0 { spots.push(Point { x, y: a.y + (x - a.x) * dy / dx }) }
+    if dy != 0 { spots.push(Point { x: a.x + (y - a.y) * dx / dy, y }) }
+  }
+
+  spots.retain(spot => @side(spot) == "neutral")
+  spots.min_by(spot => {
+    ((spot.x - camera.x).pow(2) + (spot.y - camera.y).pow(2), -(spot.x * dx + spot.y * dy))
+  }) else panic("its first mark is on the axis")
+}
+
 // Where the camera is just before and just after a cut. Cut 1 follows the first shot.
 fn Model.jump(self, cut: Int) -> (Point, Point) {
   (outgoing, incoming) = (@shots[cut - 1].1, @shots[cut].1)
@@ -185,6 +204,11 @@ fn expect_to_agree(model: Model, client: TestClient, film: Str, scene: Str) {
     expect rows[i].starts_with("{label} | {model.sides_of_shot(i)} | {actions} |")
     expect rows[i].contains("Crosses the axis") == flags.has(i + 1)
   }
+
+  expect tab.rows(["Camera (cm)"]) == model.shots.map(((_, camera)) => {
+    start = "({camera.start.x}, {camera.start.y})"
+    camera.moves_to.map(end => "{start} → ({end.x}, {end.y})") else start
+  })
 
   pictures = tab.page().one("#live").all("svg")
   expect pictures.size == model.plans().size
@@ -308,6 +332,15 @@ test "after any edits, the pages and sheets flag just the cuts that swap the cha
           tab.click("Edit", in_row: label)
           enter_shot(edit tab, "Save the shot", label, spacing.camera(shot), index)
         }
+        :put_on_axis(which) => if not next.shots.is_empty() {
+          index = Int(which) % next.shots.size
+          (label, camera) = model.shots[index]
+          tab.click("Edit", in_row: label)
+          tab.try_press("Put it on the axis")
+          if model.has_axis {
+            next.shots[index].1.start = model.after(index).nearest_in_line(camera.start)
+          }
+        }
         :remove_shot(which) => if not next.shots.is_empty() {
           (label, _) = next.shots.remove(Int(which) % next.shots.size)
           tab.click("Edit", in_row: label)
@@ -329,7 +362,8 @@ test "after any edits, the pages and sheets flag just the cuts that swap the cha
       }
 
       meeting = next.first_meeting()
-      expect tab.reply.status() == if meeting is none { 200 } else { 409 }
+      lacks_axis = change is :put_on_axis(_) and not model.has_axis and not model.shots.is_empty()
+      expect tab.reply.status() == if meeting is none and not lacks_axis { 200 } else { 409 }
       if meeting is some(count) and count > 0 {
         expect refusal_in(tab.reply).ends_with("as shot {next.shots[count - 1].0} ends.")
       }

@@ -50,4 +50,9 @@ expect "flags on their own page" "$(call "$scene/flags" | grep -o '<h2>Cut ' | w
 expect "lines in the scene's sheet" "$(call "$scene/flags.csv" | wc -l)" 500
 expect "lines in the production's sheet" "$(call "$film/flags.csv" | wc -l)" 500
 call "$scene/photo" | cmp - plan.jpg
+
+# The last shot has the most walks to look back over. Putting it on the axis clears the cut to it.
+expect "a press" "$(submit "$shot/neutral" -d '')" "$scene"
+expect "its camera" "$(call "$scene" | grep -c '<td>(-599000, 0) → (599000, 1000000)</td>')" 1
+expect "lines in the sheet after it" "$(call "$scene/flags.csv" | wc -l)" 499
 stop
