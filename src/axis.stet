@@ -1,4 +1,5 @@
 // Which side of the action axis a camera is on, and whether a cut jumps across it.
+part axis_lemmas
 
 // The grid reaches 10 km each way, so every cross product fits in an Int.
 pub type Centimetres = Int where -1_000_000 <= it <= 1_000_000
@@ -39,12 +40,35 @@ pub fn Axis.side_of(self, point: Point) -> Side {
   if product > 0 { :left } else if product < 0 { :right } else { :neutral }
 }
 
+spec fn distance_squared(a: Point, b: Point) -> Int {
+  (a.x - b.x) * (a.x - b.x) + (a.y - b.y) * (a.y - b.y)
+}
+
+// Whether `spot` is on the axis, and no point of the grid that's on it is nearer to `point`.
+pub spec fn Axis.is_nearest(self, spot: Point, point: Point) -> Bool {
+  cross(@from, @to, spot) == 0 and every other: Point {
+    cross(@from, @to, other) != 0 or distance_squared(spot, point) <= distance_squared(other, point)
+  }
+}
+
+// So a camera that's already on the axis stays where it is.
+pub proof fn neutral_point_is_its_own_nearest(axis: Axis, spot: Point, point: Point) {
+  require axis.is_nearest(spot, point) and cross(axis.from, axis.to, point) == 0
+
+  claim spot == point
+
+  prove distance_squared(point, point) == 0
+  prove distance_squared(spot, point) <= 0
+}
+
 // The nearest point of the grid that's exactly on the axis. Of two as near, it's the one further in
 // the axis's direction.
 //
 // Rounding the foot of the perpendicular would leave a slanted axis. The grid meets the axis only
 // at whole steps from `from`, so this rounds the number of steps.
 pub fn Axis.nearest_to(self, point: Point) -> Point {
+  claim @is_nearest(result, point)
+
   (dx, dy) = (@to.x - @from.x, @to.y - @from.y)
   parts = dx.gcd(dy)
   (step_x, step_y) = (dx / parts, dy / parts)
@@ -52,11 +76,42 @@ pub fn Axis.nearest_to(self, point: Point) -> Point {
   square = step_x * step_x + step_y * step_y
   rounded = (2 * along + square).floor_div(2 * square)
   steps = steps_on_grid(@from.y, step_y, steps_on_grid(@from.x, step_x, rounded))
-  Point { x: @from.x + steps * step_x, y: @from.y + steps * step_y }
+  spot = Point { x: @from.x + steps * step_x, y: @from.y + steps * step_y }
+  prove dx == parts * step_x and dy == parts * step_y
+  prove square > 0
+  prove 2 * square * rounded <= 2 * along + square < 2 * square * (rounded + 1)
+  prove cross(@from, @to, spot) == 0
+  prove every other: Point {
+    if cross(@from, @to, other) == 0 {
+      distance_squared(spot, point) <= distance_squared(other, point)
+    }
+  } by {
+    euclid_gives_gcd(dx, dy)
+    in_line_is_whole_steps(dx, dy, other.x - @from.x, other.y - @from.y)
+    spec count = steps_to(dx, dy, other.x - @from.x, other.y - @from.y)
+    prove other.x == @from.x + count * step_x and other.y == @from.y + count * step_y
+    prove count == steps or (count < steps <= rounded) or (rounded <= steps < count)
+    nearer_count_is_nearer(
+      step_x,
+      step_y,
+      point.x - @from.x,
+      point.y - @from.y,
+      rounded,
+      steps,
+      count,
+    )
+  }
+
+  spot
 }
 
 // As many of the `wanted` steps, forward or back, as keep one coordinate on the grid.
 fn steps_on_grid(start: Centimetres, step: Int, wanted: Int) -> Int {
+  claim min(wanted, 0) <= result <= max(wanted, 0)
+  claim if result < wanted { not (-reach <= start + (result + 1) * step <= reach) }
+  claim if result > wanted { not (-reach <= start + (result - 1) * step <= reach) }
+  claim -reach <= start + result * step <= reach
+
   end = start + wanted * step
   if end > reach { return (reach - start) / step }
   if end < -reach { return (-reach - start) / step }

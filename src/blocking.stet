@@ -152,3 +152,39 @@ proof fn still_shot_is_ignored(opening: AxisEnds, before: [Shot], still: Shot, a
     still_shot_is_ignored(opening, before, still, after[..after.size - 1])
   }
 }
+
+// Only the shots' walks and turns bear on the line.
+pub proof fn cameras_are_ignored(
+  marks: Map<Text, Mark>,
+  opening: AxisEnds?,
+  was: [Shot],
+  now: [Shot],
+) {
+  require now.size == was.size
+  require every i, shot in now {
+    identical(shot.walks, was[i].walks) and shot.turn == was[i].turn
+  }
+
+  claim stays_apart(marks, opening, now) == stays_apart(marks, opening, was)
+
+  first = opening else return
+  prove every count in 0..=now.size {
+    is_apart(marks, first, now[..count]) == is_apart(marks, first, was[..count])
+  } by {
+    same_actions_end_alike(first, was[..count], now[..count])
+  }
+}
+
+proof fn same_actions_end_alike(opening: AxisEnds, was: [Shot], now: [Shot]) {
+  require now.size == was.size
+  require every i, shot in now {
+    identical(shot.walks, was[i].walks) and shot.turn == was[i].turn
+  }
+
+  claim ends_after(opening, now) == ends_after(opening, was)
+  claim every start: Point, key: Text { spot_after(start, now, key) == spot_after(start, was, key) }
+
+  if now.size > 0 {
+    same_actions_end_alike(opening, was[..was.size - 1], now[..now.size - 1])
+  }
+}
