@@ -56,9 +56,6 @@ pub proof fn neutral_point_is_its_own_nearest(axis: Axis, spot: Point, point: Po
   require axis.is_nearest(spot, point) and cross(axis.from, axis.to, point) == 0
 
   claim spot == point
-
-  prove distance_squared(point, point) == 0
-  prove distance_squared(spot, point) <= 0
 }
 
 // The nearest point of the grid that's exactly on the axis. Of two as near, it's the one further in
@@ -77,7 +74,6 @@ pub fn Axis.nearest_to(self, point: Point) -> Point {
   rounded = (2 * along + square).floor_div(2 * square)
   steps = steps_on_grid(@from.y, step_y, steps_on_grid(@from.x, step_x, rounded))
   spot = Point { x: @from.x + steps * step_x, y: @from.y + steps * step_y }
-  prove dx == parts * step_x and dy == parts * step_y
   prove square > 0
   prove 2 * square * rounded <= 2 * along + square < 2 * square * (rounded + 1)
   prove cross(@from, @to, spot) == 0

@@ -32,12 +32,7 @@ proof fn euclid_gives_gcd(a: Int, b: Int) {
   claim a / a.gcd(b) == euclid(a, b).a_part and b / a.gcd(b) == euclid(a, b).b_part
 
   (found, gcd) = (euclid(a, b), a.gcd(b))
-  prove 0 < found.divisor <= 2 * reach
   prove a % found.divisor == 0 and b % found.divisor == 0
-  prove gcd % found.divisor == 0
-  prove found.divisor <= gcd
-  prove a == gcd * (a / gcd) and b == gcd * (b / gcd)
-  prove found.divisor == a * found.a_times + b * found.b_times
   prove found.divisor == gcd * (a / gcd * found.a_times + b / gcd * found.b_times)
   prove found.divisor == gcd
 }
@@ -54,7 +49,6 @@ proof fn in_line_is_whole_steps(dx: Int, dy: Int, x: Int, y: Int) {
   claim y == steps_to(dx, dy, x, y) * euclid(dx, dy).b_part
 
   found = euclid(dx, dy)
-  prove found.divisor * (found.a_part * y - found.b_part * x) == 0
   prove found.a_part * y == found.b_part * x
 }
 
@@ -77,8 +71,9 @@ proof fn nearer_count_is_nearer(
   claim (near * step_x - x) * (near * step_x - x) + (near * step_y - y) * (near * step_y - y)
     <= (far * step_x - x) * (far * step_x - x) + (far * step_y - y) * (far * step_y - y)
 
-  prove square > 0
   prove if far < near { (far + near) * square <= 2 * along }
   prove if far > near { (far + near) * square >= 2 * along }
+
+  // This is the difference between the two squared distances.
   prove (far - near) * ((far + near) * square - 2 * along) >= 0
 }
