@@ -65,6 +65,7 @@ pub proof fn neutral_point_is_its_own_nearest(axis: Axis, spot: Point, point: Po
 // at whole steps from `from`, so this rounds the number of steps.
 pub fn Axis.nearest_to(self, point: Point) -> Point {
   claim @is_nearest(result, point)
+  claim never panics
 
   (dx, dy) = (@to.x - @from.x, @to.y - @from.y)
   parts = dx.gcd(dy)
@@ -72,7 +73,11 @@ pub fn Axis.nearest_to(self, point: Point) -> Point {
   along = (point.x - @from.x) * step_x + (point.y - @from.y) * step_y
   square = step_x * step_x + step_y * step_y
   rounded = (2 * along + square).floor_div(2 * square)
-  steps = steps_on_grid(@from.y, step_y, steps_on_grid(@from.x, step_x, rounded))
+  within_x = steps_on_grid(@from.x, step_x, rounded)
+  steps = steps_on_grid(@from.y, step_y, within_x)
+
+  // Taking fewer steps for y's sake keeps x on the grid.
+  prove min(within_x * step_x, 0) <= steps * step_x <= max(within_x * step_x, 0)
   spot = Point { x: @from.x + steps * step_x, y: @from.y + steps * step_y }
   prove square > 0
   prove 2 * square * rounded <= 2 * along + square < 2 * square * (rounded + 1)
