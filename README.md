@@ -55,6 +55,15 @@ Enter them on a shot's page, which its Edit link leads to. A script posts below 
 Data from before there were walks and turns opens as it is. But an older build refuses data that this
 one has saved, so take a backup before you upgrade.
 
+## Putting a camera on the axis
+For a neutral shot, enter its camera roughly, and press "Put it on the axis" on the shot's page, or:
+
+    post $shot/neutral -d ''
+
+The camera then starts at the nearest whole-centimetre point that's exactly on the line, as that stands
+when the shot begins. A camera move keeps its end. It's one edit, so the camera doesn't follow if the
+line changes later. On a slanted line those points can be far apart, so look at where it went.
+
 ## Characters' names
 For a mark, the axis, a walk or a turn, two names are one character if they differ only in:
 - case, or whether an accent was typed as part of its letter
@@ -79,8 +88,9 @@ Flags:
 - A scene gives the sheets as many rows as it has flags, or one if it has cuts and no axis. So a scene
   that gives no row has no cut that's flagged or unjudged.
 
-These stop at the lists of cuts and rows. What's in a row's cells, writing every scene's rows to a
-sheet, a shot's Side, and putting the cuts on a page or in the right picture, are only tested.
+These stop at the lists of cuts and rows. What's in a row's cells, which of them get a ', writing
+every scene's rows to a sheet, a shot's Side, and putting the cuts on a page or in the right picture,
+are only tested.
 
 Edits:
 - Once the axis is drawn, the line joins two characters at different places, as the scene opens and as
@@ -89,11 +99,14 @@ Edits:
   character named to the second, the walk or turn is set or gone, or the shot is at its place in the
   order, with its walks and turn, or gone. The other marks, walks and turns stay as entered, and the
   other shots keep their labels, their cameras and their order.
+- Once "Put it on the axis" is accepted, the shot starts exactly on the line as it begins, and no point
+  of the grid on that line is nearer to where it started before. So one that was on it stays put.
+  Nothing else in the diagram changes. Which of two equally near points it takes is only tested.
 - An edit is refused just when it names a mark, shot, walk or turn that isn't there, has a spelling
   that could mean several marks, asks for a place outside the order, leaves a scene over its limits,
-  turns an axis that isn't drawn, removes a mark that a walk or turn names, would leave the line
-  without two characters at different places, or would give another label, camera or move to a shot
-  that no longer has the ones that its form showed. It then changes nothing.
+  turns an axis that isn't drawn or puts a camera on it, removes a mark that a walk or turn names,
+  would leave the line without two characters at different places, or would give another label, camera
+  or move to a shot that no longer has the ones that its form showed. It then changes nothing.
 - Placing a mark adds none if the scene has one that was placed with a spelling of that name.
 - An edit that says how it saw a shot loses no shot, or version of one, but the one that it saw.
 - The supervisor's edit is made to the diagram as it's stored, and its result is what's stored next.
