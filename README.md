@@ -79,18 +79,17 @@ Flags:
 - A scene's list of flags has exactly the cuts where the outgoing camera ends on one side of the
   line and the incoming one starts on the other, each once and in order. Each other cut is given the
   right reason.
+- The flagged cuts are exactly those at which the line's two characters would swap sides on screen,
+  whichever of them the line runs from.
 - The line at a cut joins the characters of the latest turn before it, or else those of the opening
   axis. Each stands where their latest walk before the cut took them, or else on their mark. So in a
   scene with no walks or turns, it's always the opening axis.
 - Setting or removing a walk or turn changes no verdict on a cut before its shot.
-- Those are exactly the cuts at which the two characters would swap sides on screen, whichever of
-  them the axis was drawn from.
 - A scene gives the sheets as many rows as it has flags, or one if it has cuts and no axis. So a scene
   that gives no row has no cut that's flagged or unjudged.
 
-These stop at the lists of cuts and rows. What's in a row's cells, which of them get a ', writing
-every scene's rows to a sheet, a shot's Side, and putting the cuts on a page or in the right picture,
-are only tested.
+Showing these results is only tested. That means a shot's Side, the cuts on a page or in a picture,
+what's in a row's cells, which cells get a ', and that every scene's rows reach the sheet.
 
 Edits:
 - Once the axis is drawn, the line joins two characters at different places, as the scene opens and as
@@ -102,34 +101,41 @@ Edits:
 - Once "Put it on the axis" is accepted, the shot starts exactly on the line as it begins, and no point
   of the grid on that line is nearer to where it started before. So one that was on it stays put.
   Nothing else in the diagram changes. Which of two equally near points it takes is only tested.
-- An edit is refused just when it names a mark, shot, walk or turn that isn't there, has a spelling
-  that could mean several marks, asks for a place outside the order, leaves a scene over its limits,
-  turns an axis that isn't drawn or puts a camera on it, removes a mark that a walk or turn names,
-  would leave the line without two characters at different places, or would give another label, camera
-  or move to a shot that no longer has the ones that its form showed. It then changes nothing.
-- Placing a mark adds none if the scene has one that was placed with a spelling of that name.
-- An edit that says how it saw a shot loses no shot, or version of one, but the one that it saw.
+- A refused edit changes nothing. An edit is refused just when it:
+  - names a mark, shot, walk or turn that isn't there, or has a name that could mean several marks
+  - asks for a place outside the order, or leaves a scene over its limits
+  - turns the axis, or puts a camera on it, before it's drawn
+  - removes a mark that a walk or turn names
+  - would leave the line without two characters at different places
+  - would change a shot's label, camera or move, from a form that's out of date
+- Placing a mark adds no second one for a name that counts as the same. Which names count as the same
+  is only tested, and the proof doesn't show that they're the ones under "Characters' names".
+- Saving a shot's form never overwrites a label, camera or move that the form didn't show. There's no
+  such check on removing a shot, or on a script that leaves out the form's hidden field, `seen`.
 - The supervisor's edit is made to the diagram as it's stored, and its result is what's stored next.
   The scene keeps its title and photo, and no other scene changes.
 
-These start once a form has been read, and stop before the disk. That each route asks for the right
-edit, which reason and which shot a refusal gives, which spellings count as one name, that a Remove
-button is refused once its own mark has gone, and that the limits are 200 marks, 500 shots, and 50
-walks and turns, are only tested. So are changes to titles and photos.
+These proofs start once a form has been read, and stop before the disk. The rest is only tested:
+- that each form and route asks for the right edit, and which reason and shot a refusal gives
+- that a Remove button is refused once its own mark has gone
+- that the limits are 200 marks, 500 shots, and 50 walks and turns
+- changes to titles and photos
 
 Who may do what:
 - No route lets anyone but the supervisor change a production, its scenes or its crew, except that a
   crew member may leave. A deleted production leaves no scene or crew behind. Every edit to a scene
-  raises its revision number. These are checked at every save too.
-- A production's title, crew names and scenes are only opened for its supervisor or its crew, and by
-  those checks. That doesn't follow a row once it's open.
-- Someone's list of productions has just those that they supervise or are crew on.
-- An outsider who asks for any of a production's pages, sheets, photos or live updates gets the same
-  404 as if it didn't exist. No page, sheet or photo of a scene depends on another production.
+  raises the number that its open pages watch for changes. These are checked at every save too.
+- Apart from those checks, a production's title, crew names and scenes are read only for its supervisor
+  or its crew. The proof doesn't follow where they go once they've been read.
+- The productions that are found for someone's list are just those that they supervise or are crew on.
+  Showing that list is only tested.
+- An outsider who is logged in, and asks for any of a production's pages, sheets, photos or live
+  updates, gets the same 404 as if it didn't exist. No page, sheet or photo of a scene depends on
+  another production.
 
 These trust the library's login and store, and say nothing of how long a reply takes. The last covers
-the routes that src/privacy.stet lists, up to the point where a streamed reply starts, and trusts
-each handler to pass on the real caller and the refusal.
+the routes that src/privacy.stet lists, and only until a download or a live update starts. It trusts
+each route to say who is really asking, and to send the refusal.
 
 ## What's only tested
 - That each form and link does what its label says, and that the tables, pictures and sheets show
