@@ -56,3 +56,47 @@ All of this was on the built program, and showed nothing else wrong.
   that I timed took as much as a second.
 
 There was no browser, so I read src/live.js and the pages' HTML, but didn't see them run or drawn.
+
+## 2027-01-07, a second review, of commit 6211fe9
+No new bug. I looked where the review above didn't. Its bug is still there, since the code hasn't changed.
+
+### For the owner to decide
+None of these changes a verdict, and I count none as a bug.
+- **A script whose login has ended downloads an empty report.** README.md's `curl` for flags.csv then
+  gets a redirect to the login page, prints nothing and exits with 0, even with `--fail`. Only the
+  missing heading tells that from a sheet with no flags. Twenty newer logins to the account ended
+  mine, and the library's default ends one after 30 days. Neither README.md nor NOTES.md says so.
+- **README.md leaves out a setting for a trusted network.** With just `HOSTS=continuity.local`, as it
+  says, the server refuses to start, because its cookies would go unencrypted. The error names the
+  cure, and with `STET_BEHIND_PROXY=none` as well, it works.
+- **A file that only begins like a photo replaces a good one.** I sent just the three bytes FF D8 FF.
+  They were accepted, and became the scene's photo. An upload that breaks off does keep the old one.
+- **Some diagrams will be hard to read.** I worked these out from the SVG, and didn't see them drawn.
+  - With Rick at (0, 0) and Ilsa at (200, 0), shoot 12A to 12M (no 12I) from (-150, -60) and
+    (350, -60) in turn. Each spot's six slates share a label that's centred 56 pixels from the edge,
+    so one slate at each side falls outside the picture.
+  - One far mark shrinks all the rest. With a mark for an eyeline 200 m away, Rick and Ilsa are 4
+    pixels apart, and the cameras cover the red line of a flagged cut.
+- **Two oddities in the sheet.** 12E with a space after it, as a phone's keyboard may add, still gets
+  its '. And a ' can go inside a cell: `INT. CAFE,-DAY` is written `INT. CAFE,'-DAY`.
+- **Renaming a production doesn't reach its open scene pages,** whose link to it keeps the old title.
+
+### What I tried
+All of this was on the built program, and showed nothing else wrong.
+- src/live.js on a real clock, with Node's own EventSource and a stand-in for the page, through 200
+  quick edits, a stop, kill -9, being taken off the crew and put back, a silent network and a deleted
+  scene. It warned of the silence after 76 seconds, and caught up 54 seconds after the network did.
+- 65,761 Unicode characters in labels and names, through a shot's form, the sheet, the list of marks and
+  the Remove buttons. And 3,510 letters in their other cases and with separate accents. Only ı failed.
+- 3,000 cameras' drawn sides against their exact ones. Four differed, all within a pixel of the line.
+- 27 odd login names through sign-up, login and the crew, odd passwords, eight sign-ups for one name
+  at once, wrong guesses, and old cookies.
+- One photo in three scenes, two of which were then deleted. An upload that took 100 seconds, broke
+  off, or had its scene edited or deleted meanwhile. A photo replaced while it was being read.
+- Writes that fail for lack of room, by a limit on file size. Each got 507, and after kill -9 the scene
+  had just the 175 shots that were accepted. A copy of an idle server's data folder opened whole.
+- The order of 600 scenes across crashes, one key on two different edits, an https proxy's headers,
+  and links followed from another site.
+- 50 readers refreshing a scene at every limit, whose page is 4 MB, during edits. None waited a second.
+
+There was still no browser or spreadsheet.
