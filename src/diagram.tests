@@ -133,6 +133,15 @@ pub fn with_doubled_mark(first: Name, second: Name) -> Diagram {
   }
 }
 
+// As it was saved when ı and I were different letters. The axis stayed behind with Aslı.
+pub fn with_two_turkish_marks() -> Diagram {
+  Diagram {
+    ..as_saved([mark("Rick", 0, 0), mark("Aslı", 200, 0), mark("ASLI", 200, 300)]),
+    axis_ends: AxisEnds { from: "rick", to: "aslı" },
+    shots: [shot("1A", 50, 100), shot("1B", 150, 200)],
+  }
+}
+
 fn with_walk(shot: Shot, key: Text, x: Centimetres, y: Centimetres) -> Shot {
   var walks = copy shot.walks
   walks[key] = Point { x, y }

@@ -68,6 +68,25 @@ pub fn crossed_scene(
   scene
 }
 
+// Adds a scene whose axis runs from Rick at (0, 0) to `other` at (200, 0). Shots 1A and 1B are both
+// on its left, so no cut is flagged.
+pub fn clean_scene(supervisor: TestClient, production: Str, other: Str = "Ilsa") -> Text {
+  scene = submit(supervisor, "{production}/scenes", "title=Cafe")
+  _ = submit(supervisor, "{scene}/marks", "name=Rick&x=0&y=0")
+  _ = submit(supervisor, "{scene}/marks", "name={other.percent_encode()}&x=200&y=0")
+  _ = submit(supervisor, "{scene}/axis", "from=Rick&to={other.percent_encode()}")
+  _ = submit(supervisor, "{scene}/shots", "label=1A&x=50&y=100")
+  _ = submit(supervisor, "{scene}/shots", "label=1B&x=150&y=200")
+  scene
+}
+
+// The rows of a scene's sheet, without their double quotes.
+pub fn sheet_rows(client: TestClient, scene: Str) -> List<Text> {
+  reply = client.get("{scene}/flags.csv")
+  expect reply.status() == 200
+  reply.body.replace(`"`, "").lines()[1..].map(line => copy line)
+}
+
 // The page that edits the first shot with this label.
 pub fn shot_address(supervisor: TestClient, scene: Str, label: Str) -> Text {
   between(between(supervisor.get(scene).body, "</td><td>{label}</td>", "</tr>"), "href='", "'")

@@ -5,9 +5,10 @@ import server/rules
 import server/saved_state
 import server/scenarios { send_sigterm, start }
 import ./browser { Tab }
-import ./diagram { with_doubled_mark }
+import ./diagram { with_doubled_mark, with_two_turkish_marks }
 import ./helpers {
-  crossed_scene, refusal_in, shot_address, sign_up, status_of, submit, two_hander, with_server,
+  clean_scene, crossed_scene, refusal_in, sheet_rows, shot_address, sign_up, status_of, submit,
+  two_hander, with_server,
 }
 import ./main
 
@@ -120,8 +121,50 @@ test "any spaces inside a name count as one, but not as none" with scenarios {
   })
 }
 
+test "I, i, İ and ı are one letter in a mark, a walk, a turn and the axis" with scenarios {
+  with_server(() => {
+    ann = sign_up("ann")
+    film = submit(ann, "/productions", "title=Rope")
+    for (first, second) in [
+      ("Aslı", "ASLI"),
+      ("Işık", "IŞIK"),
+      ("Ali", "ALİ"),
+      ("İpek", "ipek"),
+      ("Aslı", "Asli"),
+    ] {
+      scene = clean_scene(ann, film, other: first)
+      var tab = browser.open(ann, scene)
+      try_placing(edit tab, second, 200, 300)
+      expect listed_marks(tab) == ["Rick (0, 0)", "{second} (200, 300)"]
+      expect sheet_rows(ann, scene) == ["Cafe,1,1A,50,100,left,1B,150,200,right,Rick,{second}"]
+
+      shot = shot_address(ann, scene, "1B")
+      _ = submit(ann, "{scene}/axis", "from={second}&to=Rick")
+      _ = submit(ann, "{shot}/walks", "name={first}&x=1&y=1")
+      _ = submit(ann, "{shot}/walks", "name={second}&x=5&y=5")
+      _ = submit(ann, "{shot}/turn", "from=Rick&to={second}")
+      tab = browser.open(ann, scene)
+      expect says(tab, "The axis runs from {second} to Rick.")
+      expect tab.rows(["Walks and turn"])[1]
+        == "{second} walks to (5, 5). The axis turns to run from Rick to {second}."
+    }
+  })
+}
+
+test "any other accent still tells two characters apart" with scenarios {
+  with_server(() => {
+    ann = sign_up("ann")
+    film = submit(ann, "/productions", "title=Rope")
+    for (first, second) in [("Lois", "Loïs"), ("Işık", "Isik"), ("Iza", "Iża")] {
+      var tab = browser.open(ann, clean_scene(ann, film, other: first))
+      try_placing(edit tab, second, 200, 300)
+      expect listed_marks(tab) == ["Rick (0, 0)", "{first} (200, 0)", "{second} (200, 300)"]
+    }
+  })
+}
+
 // Saves a diagram that has a doubled mark in every scene, while the server is stopped.
-fn double_marks() {
+fn double_marks(doubled: Diagram) {
   opened =
     database.open(saved_state.Options { members: members.Options { token_transport: :cookie } })
   operator = opened.operator()
@@ -129,9 +172,7 @@ fn double_marks() {
     for (production, scene) in database.state().scenes.all().keys() {
       database.change(rules.no_caller(), (stored, tx) => {
         tx.act_for(operator, error.found(stored.productions.get(production)).supervisor)
-        _ = scenes.change_diagram(edit stored, tx, production, scene, drawn => {
-          drawn = with_doubled_mark("O’Hara", "O'Hara")
-        })
+        _ = scenes.change_diagram(edit stored, tx, production, scene, drawn => { drawn = doubled })
       })
     }
 
@@ -141,7 +182,9 @@ fn double_marks() {
 
 fn main_that_may_double_marks() -> u8 {
   if Env.get("DOUBLE") == "yes" {
-    double_marks() catch _ { return 1 }
+    double_marks(with_doubled_mark("O’Hara", "O'Hara")) catch _ { return 1 }
+  } else if Env.get("DOUBLE") == "turkish" {
+    double_marks(with_two_turkish_marks()) catch _ { return 1 }
   }
 
   main.main()
@@ -175,6 +218,22 @@ test "a saved scene keeps a doubled mark, until one of the two is removed" with 
     try_placing(edit tab, "O'Hara", 0, 200)
     expect listed_marks(tab) == ["Rick (0, 0)", "O'Hara (0, 200)"]
     expect tab.reply.contains("No flagged cuts")
+  })
+}
+
+test "a saved scene keeps both Aslı and ASLI, and each name picks its own" with scenarios {
+  scenarios.run(main_that_may_double_marks, () => {
+    ann = sign_up("ann")
+    scene = two_hander(ann, submit(ann, "/productions", "title=Rope"))
+    send_sigterm()
+    start(["DOUBLE=turkish"])
+
+    var tab = browser.open(ann, scene)
+    expect listed_marks(tab) == ["Rick (0, 0)", "Aslı (200, 0)", "ASLI (200, 300)"]
+    expect sheet_rows(ann, scene).is_empty()
+    try_placing(edit tab, "Aslı", 200, 350)
+    expect listed_marks(tab) == ["Rick (0, 0)", "Aslı (200, 350)", "ASLI (200, 300)"]
+    expect sheet_rows(ann, scene) == ["Cafe,1,1A,50,100,left,1B,150,200,right,Rick,Aslı"]
   })
 }
 
