@@ -1,5 +1,6 @@
 // Compares the marks that names pick with a plain model. The model builds each name from its parts,
 // so it knows which are one character without reading any text.
+import unicode
 import ./axis { Point }
 import ./diagram { Diagram, Mark, as_saved }
 import ./words { Name }
@@ -20,17 +21,27 @@ table Gap  | text: Str         | kind: Int {
   missing  | ""                | 2
 }
 
-data Spelling { gap: Gap, apostrophe: Apostrophe, is_loud: Bool }
+table Vowel | text: Str | kind: Int {
+  plain     | "i"       | 1
+  dotless   | "ı"       | 1
+  dotted    | "İ"       | 1
+  two_dots  | "ï"       | 2
+}
+
+data Spelling { vowel: Vowel, gap: Gap, apostrophe: Apostrophe, is_loud: Bool }
 
 fn Spelling.name(self) -> Name {
-  name = "Mary{@gap.text}O{@apostrophe.text}Hara"
+  name = "Mar{@vowel.text}{@gap.text}O{@apostrophe.text}Hara"
   if @is_loud { " {name.upper_ascii()} " } else { name }
 }
 
-fn Spelling.character(self) -> (Int, Int) { (@gap.kind, @apostrophe.kind) }
+fn Spelling.character(self) -> (Int, Int, Int) { (@vowel.kind, @gap.kind, @apostrophe.kind) }
 
-// What told marks apart in a scene that was saved with doubled ones.
-fn Spelling.parts(self) -> (Gap, Apostrophe) { (@gap, @apostrophe) }
+// Who it was taken for while the Turkish letters still counted.
+fn Spelling.old_character(self) -> (Vowel, Int, Int) { (@vowel, @gap.kind, @apostrophe.kind) }
+
+// What told marks apart while apostrophes and spaces counted too.
+fn Spelling.parts(self) -> (Vowel, Gap, Apostrophe) { (@vowel, @gap, @apostrophe) }
 
 // No two marks are ever at one place, so the axis is known by where it ends.
 data Placed { spelling: Spelling, at: Point }
@@ -41,9 +52,12 @@ type Pick = mark(Int) | nobody | unclear
 
 fn pick(marks: [Placed], typed: Spelling) -> Pick {
   alike = marks.count(each => each.spelling.character() == typed.character())
+  once_alike = marks.count(each => each.spelling.old_character() == typed.old_character())
   found = marks.find_where(each => {
     if alike == 1 {
       each.spelling.character() == typed.character()
+    } else if once_alike == 1 {
+      each.spelling.old_character() == typed.old_character()
     } else {
       each.spelling.parts() == typed.parts()
     }
@@ -113,5 +127,63 @@ test "however a name is spelled, it picks its character's mark, and never guesse
     expect is_accepted(edit drawn, step, at) == expected
     expect drawn.marks.values() == marks.map(each => each.mark())
     expect drawn.axis().map(line => (line.from, line.to)) == ends
+  }
+}
+
+// The ways to write one letter, in either case, by Unicode's rules or by Turkish ones.
+table Letter | forms: Str {
+  i          | "i I İ ı"
+  z          | "z Z"
+  s          | "s S"
+  sigma      | "σ Σ ς"
+  de         | "д Д"
+}
+
+table Accent | text: Str {
+  bare       | ""
+  two_dots   | "\u{308}"
+  circumflex | "\u{302}"
+  cedilla    | "\u{327}"
+  dot_below  | "\u{323}"
+}
+
+// A letter of a name, and the forms that it's typed in on two occasions.
+data Typed { letter: Letter, accent: Accent, first: u8, second: u8 }
+type Word = List<Typed> where 1 <= it.size <= 6
+
+fn Typed.written(self, form: u8) -> Text {
+  forms = @letter.forms.words().list()
+  text = "{forms[Int(form) % forms.size]}{@accent.text}"
+  if Int(form) / forms.size % 2 == 0 { unicode.nfc(text) } else { unicode.nfd(text) }
+}
+
+fn is_one_character(first: Name, second: Name) -> Bool {
+  var drawn = Diagram()
+  for name in [first, second] { drawn.place_mark(Mark { name, at: Point { x: 0, y: 0 } }) }
+  drawn.marks.size == 1
+}
+
+test "two names are one character just when they have the same letters and accents" (
+  word: Word,
+  letter: Letter,
+  accent: Accent,
+) {
+  first = word.map(each => each.written(each.first)).join("")
+  expect is_one_character(first, word.map(each => each.written(each.second)).join(""))
+
+  var changed = copy word
+  changed[0] = Typed { ..word[0], letter, accent }
+  expect is_one_character(first, changed.map(each => each.written(each.second)).join(""))
+    == (changed == word)
+}
+
+test "every letter that has a case is the same character in its other cases" {
+  for code in u32(0x41)..0x1f000 {
+    letter = Char.of(code) else continue
+    if not unicode.is_lower(letter) and not unicode.is_upper(letter) { continue }
+    name = "a{letter}"
+    for other in [unicode.upper(name), unicode.lower(name), unicode.lower_simple(name)] {
+      expect (name, other, is_one_character(name, other)) == (name, other, true)
+    }
   }
 }
