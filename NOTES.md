@@ -23,6 +23,7 @@
     before those were added, except that text such as 12E has lost its '.
 11. Once "Put it on the axis" is accepted, the shot starts neutral.
 12. That press changes nothing but where that one camera starts.
+13. Two names that differ only in case are one character, Turkish ones included.
 
 ## Other rules that a user would notice
 - Anyone may sign up with any free name, and nothing checks one that looks like an email address.
@@ -65,9 +66,10 @@
   the flagged cuts that its line judged.
 - Placing a mark for a name that has one moves it, and it shows the spelling last placed. README.md
   says which spellings are one name. A space there is any that Unicode lists as one (Zs).
-- A scene that was saved with several marks for one name keeps them. Each is picked by its own
-  apostrophes and spaces, and any other spelling is refused with 409. Once just one is left, every
-  spelling picks that one. But a page's Remove button for a mark that has gone gets 404.
+- A scene that was saved with several marks for one name keeps them, despite rule 13. A spelling picks
+  among them by which of i (or I), İ and ı it has, and then by its apostrophes and spaces if that leaves
+  several. One that picks none is refused with 409. Once just one is left, every spelling picks that
+  one. But a page's Remove button for a mark that has gone gets 404.
 - Shots may share a label. Cut 1 goes from the first shot to the second.
 - A shot's form is refused with 409, and changes nothing, if the shot's label, camera or move differs
   from when the form was opened. The reply says so, and has a form for the shot as it now is.

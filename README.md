@@ -67,11 +67,16 @@ line changes later. On a slanted line those points can be far apart, so look at 
 ## Characters' names
 For a mark, the axis, a walk or a turn, two names are one character if they differ only in:
 - case, or whether an accent was typed as part of its letter
+- which of I, i, İ and ı they have
 - the spaces around them, or the run of spaces between two words, no-break ones included
 - which of ' and ‘ and ’ they have
 
 No other guess is made. MaryAnn and Mary-Ann aren't Mary Ann, Zoe isn't Zoë, and Oʼ (U+02BC) isn't O'.
 Each of those gets a mark of its own, and the axis stays where it was.
+
+A name doesn't say what language it's in, so those four are one letter in every name. ASLI is Aslı, but
+so is Asli, and two characters called Sıla and Sila need something more to tell them apart. Other
+accents still count, so Isik isn't Işık.
 
 ## What's proved
 Flags:

@@ -6,7 +6,7 @@ import unicode
 import server/store
 import ./axis { Axis, Camera, Point, Verdict }
 import ./blocking { Line, stays_apart }
-import ./words { Name, plainly_typed }
+import ./words { Name, plainly_typed, with_one_i }
 
 pub const max_marks = 200
 pub const max_shots = 500
@@ -267,7 +267,8 @@ fn check_lines(marks: Map<Text, Mark>, opening: AxisEnds?, shots: [Shot]) {
 // The key of the mark that a name picks, or of a new one if that character has none.
 //
 // A scene that was saved when more spellings counted may have several marks for one character. Each
-// is then picked only by its own spelling, and any other gives none.
+// is then picked only by its own spelling, or by one that's typed alike and fits no other mark. Any
+// other gives none.
 fn Diagram.key_for(self, name: Str) -> Text? {
   spec typed = unicode.name_key(name)
 
@@ -275,7 +276,9 @@ fn Diagram.key_for(self, name: Str) -> Text? {
   claim if result is some(key) { key == typed or (@marks.has(key) and is_alike(key, typed)) }
   claim if result is some(key) and not @marks.has(typed) {
     every other, _ in @marks {
-      if is_alike(other, typed) { other == key }
+      if is_alike(other, typed) and other != key {
+        is_typed_alike(key, typed) and not is_typed_alike(other, typed)
+      }
     }
   }
 
@@ -284,10 +287,18 @@ fn Diagram.key_for(self, name: Str) -> Text? {
   spelled = unicode.name_key(name)
   if @marks.has(spelled) { return spelled }
   alike = @marks.keys().filter(key => is_alike(key, spelled))
-  if alike.size > 1 { none } else { alike.first() else spelled }
+  if alike.size <= 1 { return alike.first() else spelled }
+  closest = alike.filter(key => is_typed_alike(key, spelled))
+  if closest.size > 1 { none } else { closest.first() }
 }
 
-fn is_alike(key: Str, other: Str) -> Bool { plainly_typed(key) == plainly_typed(other) }
+// Whether two keys are one character's.
+fn is_alike(key: Str, other: Str) -> Bool {
+  with_one_i(plainly_typed(key)) == with_one_i(plainly_typed(other))
+}
+
+// Whether they differ only in their apostrophes and spaces.
+fn is_typed_alike(key: Str, other: Str) -> Bool { plainly_typed(key) == plainly_typed(other) }
 
 spec fn Diagram.mark_for(self, name: Str) -> Mark? { @marks.get(try @key_for(name)) }
 

@@ -38,3 +38,17 @@ test "no other character is taken for an apostrophe or a space" {
   name = each("oʼh", "o`h", "o´h", "o′h", "o‛h", `o"h`, "o”h", "a-b", "a\u{200b}b", "a\u{2028}b")
   expect plainly_typed(name) == name
 }
+
+// Writes ı and İ in a `unicode.name_key` as i. That key has İ as an i and a dot above, and another
+// accent may come between the two.
+pub fn with_one_i(key: Str) -> Text {
+  var plain = "", is_on_i = false
+  for c in unicode.nfd(key).chars {
+    if unicode.category(c) is not :nonspacing_mark { is_on_i = c is 'i' | 'ı' }
+    if c == 'ı' { plain.add("i") } else if not (is_on_i and c == '\u{307}') { plain.push_char(c) }
+  }
+
+  plain
+}
+
+expect with_one_i(unicode.name_key(each("IRMIK", "İrmik", "ırmık", "I\u{307}rmik"))) == "irmik"
