@@ -38,7 +38,16 @@ pub fn Tab.try_press(
   in_row: Str? = none,
   file: [u8] = [],
 ) {
-  form = only(@part(in_row).all("form").filter(each => each.texts("button") == [button]))
+  form = @form(button, in_row)
+  self = arrive(@client, form.get("action") else @path, @post(form, typed, file))
+}
+
+pub fn Tab.form(self, button: Str, in_row: Str? = none) -> Element {
+  only(@part(in_row).all("form").filter(each => each.texts("button") == [button]))
+}
+
+// Fills in one of the page's forms and sends it, without following the reply.
+pub fn Tab.post(self, form: Element, typed: [(Str, Str)], file: [u8] = []) -> Reply {
   expect form.get("method") == "post" and not form.one("button").has("disabled")
   for (label, _) in typed { expect form.texts("label").count(text => text == label) == 1 }
 
@@ -56,18 +65,16 @@ pub fn Tab.try_press(
   }
 
   action = form.get("action") else @path
-  reply = if form.get("enctype") == "multipart/form-data" {
+  if form.get("enctype") == "multipart/form-data" {
     expect fields.is_empty()
     send_file(@client, action, name_of(form.one("input")), file)
   } else {
     encoded = fields.map(((name, value)) => "{name}={value.percent_encode(space_is_plus: true)}")
     @client.post(action, encoded.join("&"), :form)
   }
-
-  self = arrive(@client, action, reply)
 }
 
-// The same, for a form that should be accepted.
+// Like `try_press`, for a form that should be accepted.
 pub fn Tab.press(
   edit self,
   button: Str,

@@ -1,8 +1,9 @@
 // A form that adds something may be sent more than once, as by a double tap.
 import tasks
-import server/scenarios { TestClient, kill, start }
+import server/scenarios { TestClient, kill, power_loss, start, wait }
 import ./browser { Tab }
-import ./helpers { clean_scene, sheet_rows, shot_address, sign_up, submit, with_server }
+import ./elements { Element }
+import ./helpers { clean_scene, jpeg, sheet_rows, shot_address, sign_up, submit, with_server }
 
 // Sends a form that stays open, and returns the page that it leads to.
 fn send(form: Tab, button: Str, typed: [(Str, Str)]) -> Text {
@@ -76,6 +77,163 @@ test "a form for a production or a scene that's sent twice leads to the one that
       links = browser.open(ann, page).page().all("a")
       expect links.filter(link => link.text() == "Rope").map(link => link.get("href")) == [added]
       page = added
+    }
+  })
+}
+
+// A new production's pages, and the list that it's in.
+fn new_pages(supervisor: TestClient) -> List<Text> {
+  film = submit(supervisor, "/productions", "title=Rope")
+  scene = clean_scene(supervisor, film)
+  ["/", film, scene, shot_address(supervisor, scene, "1B")]
+}
+
+// Something for each field that has to be filled in. Two menus get different choices.
+fn answers(form: Element) -> List<(Text, Text)> {
+  var typed = List<(Text, Text)>()
+  for i, label in form.all("label") {
+    if label.all("option").get(i + 1) is some(option) { typed.push((label.text(), option.text())) }
+    if label.all("input").any(input => input.has("required")) { typed.push((label.text(), "7")) }
+  }
+
+  typed
+}
+
+// This finds the forms by itself, including any that's added to these pages later.
+test "whatever a form does, a second tap does no more" with scenarios {
+  set_time_limit(120s)
+  with_server(() => {
+    (ann, _) = (sign_up("ann"), sign_up("7"))
+    counts = new_pages(ann).map(page => browser.open(ann, page).page().one("main").all("form").size)
+    for which, count in counts {
+      for i in 0..count {
+        pages = new_pages(ann)
+        opened = browser.open(ann, pages[which])
+        form = opened.page().one("main").all("form")[i]
+        typed = answers(form)
+        taps = List.filled_by(2, _ => {
+          reply = opened.post(form, typed.map(pair => (pair.0[..], pair.1[..])), jpeg("plan"))
+          (reply.status(), pages.map(page => browser.open(ann, page).page().text()))
+        })
+
+        // These marks hold the axis, so they can't be removed.
+        expect taps[0].0 == if form.texts("button") == ["Remove"] { 409 } else { 303 }
+        expect (form.texts("button"), taps[1].1) == (form.texts("button"), taps[0].1)
+      }
+    }
+  })
+}
+
+table Kind   | button: Str          | name_field: Str      | removal: Str {
+  production | "Start a production" | "Title"              | "Delete it and all that's in it, for good"
+  scene      | "Add a scene"        | "Number and heading" | "Delete it and all that's in it, for good"
+  shot       | "Add the shot"       | "Shot"               | "Remove the shot"
+}
+
+// Each of these differs from the usual values in one field, or in where one ends and the next
+// begins.
+type Variation = usual | name | case | x | y | split | end_x | end_y | order
+
+fn Kind.typed(self, variation: Variation) -> List<(Str, Str)> {
+  name = match variation {
+    :name => "B"
+    :case => "a"
+    else => "A"
+  }
+
+  if self is not :shot { return [(@name_field, name)] }
+  [
+    (@name_field, name),
+    ("Camera x (cm)", if variation is :x | :split { "11" } else { "1" }),
+    ("Camera y (cm)", if variation is :y | :split { "2" } else { "12" }),
+    ("Moves to x", if variation is :end_x { "5" } else { "3" }),
+    ("Moves to y", if variation is :end_y { "5" } else { "4" }),
+    ("Order", if variation is :order { "1" } else { "" }),
+  ]
+}
+
+// The addresses of all that a page lists of this kind.
+fn Kind.listed(self, client: TestClient, page: Str) -> List<Text> {
+  links = browser.open(client, page).page().all("a").filter_map(link => link.get("href"))
+  links.filter(address => address.cut_last('/').0.ends_with("/{@name}s"))
+}
+
+type Device = tablet | laptop
+type Step = open(Device) | tap(Device, Variation) | tap_again | remove_last | crash | wait_two_days
+
+// A scene is only run a few times, so each run is long.
+type Steps = List<Step> where 25 <= it.size <= 35
+
+test "whatever happens meanwhile, a form adds one thing for each set of values that it's sent with" (
+  steps: Steps,
+) with scenarios {
+  set_time_limit(120s)
+  with_server(() => {
+    ann = sign_up("ann")
+    pages = new_pages(ann)
+    var days = 0
+    for kind in Kind.all {
+      page = pages[Int(kind)]
+      kept = kind.listed(ann, page)
+
+      // Each device's form, and where each set of values that it was sent with has led.
+      var forms = Device.all.map(_ => (browser.open(ann, page), Map<Text, Text>()))
+      var count = kept.size, last = (Device.tablet, Variation.usual)
+      for step in steps {
+        match step {
+          :open(device) => forms[Int(device)] = (browser.open(ann, page), Map())
+          :tap(_, _) | :tap_again => {
+            if step is :tap(device, variation) { last = (device, variation) }
+            edit form = forms[Int(last.0)]
+            typed = kind.typed(last.1)
+            var tab = copy form.0
+            tab.try_press(kind.button, typed)
+            if not form.1.has("{typed}") {
+              expect tab.reply.status() == 200
+              count += 1
+            }
+
+            expect tab.path == form.1.get_or_insert("{typed}", tab.path)
+          }
+          :remove_last => if kind.listed(ann, page).last_where(it => not kept.has(it))
+              is some(added) {
+            _ = send(browser.open(ann, added), kind.removal, [])
+            count -= 1
+          }
+          :crash => {
+            kill()
+            start([])
+          }
+          :wait_two_days => if days < 20 {  // A login only lasts for 30.
+            wait(48h)
+            days += 2
+          }
+        }
+
+        expect kind.listed(ann, page).size == count
+      }
+    }
+  })
+}
+
+test "whatever fails, a form that's sent several times at once adds one thing" with scenarios {
+  with_server(() => {
+    ann = sign_up("ann")
+    kind = each(Kind.all)
+    page = new_pages(ann)[Int(kind)]
+    (form, before) = (browser.open(ann, page), kind.listed(ann, page))
+    replies =
+      simulate(() => tasks.map_index(3, _ => form.post(form.form(kind.button), kind.typed(:usual))))
+    power_loss()
+    start([])
+    if replies.any(reply => reply.end is :status(303)) {
+      expect kind.listed(ann, page).size == before.size + 1
+    }
+
+    leads_to = send(form, kind.button, kind.typed(:usual))
+    expect kind.listed(ann, page).size == before.size + 1
+    for reply in replies {
+      if reply.end is :status(303) { expect reply.header("location") == leads_to }
     }
   })
 }
