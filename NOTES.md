@@ -24,6 +24,8 @@
 11. Once "Put it on the axis" is accepted, the shot starts neutral.
 12. That press changes nothing but where that one camera starts.
 13. Two names that differ only in case are one character, Turkish ones included.
+14. One form, however often it's sent unchanged, adds at most one thing, and a changed form is never
+    taken for a repeat.
 
 ## Other rules that a user would notice
 - Anyone may sign up with any free name, and nothing checks one that looks like an email address.
@@ -78,6 +80,11 @@
   or to the shot's walks or turn.
 - The later save wins for a mark, the axis, a walk, a turn, a title or a photo, for removing a shot,
   and for a script that sends a shot without the form's hidden field, `seen`.
+- A form for a new production, scene or shot that's sent again with the same values adds nothing, and
+  leads where it first did. That has no time limit, and holds even if what it added has been edited or
+  deleted. For that, an id and a hash of each accepted form are kept for good. A refused one isn't counted.
+- That form adds a new one if any value differs, if its page has been loaded again (as some browsers do
+  on Back), or if a script leaves out its hidden field, `form_id`.
 - A script may repeat a form under one `idempotency-key`, and the edit is made once. But a repeated
   photo is attached again, in place of any newer one.
 - Scenes are listed and exported in the order that they were added. A production's sheet has each

@@ -19,6 +19,9 @@ people, and set `STET_BEHIND_PROXY=https`.
 **Only the production's own people should be able to reach the service.** Anyone who can reach it can
 sign up, add anyone to a crew and fill its disk.
 
+Data from an older build opens as it is. But an older build may refuse data that this one has saved, so
+take a backup before you upgrade.
+
 Every page is plain HTML with forms, so a script can use it too:
 
     post() { curl -s -b cookies -c cookies -w '%{redirect_url}\n' "$@"; }
@@ -40,6 +43,9 @@ Every page is plain HTML with forms, so a script can use it too:
 
 A scene that has two or more shots and no axis gets one row, whose Cut is `not judged: no axis`.
 
+A double tap on the button that adds a production, a scene or a shot adds just one. Each form has a hidden
+`form_id` for that. A script that leaves it out, as this one does, adds one with every post.
+
 ## Walks and turns
 The marks and the axis say how a scene opens. A walk takes a character to a new point, and a turn makes
 the axis run between two named characters. They take effect as their shot ends, and each cut is judged
@@ -51,9 +57,6 @@ Enter them on a shot's page, which its Edit link leads to. A script posts below 
     post $shot/walks/delete -d name=Ilsa
     post $shot/turn -d 'from=Ilsa&to=Rick'
     post $shot/turn/delete -d ''
-
-Data from before there were walks and turns opens as it is. But an older build refuses data that this
-one has saved, so take a backup before you upgrade.
 
 ## Putting a camera on the axis
 For a neutral shot, enter its camera roughly, and press "Put it on the axis" on the shot's page, or:
@@ -119,9 +122,12 @@ Edits:
   such check on removing a shot, or on a script that leaves out the form's hidden field, `seen`.
 - The supervisor's edit is made to the diagram as it's stored, and its result is what's stored next.
   The scene keeps its title and photo, and no other scene changes.
+- Adding a production, scene or shot from a form saves a receipt, which is never changed or removed. If
+  the form's receipt is there already, nothing changes.
 
 These proofs start once a form has been read, and stop before the disk. The rest is only tested:
 - that each form and route asks for the right edit, and which reason and shot a refusal gives
+- that a form finds its receipt just when it's sent with the same values, and leads where it first did
 - that a Remove button is refused once its own mark has gone
 - that the limits are 200 marks, 500 shots, and 50 walks and turns
 - changes to titles and photos
@@ -148,6 +154,8 @@ each route to say who is really asking, and to send the refusal.
   model, and each picture is read back against its own grid and its legend.
 - That a shot's form says how it saw the shot, and that its refusal shows the shot as it now is. Old
   forms are saved among random edits, scripts and crashes, and several at once.
+- That a second tap on a form of a production, scene or shot does no more than the first, and that a form
+  which adds one does so once, among other taps, crashes and disk faults.
 - That a saved edit or photo survives crashes, disk faults and other edits at the same time.
 - That an outsider learns nothing from any other reply, such as their own production's page or a
   refused form, and that every route under a production gives them the same 404.

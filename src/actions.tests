@@ -2,7 +2,7 @@ import tasks
 import server/scenarios { TestClient }
 import ./browser { Tab }
 import ./helpers {
-  crossed_scene, refusal_in, shot_address, sign_up, status_of, submit, with_server,
+  crossed_scene, refusal_in, scene_html, shot_address, sign_up, status_of, submit, with_server,
 }
 
 fn new_scene(supervisor: TestClient, other: Str = "Ilsa", has_axis: Bool = true) -> Text {
@@ -67,7 +67,7 @@ test "a bad walk or turn is refused with a reason, and changes nothing" with sce
     shot = shot_address(ann, scene, "1A")
     label = `<b>{shot}&`
     _ = submit(ann, shot, "label={label.percent_encode()}&x=0&y=0")
-    before = ann.get(scene).body
+    before = scene_html(ann, scene)
     for (path, form, status) in [
       ("{shot}/walks", "name=Rick&x=1000001&y=0", 400),
       ("{shot}/walks", "name=Rick&x=1", 400),
@@ -90,7 +90,7 @@ test "a bad walk or turn is refused with a reason, and changes nothing" with sce
         == "That would leave the axis's two characters on one spot as shot {label} ends."
     }
 
-    expect ann.get(scene).body == before
+    expect scene_html(ann, scene) == before
   })
 }
 

@@ -3,7 +3,9 @@ import tasks
 import server/scenarios { TestClient, kill, start }
 import ./axis { Camera, Centimetres, Point }
 import ./browser { Tab }
-import ./helpers { add_crew, refusal_in, shot_address, sign_up, status_of, submit, with_server }
+import ./helpers {
+  add_crew, refusal_in, scene_html, shot_address, sign_up, status_of, submit, with_server,
+}
 import ./picture { Plan, expect_to_show }
 
 fn at(x: Centimetres, y: Centimetres) -> Point { Point { x, y } }
@@ -59,11 +61,13 @@ fn Cafe.put_on_axis(self, label: Str) {
 }
 
 fn Cafe.expect_conflict(self, path: Str, form: Str, naming: Str) {
-  before = @ann.get(@scene).body
+  before = @html()
   reply = @ann.post(path, form, :form)
   expect reply.status() == 409 and refusal_in(reply).contains("shot {naming} ")
-  expect @ann.get(@scene).body == before
+  expect @html() == before
 }
+
+fn Cafe.html(self) -> Text { scene_html(@ann, @scene) }
 
 fn Cafe.tab(self) -> Tab { browser.open(@ann, @scene) }
 
@@ -345,23 +349,23 @@ test "only the supervisor can put a camera on the axis, and only if its shot is 
   with_server(() => {
     (cafe, bo, cy) = (Cafe(), sign_up("bo"), sign_up("cy"))
     _ = add_crew(cafe.ann, cafe.film, "bo")
-    (shot, before) = (cafe.shot("1E"), cafe.tab().reply.body)
+    (shot, before) = (cafe.shot("1E"), cafe.html())
     expect [bo, cy].map(client => status_of(client, "{shot}/neutral")) == [403, 404]
-    expect cafe.tab().reply.body == before
+    expect cafe.html() == before
 
     cafe.post("{shot}/delete")
-    without_it = cafe.tab().reply.body
-    expect status_of(cafe.ann, "{shot}/neutral") == 404 and cafe.tab().reply.body == without_it
+    without_it = cafe.html()
+    expect status_of(cafe.ann, "{shot}/neutral") == 404 and cafe.html() == without_it
   })
 }
 
 test "a camera can't be put on an axis that isn't drawn" with scenarios {
   with_server(() => {
     cafe = Cafe(has_axis: false)
-    before = cafe.tab().reply.body
+    before = cafe.html()
     reply = cafe.ann.post("{cafe.shot("1E")}/neutral", "", :form)
     expect reply.status() == 409 and refusal_in(reply).starts_with("Draw the scene's axis")
     expect status_of(cafe.ann, "{cafe.scene}/shots/none/neutral") == 404
-    expect cafe.tab().reply.body == before
+    expect cafe.html() == before
   })
 }

@@ -80,6 +80,12 @@ pub fn clean_scene(supervisor: TestClient, production: Str, other: Str = "Ilsa")
   scene
 }
 
+// All of a scene's page but the id of its form for a new shot, which is different each time.
+pub fn scene_html(supervisor: TestClient, scene: Str) -> Text {
+  page = supervisor.get(scene).body
+  page.replace(between(page, "name='form_id' value='", "'"), "")
+}
+
 // The rows of a scene's sheet, without their double quotes.
 pub fn sheet_rows(client: TestClient, scene: Str) -> List<Text> {
   reply = client.get("{scene}/flags.csv")

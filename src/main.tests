@@ -16,7 +16,7 @@ fn fill_scene(owner: TestClient, film: Str, name: Str) -> Text {
   _ = submit(owner, "{scene}/marks", "name={name}+double&x=1&y=1")
   _ = submit(owner, "{scene}/marks/delete", "name={name}+double&key={name}+double")
   _ = submit(owner, "{scene}/shots", "label={name}-1&x=0&y=100&end_x=50&end_y=100")
-  _ = submit(owner, "{scene}/shots", "label={name}-2&x=0&y=-100")
+  _ = submit(owner, "{scene}/shots", "label={name}-2&x=0&y=-100&form_id={name}-form")
   _ = submit(owner, "{scene}/shots", "label={name}-3&x=0&y=0&position=1")
   _ = submit(owner, "{shot_address(owner, scene, "{name}-3")}/neutral")
   _ = submit(owner, "{shot_address(owner, scene, "{name}-3")}/delete")
@@ -39,7 +39,8 @@ fn fill_scene(owner: TestClient, film: Str, name: Str) -> Text {
 fn set_up_customer(name: Str) -> Customer {
   (owner, spare) = (sign_up(name), log_in(name))
   (grip, extra) = (sign_up("{name}-grip"), sign_up("{name}-extra"))
-  film = submit(owner, "/productions", "title={name}+film")
+  film = submit(owner, "/productions", "title={name}+film&form_id={name}-form")
+  _ = submit(owner, "{film}/scenes", "title={name}+insert&form_id={name}-form")
   _ = submit(owner, add_crew(owner, film, "{name}-grip"))
   _ = add_crew(owner, film, "{name}-grip")
   removal = add_crew(owner, film, "{name}-extra")

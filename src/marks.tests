@@ -7,8 +7,8 @@ import server/scenarios { send_sigterm, start }
 import ./browser { Tab }
 import ./diagram { with_doubled_mark, with_two_turkish_marks }
 import ./helpers {
-  clean_scene, crossed_scene, refusal_in, sheet_rows, shot_address, sign_up, status_of, submit,
-  two_hander, with_server,
+  clean_scene, crossed_scene, refusal_in, scene_html, sheet_rows, shot_address, sign_up, status_of,
+  submit, two_hander, with_server,
 }
 import ./main
 
@@ -32,7 +32,7 @@ test "a bad mark or axis is refused with a reason, and changes nothing" with sce
   with_server(() => {
     ann = sign_up("ann")
     scene = two_hander(ann, submit(ann, "/productions", "title=Rope"))
-    before = ann.get(scene).body
+    before = scene_html(ann, scene)
     for form in ["name=Sam&x=1000001&y=0", "name=Sam&x=1.5&y=0", "name=Sam&x=1", "name=&x=1&y=1"] {
       expect status_of(ann, "{scene}/marks", form) == 400
     }
@@ -42,7 +42,7 @@ test "a bad mark or axis is refused with a reason, and changes nothing" with sce
     expect status_of(ann, "{scene}/marks", "name=Rick&x=200&y=0") == 409
     refusal = ann.post("{scene}/marks/delete", "name=Rick", :form)
     expect refusal.status() == 409 and refusal.contains("Redraw the axis first.")
-    expect ann.get(scene).body == before
+    expect scene_html(ann, scene) == before
   })
 }
 
@@ -201,6 +201,7 @@ test "a saved scene keeps a doubled mark, until one of the two is removed" with 
     expect listed_marks(tab) == ["Rick (0, 0)", "O’Hara (200, 0)", "O'Hara (0, 200)"]
     expect says(tab, "The axis runs from Rick to O’Hara.") and tab.reply.contains(">1 flagged cut<")
 
+    before = scene_html(ann, scene)
     for (route, form) in [
       ("marks", "name=O‘Hara&x=5&y=5"),
       ("marks/delete", "name=O‘Hara"),
@@ -210,7 +211,7 @@ test "a saved scene keeps a doubled mark, until one of the two is removed" with 
       reply = ann.post("{scene}/{route}", form, :form)
       expect reply.status() == 409
       expect refusal_in(reply).starts_with("That spelling could mean more than one mark")
-      expect ann.get(scene).body == tab.reply.body
+      expect scene_html(ann, scene) == before
     }
 
     tab.press("Remove", in_row: "O'Hara")

@@ -27,6 +27,7 @@ pub fn outsider_finds_nothing(
   caller: SignedIn<Text>,
   film: Str,
   get: Get,
+  form_id: Str,
 ) -> ProofOnly<Bool> fails nothing {
   claim result
 
@@ -36,9 +37,9 @@ pub fn outsider_finds_nothing(
   }
 
   answer = outcome(() => match get {
-    :production_page => _ = productions.page(state, caller, film)
+    :production_page => _ = productions.page(state, caller, film, form_id)
     :production_sheet => _ = report.scene_keys(state, caller, film)
-    :scene(id, :page) => _ = scene_page.page(state, caller, film, id)
+    :scene(id, :page) => _ = scene_page.page(state, caller, film, id, form_id)
     :scene(id, :changes) => _ = scene_page.revision(state, caller, film, id)
     :scene(id, :shot(shot)) => _ = shots.page(state, caller, film, id, shot)
     :scene(id, :flags) => _ = report.flags_page(state, caller, film, id)
@@ -58,13 +59,14 @@ pub fn other_scenes_show_nothing(
   film: Str,
   id: Str,
   get: SceneGet,
+  form_id: Str,
 ) -> ProofOnly<Bool> fails nothing {
   claim result
 
   if film == secret { return proof_only(true) }
 
   match get {
-    :page => ignores(edit state, secret, seen => scene_page.page(seen, caller, film, id))
+    :page => ignores(edit state, secret, seen => scene_page.page(seen, caller, film, id, form_id))
     :changes => ignores(edit state, secret, seen => scene_page.revision(seen, caller, film, id))
     :shot(shot) => ignores(edit state, secret, seen => shots.page(seen, caller, film, id, shot))
     :flags => ignores(edit state, secret, seen => report.flags_page(seen, caller, film, id))

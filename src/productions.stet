@@ -6,6 +6,7 @@ import server/verbs { Verbs }
 import ./access
 import ./crew
 import ./layout
+import ./repeats
 import ./scenes
 import ./state { database, Production, State }
 import ./words { Title }
@@ -19,10 +20,11 @@ pub fn add_routes(edit router: http.Router<Text>) {
 }
 
 fn list(caller: SignedIn<Text>, request: Request) -> Response {
-  database.read(request, state => list_page(state, caller))
+  form_id = repeats.new_form_id()
+  database.read(request, state => list_page(state, caller, form_id))
 }
 
-pub fn list_page(state: State, caller: SignedIn<Text>) -> Response {
+pub fn list_page(state: State, caller: SignedIn<Text>, form_id: Str) -> Response {
   var items = List<Html>()
   for id in state.productions_of(caller.id) {
     title = access.viewer_for(state, caller, id).title(state)
@@ -34,7 +36,7 @@ pub fn list_page(state: State, caller: SignedIn<Text>) -> Response {
     """
       <h1>Productions</h1>
       <ul>{items}</ul>
-      <form method="post" action="/productions">
+      <form method="post" action="/productions">{repeats.hidden_field(form_id)}
       <label>Title <input name="title" required></label>
       <button>Start a production</button>
       </form>
@@ -42,22 +44,26 @@ pub fn list_page(state: State, caller: SignedIn<Text>) -> Response {
   )
 }
 
-data TitleForm is http.Form { title: Title }
+data TitleForm is http.Form { title: Title, form_id: Text? = none }
 
 fn create(caller: SignedIn<Text>, request: Request, form: TitleForm) -> Response {
-  database.write(request, caller, (state, tx) => {
-    id = tx.new_id()
-    title = Private<Title>(id, form.title)
-    state.productions.insert(id, Production { supervisor: tx.user_id, title })
-    http.redirect("/productions/{id}")
+  sent = repeats.fingerprint(request, form.form_id, form.title)
+  database.write(request, caller, (stored, write) => {
+    added = repeats.add_once(edit stored, edit write, sent, (state, tx, id) => {
+      title = Private<Title>(id, form.title)
+      state.productions.insert(id, Production { supervisor: tx.user_id, title })
+    })
+
+    http.redirect("/productions/{added}")
   })
 }
 
 fn show(caller: SignedIn<Text>, request: Request, production: Str) -> Response {
-  database.read(request, state => page(state, caller, production))
+  form_id = repeats.new_form_id()
+  database.read(request, state => page(state, caller, production, form_id))
 }
 
-pub fn page(state: State, caller: SignedIn<Text>, production: Str) -> Response {
+pub fn page(state: State, caller: SignedIn<Text>, production: Str, form_id: Str) -> Response {
   viewer = access.viewer_for(state, caller, production)
   title = viewer.title(state)
   address: Href = "/productions/{production}"
@@ -67,7 +73,7 @@ pub fn page(state: State, caller: SignedIn<Text>, production: Str) -> Response {
     layout.button("{address}/leave", "Leave this production's crew")
   }
 
-  layout.member_page(title, "<h1>{title}</h1>{scenes.section(state, viewer)}{forms}")
+  layout.member_page(title, "<h1>{title}</h1>{scenes.section(state, viewer, form_id)}{forms}")
 }
 
 fn rename(caller: SignedIn<Text>, request: Request, production: Str, form: TitleForm) -> Response {

@@ -3,7 +3,9 @@ import tasks
 import server/scenarios { TestClient, kill, power_loss, start, wait }
 import ./browser { Tab }
 import ./elements { Element }
-import ./helpers { clean_scene, jpeg, sheet_rows, shot_address, sign_up, submit, with_server }
+import ./helpers {
+  add_crew, clean_scene, jpeg, sheet_rows, shot_address, sign_up, status_of, submit, with_server,
+}
 
 // Sends a form that stays open, and returns the page that it leads to.
 fn send(form: Tab, button: Str, typed: [(Str, Str)]) -> Text {
@@ -235,5 +237,33 @@ test "whatever fails, a form that's sent several times at once adds one thing" w
     for reply in replies {
       if reply.end is :status(303) { expect reply.header("location") == leads_to }
     }
+  })
+}
+
+test "a form is only a repeat for its own sender and its own scene" with scenarios {
+  with_server(() => {
+    (ann, bo, cy) = (sign_up("ann"), sign_up("bo"), sign_up("cy"))
+    start_one = "title=Rope&form_id=same"
+    film = submit(ann, "/productions", start_one)
+    expect submit(bo, "/productions", start_one) != film
+    _ = add_crew(ann, film, "bo")
+    add_one = "label=1C&x=0&y=1&form_id=same"
+    for scene in [clean_scene(ann, film), clean_scene(ann, film)] {
+      expect [ann, bo, cy].map(client => status_of(client, "{scene}/shots", add_one))
+        == [303, 403, 404]
+      expect labels(ann, scene) == ["1A", "1B", "1C"]
+    }
+  })
+}
+
+test "a form that was refused can be sent again, and a repeat needs no room" with scenarios {
+  with_server(() => {
+    ann = sign_up("ann")
+    films = List.filled_by(100, _ => submit(ann, "/productions", "title=Rope"))
+    form = browser.open(ann, "/")
+    expect form.post(form.form("Start a production"), [("Title", "Vertigo")]).status() == 409
+    _ = submit(ann, "{films[0]}/delete")
+    added = send(form, "Start a production", [("Title", "Vertigo")])
+    expect send(form, "Start a production", [("Title", "Vertigo")]) == added
   })
 }

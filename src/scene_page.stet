@@ -8,6 +8,7 @@ import ./drawing
 import ./layout
 import ./marks
 import ./photos
+import ./repeats
 import ./scenes
 import ./shots
 import ./state { database, Scene, State }
@@ -21,14 +22,21 @@ pub fn add_routes(edit router: http.Router<Text>) {
 }
 
 fn show(caller: SignedIn<Text>, request: Request, production: Str, scene: Str) -> Response {
-  database.read(request, state => page(state, caller, production, scene))
+  form_id = repeats.new_form_id()
+  database.read(request, state => page(state, caller, production, scene, form_id))
 }
 
-pub fn page(state: State, caller: SignedIn<Text>, production: Str, scene: Str) -> Response {
+pub fn page(
+  state: State,
+  caller: SignedIn<Text>,
+  production: Str,
+  scene: Str,
+  form_id: Str,
+) -> Response {
   viewer = access.viewer_for(state, caller, production)
   shown = viewer.scene(state, scene)
   address = scenes.address(production, scene)
-  editing: Html = if viewer.may_edit { forms(shown, address) } else { "" }
+  editing: Html = if viewer.may_edit { forms(shown, address, form_id) } else { "" }
   body: Html = """
     <p><a href="/productions/{production}">{viewer.title(state)}</a></p>
     <p id="not-live" class="warning" role="alert" hidden>This page may be out of date. You may be offline or logged out, or the scene may be gone.</p>
@@ -55,10 +63,10 @@ fn live_section(scene: Scene, address: Href, may_edit: Bool) -> Html {
     """
 }
 
-fn forms(scene: Scene, address: Href) -> Html {
+fn forms(scene: Scene, address: Href, form_id: Str) -> Html {
   """
     <aside>
-    {shots.new_shot_form(address)}
+    {shots.new_shot_form(address, form_id)}
     {marks.forms(scene.diagram, address)}
     {photos.forms(scene.photo, address)}
     {layout.settings(address, "scene", scene.title)}

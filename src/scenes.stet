@@ -7,6 +7,7 @@ import server/saved_state { Tx }
 import server/verbs { Verbs }
 import ./access { Viewer }
 import ./diagram { Diagram, Refusal }
+import ./repeats
 import ./state { database, Scene, State }
 import ./words { Title }
 
@@ -126,7 +127,7 @@ fn conflict_in(shot: Str, sentence: Literal) -> error.Error {
 }
 
 // The part of a production's page that lists its scenes, in the order that they were added.
-pub fn section(state: State, viewer: Viewer) -> Html {
+pub fn section(state: State, viewer: Viewer, form_id: Str) -> Html {
   production = viewer.production()
   var rows = List<Html>()
   for row in state.scenes.all().under(production) {
@@ -141,7 +142,7 @@ pub fn section(state: State, viewer: Viewer) -> Html {
     ""
   } else {
     """
-      <form method="post" action="/productions/{production}/scenes">
+      <form method="post" action="/productions/{production}/scenes">{repeats.hidden_field(form_id)}
       <label>Number and heading <input name="title" required placeholder="12. INT. DINER - NIGHT"></label>
       <button>Add a scene</button>
       </form>
@@ -167,15 +168,18 @@ pub fn summary(drawn: Diagram) -> Html {
   "<strong class='flagged'>{count.with_noun("flagged cut", "flagged cuts")}</strong>"
 }
 
-data TitleForm is http.Form { title: Title }
+data TitleForm is http.Form { title: Title, form_id: Text? = none }
 
 fn create(caller: SignedIn<Text>, request: Request, production: Str, form: TitleForm) -> Response {
-  database.write(request, caller, (state, tx) => {
-    _ = access.supervisor_for(state, tx, production)
-    id = tx.new_id()
-    scene = Scene { title: form.title, diagram: Diagram() }
-    state.scenes.insert((production, id), Private(production, scene))
-    http.redirect(address(production, id))
+  sent = repeats.fingerprint(request, form.form_id, form.title)
+  database.write(request, caller, (stored, write) => {
+    added = repeats.add_once(edit stored, edit write, sent, (state, tx, id) => {
+      _ = access.supervisor_for(state, tx, production)
+      scene = Scene { title: form.title, diagram: Diagram() }
+      state.scenes.insert((production, id), Private(production, scene))
+    })
+
+    http.redirect(address(production, added))
   })
 }
 

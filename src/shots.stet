@@ -10,6 +10,7 @@ import ./axis { Camera, Centimetres, Point, Verdict }
 import ./blocking { Line }
 import ./diagram { Diagram, Setup }
 import ./layout { number_input }
+import ./repeats
 import ./scenes
 import ./state { database, Scene, State }
 import ./words { Name }
@@ -63,24 +64,24 @@ fn verdict_in_words(verdict: Verdict) -> Html {
   }
 }
 
-pub fn new_shot_form(scene: Href) -> Html {
-  "<h2>Add a shot</h2>{shot_form("{scene}/shots", none, "Add the shot")}"
+pub fn new_shot_form(scene: Href, form_id: Str) -> Html {
+  form = shot_form("{scene}/shots", none, repeats.hidden_field(form_id), "Add the shot")
+  "<h2>Add a shot</h2>{form}"
 }
 
-fn shot_form(action: Href, shot: Setup?, verb: Str) -> Html {
-  (start, end) = (shot?.camera.start, shot?.camera.moves_to)
+// The form sends back what it showed, so that it can't undo a later edit.
+fn edit_form(action: Href, shown: Setup) -> Html {
+  seen: Html = "<input type='hidden' name='seen' value='{json.encode(shown)}'>"
+  shot_form(action, shown, seen, "Save the shot")
+}
 
-  // The form sends back what it showed, so that it can't undo a later edit.
-  seen: Html = if shot is some(shown) {
-    "<input type='hidden' name='seen' value='{json.encode(shown)}'>"
-  } else {
-    ""
-  }
+fn shot_form(action: Href, shot: Setup?, hidden_field: Html, verb: Str) -> Html {
+  (start, end) = (shot?.camera.start, shot?.camera.moves_to)
 
   // After Back, a browser would otherwise put old typing in a form whose `seen` is new.
   autocomplete = if shot is none { "on" } else { "off" }
   """
-    <form method="post" action="{action}" autocomplete="{autocomplete}">{seen}
+    <form method="post" action="{action}" autocomplete="{autocomplete}">{hidden_field}
     <label>Shot <input name="label" required size="8" placeholder="12A" value="{shot?.label}"></label>
     {number_input("Camera x (cm)", "x", start?.x, is_required: true)}
     {number_input("Camera y (cm)", "y", start?.y, is_required: true)}
@@ -100,7 +101,8 @@ data ShotForm is http.Form {
   end_x: Centimetres? = none,
   end_y: Centimetres? = none,
   position: Int? = none,
-  seen: Text? = none,  // A Setup, as JSON. A script may leave it out.
+  seen: Text? = none,     // A Setup, as JSON. A script may leave it out.
+  form_id: Text? = none,  // A new shot's form has this instead.
 }
 
 fn ShotForm.seen_setup(self) -> Setup? {
@@ -124,11 +126,16 @@ fn add(
   scene: Str,
   form: ShotForm,
 ) -> Response {
-  database.write(request, caller, (state, tx) => {
-    (id, setup) = (tx.new_id(), form.setup())
-    scenes.change_diagram(edit state, tx, production, scene, drawn => {
-      drawn.add_shot(id, setup, form.position)
+  setup = form.setup()
+  sent = repeats.fingerprint(request, form.form_id, (setup, form.position))
+  database.write(request, caller, (stored, write) => {
+    _ = repeats.add_once(edit stored, edit write, sent, (state, tx, id) => {
+      _ = scenes.change_diagram(edit state, tx, production, scene, drawn => {
+        drawn.add_shot(id, setup, form.position)
+      })
     })
+
+    http.redirect(scenes.address(production, scene))
   })
 }
 
@@ -169,7 +176,7 @@ fn edit_page(shown: Scene, address: Href, shot: Str, has_changed: Bool = false) 
     <p><a href="{address}">{shown.title}</a></p>
     <h1>Shot {found.label}</h1>
     {warning}
-    {shot_form("{address}/shots/{shot}", found.setup(), "Save the shot")}
+    {edit_form("{address}/shots/{shot}", found.setup())}
     {layout.button("{address}/shots/{shot}/neutral", "Put it on the axis")}
     <p class="hint">That moves the camera's start to the nearest whole-centimetre spot that's exactly on the axis. Save anything that you've typed first.</p>
     {layout.button("{address}/shots/{shot}/delete", "Remove the shot")}

@@ -39,6 +39,9 @@ pub type State {
 
   // By production and id.
   pub scenes: store.Table<(Text, Text), Private<Scene>> = store.Table(),
+
+  // The id of what each form added, by its sender and its `repeats.fingerprint`.
+  pub receipts: store.Table<(Text, Text), Text> = store.Table(),
 }
 
 pub State is store.Tables
@@ -68,8 +71,8 @@ pub fn State.productions_of(self, member: Str) -> List<Text> {
 }
 
 pub fn State.remove_production(edit self, production: Str) {
-  // A new table won't compile until it's listed here.
-  State { productions: _, crew: _, scenes: _ } = self
+  // A new table won't compile until it's listed here. The receipts stay, for repeats of old forms.
+  State { productions: _, crew: _, scenes: _, receipts: _ } = self
   @productions.remove(production)
   _ = @crew.remove_range(:under(production))
   _ = @scenes.remove_range(:under(production))
@@ -81,7 +84,7 @@ pub State is saved_state.Stored {
 
   fn rules(before: State, after: State, edit tx: Tx) {
     // A new table won't compile until it's listed here. Give it a rule.
-    State { productions, crew, scenes } = after
+    State { productions, crew, scenes, receipts } = after
 
     own_productions = productions.all_changes(before.productions, (_, was, now) => {
       (was?.supervisor else tx.user_id) == tx.user_id
@@ -134,6 +137,15 @@ pub State is saved_state.Stored {
 
     kept_revisions = tx.keeps_rule("each edit to a scene raises its revision", is_announced)
     proved require kept_revisions
+
+    // Otherwise a form could add something again.
+    only_new_receipts = receipts.all_changes(before.receipts, ((sender, _), was, _) => {
+      sender == tx.user_id and was is none
+    })
+
+    kept_receipts =
+      tx.keeps_rule("a receipt is its sender's, and is kept for good", only_new_receipts)
+    proved require kept_receipts
 
     tx.guard_rule(
       "a production's scenes are within the quota",

@@ -9,6 +9,7 @@ fn is_allowed(user_id: Str, make_edit: fn(edit State)) -> Bool {
   put_production(edit before, "empty", "cy")
   put_crew(edit before, "bo")
   put_scene(edit before, "first")
+  before.receipts.put(("ann", "sent"), "first")
   var after = copy before, tx = saved_state.fake_tx(user_id, Moment.epoch())
   make_edit(edit after)
   saved_state.run_rules(before, after, edit tx)
@@ -94,4 +95,11 @@ test "no crew or scene outlasts its production" {
   })
 
   expect allowed == not (keeps_crew or keeps_scene)
+}
+
+test "a receipt is its sender's, and is kept for good" {
+  user = each("ann", "bo")
+  expect is_allowed(user, state => state.receipts.put(("ann", "new"), "id")) == (user == "ann")
+  expect not is_allowed(user, state => state.receipts.put(("ann", "sent"), "other"))
+  expect not is_allowed(user, state => state.receipts.remove(("ann", "sent")))
 }
