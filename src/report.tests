@@ -1,4 +1,5 @@
-import server/scenarios { Reply, TestClient }
+import server/scenarios { Reply, TestClient, anonymous }
+import ./elements
 import ./helpers { crossed_scene, sign_up, submit, two_hander, with_server }
 
 const header = "Scene,Cut,From shot,From x (cm),From y (cm),From side,To shot,To x (cm),To y (cm),To side,Axis from,Axis to"
@@ -157,5 +158,25 @@ test "a scene whose cuts aren't judged has one row, until its axis is drawn" wit
     _ = submit(ann, "{street}/marks", "name=Ilsa&x=0&y=200")
     expect rows(ann.get("{film}/flags.csv")) == [in_cafe]
     expect rows(ann.get("{street}/flags.csv")).is_empty()
+  })
+}
+
+test "once a login has ended, a sheet gets 401 and a link to log in, whether or not it exists"
+    with scenarios {
+  with_server(() => {
+    (ann, bo) = (sign_up("ann"), sign_up("bo"))
+    film = submit(ann, "/productions", "title=Rope")
+    scene = two_hander(ann, film)
+    _ = submit(ann, "/logout")
+
+    first = anonymous().get("{film}/flags.csv")
+    for page in [film, scene, "/productions/none", "{film}/scenes/none"] {
+      reply = ann.get("{page}/flags.csv")
+      expect reply.status() == 401 and reply.body == first.body
+      expect bo.get("{page}/flags.csv").status() == 404
+    }
+
+    expect elements.parse(first.body).one("a").get("href") == "/login"
+    expect ann.get(scene).status() == 303 and ann.get(scene).header("location") == "/login"
   })
 }
