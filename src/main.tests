@@ -2,8 +2,9 @@
 import server/access_test { Customer }
 import server/request_search
 import server/scenarios
-import server/scenarios { TestClient, anonymous, served_routes }
+import server/scenarios { TestClient, anonymous, served_routes, wait }
 import server/two_worlds
+import ./elements
 import ./helpers {
   add_crew, between, jpeg, log_in, send_photo, shot_address, sign_up, status_of, submit, two_hander,
   with_server,
@@ -64,6 +65,14 @@ test "each route keeps productions apart" with scenarios {
   ])
 }
 
+// A route's path, with the ids of the production, scene and shot in the address `shot`.
+fn path_for(pattern: Str, shot: Str) -> Text {
+  pattern
+    .replace(":production", between(shot, "/productions/", "/"))
+    .replace(":scene", between(shot, "/scenes/", "/"))
+    .replace(":shot", between(shot, "/shots/", "/"))
+}
+
 // privacy.stet proves this of the functions that it lists. This asks the routes themselves.
 test "every route under a production gives an outsider the 404 of one that doesn't exist"
     with scenarios {
@@ -79,11 +88,7 @@ test "every route under a production gives an outsider the 404 of one that doesn
     routes = served_routes().filter(((_, pattern)) => pattern.contains(":production"))
     expect routes.size >= 20
     for (method, pattern) in routes {
-      path = pattern
-        .replace(":production", between(shot, "/productions/", "/"))
-        .replace(":scene", between(shot, "/scenes/", "/"))
-        .replace(":shot", between(shot, "/shots/", "/"))
-        .replace(":member", between(removal, "/crew/", "/"))
+      path = path_for(pattern, shot).replace(":member", between(removal, "/crew/", "/"))
       reply = if method == "GET" {
         bo.get(path)
       } else if path.strip_suffix("/photo") is some(scene) {
@@ -93,6 +98,48 @@ test "every route under a production gives an outsider the 404 of one that doesn
       }
 
       expect (pattern, reply.status(), reply.body) == (pattern, 404, missing.body)
+    }
+  })
+}
+
+type Ending = logging_out | thirty_days | twenty_newer_logins
+
+// A script would take a redirect for an empty sheet. This knows a sheet by what it sends.
+test "however a login ends, every sheet is refused, and all else leads to the login page"
+    with scenarios {
+  with_server(() => {
+    ann = sign_up("ann")
+    shot = fill_scene(ann, submit(ann, "/productions", "title=Rope"), "ann")
+    paths = served_routes()
+      .filter(((method, pattern)) => method == "GET" and (pattern == "/" or pattern.contains(":")))
+      .map(((_, pattern)) => path_for(pattern, shot))
+    sheets =
+      paths.filter(path => ann.stream(path).response.header("content-type").starts_with("text/csv"))
+    expect sheets.size >= 2
+
+    match each(Ending.all) {
+      :logging_out => _ = submit(ann, "/logout")
+      :thirty_days => {
+        wait(29 * 24h + 23h)
+        expect ann.get("/").status() == 200
+        wait(1h)
+      }
+      :twenty_newer_logins => for _ in 0..20 {
+        wait(1h)
+        _ = log_in("ann")
+      }
+    }
+
+    for path in paths {
+      reply = ann.get(path)
+      expect (path, reply.status()) == (path, if sheets.has(path) { 401 } else { 303 })
+      way_in = if sheets.has(path) {
+        elements.parse(reply.body).one("a").get("href")
+      } else {
+        reply.header("location")
+      }
+
+      expect way_in == "/login"
     }
   })
 }
