@@ -33,6 +33,8 @@
   There's no password reset, and an account can't be deleted.
 - The crew are accounts that the supervisor adds, by their login names and without asking them. They
   can see and download everything, and may leave. To anyone else, a production is not found.
+- Someone who isn't logged in gets 401 for a sheet, whether or not it exists, with a link to log in.
+  A page or a photo leads them to the login page.
 - Whoever starts a production is its supervisor, and that never changes. Deleting a production or a
   scene is for good.
 - x runs to the right and y up the page, in whole centimetres from -1,000,000 to 1,000,000. Left and

@@ -34,7 +34,7 @@ Every page is plain HTML with forms, so a script can use it too:
     post $scene/shots -d 'label=1A&x=0&y=-150&end_x=100&end_y=150'
     post $scene/shots -d 'label=1B&x=250&y=100'
     post $scene/shots -d 'label=1C&x=250&y=-100'
-    curl -s -b cookies $film/flags.csv
+    curl -sS --fail -b cookies $film/flags.csv
 
 1A's move carries the camera across the axis, so only the second cut is flagged:
 
@@ -42,6 +42,10 @@ Every page is plain HTML with forms, so a script can use it too:
     "Cafe","2","1B","250","100","left","1C","250","-100","right","Rick","Ilsa"
 
 A scene that has two or more shots and no axis gets one row, whose Cut is `not judged: no axis`.
+
+A login ends when you log out, or after 30 days. An account keeps 20 at once, so one more ends the one
+that was used least recently. A sheet then gets 401, and with `--fail` that last command exits with an
+error. To log in again, post the same name and password to `/login`.
 
 A double tap on the button that adds a production, a scene or a shot adds just one. Each form has a hidden
 `form_id` for that. A script that leaves it out, as this one does, adds one with every post.
@@ -159,6 +163,8 @@ each route to say who is really asking, and to send the refusal.
 - That a saved edit or photo survives crashes, disk faults and other edits at the same time.
 - That an outsider learns nothing from any other reply, such as their own production's page or a
   refused form, and that every route under a production gives them the same 404.
+- That a login ends when this page says, and that every sheet then gets 401. test/readme.sh runs the script
+  under "Running it", and checks that its last command fails when it's refused.
 - That an open page catches up: the server tells it of each edit, and it loads src/live.js.
   test/live.sh runs that script against the built server, through late replies, a restart, a hidden
   tab and a silent network. It needs Node, and is skipped where there's none.
