@@ -46,6 +46,9 @@ pub fn Tab.form(self, button: Str, in_row: Str? = none) -> Element {
   only(@part(in_row).all("form").filter(each => each.texts("button") == [button]))
 }
 
+// The words that are beside a button, in its form.
+pub fn Tab.beside(self, button: Str) -> Text { @form(button).texts("span").join(" ") }
+
 // Fills in one of the page's forms and sends it, without following the reply.
 pub fn Tab.post(self, form: Element, typed: [(Str, Str)], file: [u8] = []) -> Reply {
   expect form.get("method") == "post" and not form.one("button").has("disabled")
