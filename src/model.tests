@@ -129,6 +129,22 @@ fn Model.nearest_in_line(self, camera: Point) -> Point {
   }) else panic("its first mark is on the axis")
 }
 
+// What a shot's page says that "Put it on the axis" would do.
+fn Model.forecast(self, index: Int) -> Text {
+  if not @has_axis { return "There's no axis yet to put it on." }
+  (now, start) = (@after(index), @shots[index].1.start)
+  if now.side(start) == "neutral" {
+    return "The saved camera is already on the line as the shot begins."
+  }
+
+  spot = now.nearest_in_line(start)
+  distance = F64(spot.x - start.x).hypot(F64(spot.y - start.y)).round()
+  way = "The saved camera would go to ({spot.x}, {spot.y}), {distance} cm away."
+  names = Character.all.filter(who => now.mark(who).1 == spot).map(who => who.name)
+  if names.is_empty() { return way }
+  "{way} {names.join(" and ")} {if names.size == 1 { "stands" } else { "stand" }} there as the shot begins."
+}
+
 // Where the camera is just before and just after a cut. Cut 1 follows the first shot.
 fn Model.jump(self, cut: Int) -> (Point, Point) {
   (outgoing, incoming) = (@shots[cut - 1].1, @shots[cut].1)
@@ -336,6 +352,7 @@ test "after any edits, the pages and sheets flag just the cuts that swap the cha
           index = Int(which) % next.shots.size
           (label, camera) = model.shots[index]
           tab.click("Edit", in_row: label)
+          expect tab.beside("Put it on the axis") == model.forecast(index)
           tab.try_press("Put it on the axis")
           if model.has_axis {
             next.shots[index].1.start = model.after(index).nearest_in_line(camera.start)
@@ -370,6 +387,12 @@ test "after any edits, the pages and sheets flag just the cuts that swap the cha
 
       if meeting is none { model = next }
       expect_to_agree(model, ann, film, scene)
+    }
+
+    for i, (label, _) in model.shots {
+      tab = browser.open(ann, scene)
+      tab.click("Edit", in_row: label)
+      expect tab.beside("Put it on the axis") == model.forecast(i)
     }
   })
 }
