@@ -1,10 +1,7 @@
 # Notes
 
 ## Open questions about the spec
-- On a slanted line, is it all right that "Put it on the axis" may take a camera a long way, or onto a
-  character's own spot? Only a whole-centimetre point that's exactly on the line is neutral (rules 2
-  and 11), so the camera goes to the nearest of those, and they can be far apart. The line from (0, 0)
-  to (200, 1) has none between its two characters, so a camera at (20, 300) goes to (0, 0).
+None.
 
 ## Rules that must always hold
 1. A cut is flagged exactly when the camera jumps from one side of the line to the other, as the line
@@ -26,6 +23,8 @@
 13. Two names that differ only in case are one character, Turkish ones included.
 14. One form, however often it's sent unchanged, adds at most one thing, and a changed form is never
     taken for a repeat.
+15. If the scene hasn't changed since I opened the shot's page, "Put it on the axis" takes the camera to
+    the spot that the page gave.
 
 ## Other rules that a user would notice
 - Anyone may sign up with any free name, and nothing checks one that looks like an email address.

@@ -69,7 +69,12 @@ For a neutral shot, enter its camera roughly, and press "Put it on the axis" on 
 
 The camera then starts at the nearest whole-centimetre point that's exactly on the line, as that stands
 when the shot begins. A camera move keeps its end. It's one edit, so the camera doesn't follow if the
-line changes later. On a slanted line those points can be far apart, so look at where it went.
+line changes later.
+
+On a slanted line those points can be far apart, or on a character, and there's no undo. So beside the
+button, the page gives the spot where the saved camera would go, how far that is, and anyone who stands
+there as the shot begins. Or it says that the camera is already on the line, or that there's no axis.
+That page doesn't update by itself, so open it again if the scene has changed.
 
 ## Characters' names
 For a mark, the axis, a walk or a turn, two names are one character if they differ only in:
@@ -113,6 +118,8 @@ Edits:
 - Once "Put it on the axis" is accepted, the shot starts exactly on the line as it begins, and no point
   of the grid on that line is nearer to where it started before. So one that was on it stays put.
   Nothing else in the diagram changes. Which of two equally near points it takes is only tested.
+- That's the spot that's worked out for the shot's page, if the scene hasn't changed, and the distance to
+  it is right to the nearest centimetre. Showing those, and who stands there, is only tested.
 - A refused edit changes nothing. An edit is refused just when it:
   - names a mark, shot, walk or turn that isn't there, or has a name that could mean several marks
   - asks for a place outside the order, or leaves a scene over its limits

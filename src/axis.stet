@@ -44,6 +44,16 @@ spec fn distance_squared(a: Point, b: Point) -> Int {
   (a.x - b.x) * (a.x - b.x) + (a.y - b.y) * (a.y - b.y)
 }
 
+// To the nearest centimetre.
+pub fn Point.distance_to(self, other: Point) -> Int {
+  // The true distance is less than half a centimetre from the result.
+  claim result >= 0 and 4 * distance_squared(self, other) < (2 * result + 1) * (2 * result + 1)
+  claim if result > 0 { (2 * result - 1) * (2 * result - 1) < 4 * distance_squared(self, other) }
+
+  (dx, dy) = (@x - other.x, @y - other.y)
+  ((4 * (dx * dx + dy * dy)).isqrt() + 1) / 2
+}
+
 // Whether `spot` is on the axis, and no point of the grid that's on it is nearer to `point`.
 pub spec fn Axis.is_nearest(self, spot: Point, point: Point) -> Bool {
   cross(@from, @to, spot) == 0 and every other: Point {

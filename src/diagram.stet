@@ -381,6 +381,24 @@ pub fn Diagram.replace_shot(edit self, id: Str, setup: Setup, position: Int?, se
   @set_shots(shots)
 }
 
+// Where `put_on_axis` would take a camera, how far that is, and who stands there as its shot begins.
+pub data Forecast { spot: Point, centimetres: Int, standing: List<Name> }
+
+// For the shot at `index`, or none if the axis hasn't been drawn.
+pub fn Diagram.forecast(self, index: Int) -> Forecast? {
+  require 0 <= index < @shots.size
+
+  claim (result is none) == (@axis_ends is none)
+  claim if result is some(told) {
+    told.centimetres == @shots[index].camera.start.distance_to(told.spot)
+  }
+
+  start = @shots[index].camera.start
+  spot = (try @line_after(index)).axis().nearest_to(start)
+  there = @marks.map((key, _) => @mark_after(index, key)).filter(mark => mark.at == spot)
+  Forecast { spot, centimetres: start.distance_to(spot), standing: there.map(mark => mark.name) }
+}
+
 // Moves the start of a shot's camera to the nearest spot on the line, as that shot begins.
 pub fn Diagram.put_on_axis(edit self, id: Str) {
   spec found = (old @shots).find_where(each => each.id == id)
@@ -398,6 +416,11 @@ pub fn Diagram.put_on_axis(edit self, id: Str) {
   }
 
   claim if succeeds and found is some(at) { @differs_only_in_start(old self, at) }
+
+  // Or the camera goes somewhere that its page didn't give.
+  claim if succeeds and found is some(at) {
+    (old self).forecast(at)?.spot == @shots[at].camera.start
+  }
 
   index = @index_of(id)
   line = @line_after(index) else fail Refusal.no_axis_to_put_it_on

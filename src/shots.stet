@@ -8,7 +8,7 @@ import ./access
 import ./actions
 import ./axis { Camera, Centimetres, Point, Verdict }
 import ./blocking { Line }
-import ./diagram { Diagram, Setup }
+import ./diagram { Diagram, Forecast, Setup }
 import ./layout { number_input }
 import ./repeats
 import ./scenes
@@ -163,7 +163,8 @@ pub fn page(
 
 // `has_changed` says that this page is the reply to a form that was out of date.
 fn edit_page(shown: Scene, address: Href, shot: Str, has_changed: Bool = false) -> Response {
-  found = error.found(shown.diagram.shots.first_where(each => each.id == shot))
+  index = error.found(shown.diagram.shots.find_where(each => each.id == shot))
+  found = shown.diagram.shots[index]
   warning: Html = if not has_changed {
     ""
   } else {
@@ -177,13 +178,28 @@ fn edit_page(shown: Scene, address: Href, shot: Str, has_changed: Bool = false) 
     <h1>Shot {found.label}</h1>
     {warning}
     {edit_form("{address}/shots/{shot}", found.setup())}
-    {layout.button("{address}/shots/{shot}/neutral", "Put it on the axis")}
+    <form method="post" action="{address}/shots/{shot}/neutral">
+    <button>Put it on the axis</button>
+    <span>{forecast_in_words(shown.diagram.forecast(index))}</span>
+    </form>
     <p class="hint">That moves the camera's start to the nearest whole-centimetre spot that's exactly on the axis. Save anything that you've typed first.</p>
     {layout.button("{address}/shots/{shot}/delete", "Remove the shot")}
     {actions.section(shown.diagram, found, "{address}/shots/{shot}")}
     """
 
   layout.member_page("Shot {found.label}", body, status: if has_changed { 409 } else { 200 })
+}
+
+fn forecast_in_words(forecast: Forecast?) -> Text {
+  told = forecast else return "There's no axis yet to put it on."
+  if told.centimetres == 0 {
+    return "The saved camera is already on the line as the shot begins."
+  }
+
+  way = "The saved camera would go to {told.spot.text()}, {told.centimetres} cm away."
+  if told.standing.is_empty() { return way }
+  verb = if told.standing.size == 1 { "stands" } else { "stand" }
+  "{way} {told.standing.join(" and ")} {verb} there as the shot begins."
 }
 
 fn replace_shot(
