@@ -97,6 +97,39 @@ test "the live part has the diagram and its legend, and the flagged cut has a pi
   })
 }
 
+// The labels in a scene's diagram that are wholly inside it, if a letter is 8 pixels wide.
+fn whole_labels(client: TestClient, scene: Str) -> List<Text> {
+  labels = browser.open(client, scene).page().one("svg").all("text.label")
+  labels.filter_map(label => {
+    (middle, half) = (try label.get("x")?.to_int(), 4 * label.text().char_count())
+    if half <= middle <= 640 - half { label.text() } else { none }
+  })
+}
+
+test "the slates at a spot near the edge are inside the picture, or else counted" with scenarios {
+  with_server(() => {
+    ann = sign_up("ann")
+    scene = two_hander(ann, submit(ann, "/productions", "title=Rope"))
+    for i, letter in "ABCDEFGHJKLM".char_list() {
+      _ = submit(
+        ann,
+        "{scene}/shots",
+        "label=12{letter}&x={if i % 2 == 0 { -150 } else { 350 }}&y=-60",
+      )
+    }
+
+    (west, east) = ("12A, 12C, 12E, 12G, 12J, 12L", "12B, 12D, 12F, 12H, 12K, 12M")
+    expect whole_labels(ann, scene) == ["Rick", "Ilsa", west, east]
+    name = "n".repeat(40)
+    _ = submit(ann, "{scene}/marks", "name={name}&x=-150&y=100")
+    expect whole_labels(ann, scene) == ["Rick", "Ilsa", name, west, east]
+
+    for i in 10..64 { _ = submit(ann, "{scene}/shots", "label={i}X&x=-150&y=-60") }
+    sixty = "{west}, 10X, 11X, 12X, 13X, 14X, 15X, 16X, and 47 more"
+    expect whole_labels(ann, scene) == ["Rick", "Ilsa", name, sixty, east]
+  })
+}
+
 test "the page's style sheet gives the diagram the colours that its legend names" with scenarios {
   with_server(() => {
     tab = open_sample(as_crew: true)
