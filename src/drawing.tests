@@ -1,7 +1,8 @@
+import unicode
 import ./axis { Camera }
 import ./diagram { Setup }
 import ./elements
-import ./picture { Plan, expect_to_show }
+import ./picture { Plan, expect_to_show, has_overlap }
 
 fn at(x: axis.Centimetres, y: axis.Centimetres) -> Point { Point { x, y } }
 
@@ -76,6 +77,57 @@ test "any scene's picture has all of it, and a flagged cut's has just that cut" 
   }
 
   expect_to_show(svg_of(of_scene(drawn)), plan)
+}
+
+type Column = Int where -3 <= it <= 3
+type Length = Int where 1 <= it <= 40
+type Count = Int where 1 <= it <= 30
+
+// Names that share one of a few spots. Each is its number, padded to `length` letters.
+data Crowd { x: Column, y: Column, count: Count, length: Length, role: Role }
+type Role = marks | cameras | moves
+type Crowds = List<Crowd> where 1 <= it.size <= 5
+
+test "however many names share a spot, and however long they are, none is lost off the picture" (
+  crowds: Crowds,
+) {
+  var drawn = Diagram(), plan = Plan { marks: [], axis: none, shots: [], jumps: [] }
+  for i, crowd in crowds {
+    spot = at(crowd.x * 100, crowd.y * 100)
+    for j in 0..crowd.count {
+      name = unicode.pad_end("{i * 100 + j}", crowd.length, 'é')
+      if crowd.role is :marks {
+        drawn.place_mark(Mark { name, at: spot })
+        plan.marks.push((name, spot))
+      } else {
+        camera = if crowd.role is :moves {
+          Camera { start: at(0, 0), moves_to: spot }
+        } else {
+          Camera { start: spot }
+        }
+
+        drawn.add_shot(name, Setup { label: name, camera }, none)
+        plan.shots.push((name, camera))
+      }
+    }
+  }
+
+  expect_to_show(svg_of(of_scene(drawn)), plan)
+}
+
+test "two spots' slates are whole for as long as they fit, and never cover each other" {
+  (west, east) = (each(1..=18), each(1, 6, 9, 16, 18))
+  var drawn = Diagram(), shots = List<(Text, Camera)>()
+  for i in 0..west + east {
+    (label, camera) = ("{i + 10}A", Camera { start: at(if i < west { -150 } else { 350 }, -60) })
+    drawn.add_shot(label, Setup { label, camera }, none)
+    shots.push((label, camera))
+  }
+
+  svg = svg_of(of_scene(drawn))
+  expect_to_show(svg, Plan { marks: [], axis: none, shots, jumps: [] })
+  expect not has_overlap(svg)
+  expect svg.texts("text.label").map(text => text.ends_with("more")) == [west > 16, east > 16]
 }
 
 fn svg_of(take drawing: Html) -> elements.Element { elements.parse(drawing.into_text()).one("svg") }

@@ -132,17 +132,57 @@ fn centre(shape: Element) -> Place {
   Place { x: corner.x + size.x / 2.0, y: corner.y + size.y / 2.0 }
 }
 
-// Each name is written once, within a line or two of its point.
+// README.md's allowance for a letter, and the size that style.css gives a label.
+const letter_width = 8.0
+const line_height = 14.0
+
+// The room that a label takes. It's written on both sides of its place, and above it.
+data Extent { left: F64, right: F64, top: F64, bottom: F64 }
+
+fn Extent.of(label: Element) -> Extent {
+  (at, half) = (place(label, "x", "y"), letter_width * F64(label.text().char_count()) / 2.0)
+  Extent { left: at.x - half, right: at.x + half, top: at.y - line_height, bottom: at.y }
+}
+
+// A label is within a line or two of its spot. Its middle is too, unless it's against an edge of the
+// picture, and then it still has to run past the spot.
+fn Extent.is_next_to(self, spot: Place, grid: Grid) -> Bool {
+  middle = Place { x: (@left + @right) / 2.0, y: @bottom }
+  is_at_edge = @left < letter_width or @right > grid.corner.x - letter_width
+  middle.is_near(spot, reach: 30.0)
+    or (is_at_edge and @left <= spot.x <= @right and (@bottom - spot.y).abs() <= 30.0)
+}
+
+// Every label is inside the picture. Each name is written once, next to its point, or else it's
+// counted by a label there.
 fn expect_labels(labels: [Element], expected: [(Text, Point)], grid: Grid) {
-  var written = List<(Text, Place)>()
+  var written = List<(Text, Extent)>(), counted = List<(Int, Extent)>()
   for label in labels {
-    for name in label.text().split_text(", ") { written.push((name, place(label, "x", "y"))) }
+    extent = Extent.of(label)
+    expect 0.0 <= extent.left and extent.right <= grid.corner.x
+    expect 0.0 <= extent.top and extent.bottom + line_height / 2.0 <= grid.corner.y
+    (names, rest) = label.text().cut_text(", and ")
+    for name in names.split_text(", ") { written.push((name, extent)) }
+    if rest is some(more) { counted.push((more.trim_suffix(" more").to_int() else panic("a count is missing"), extent)) }
   }
 
-  expect written.size == expected.size
-  for (name, at) in expected {
-    expect written.any(each => each.0 == name and each.1.is_near(grid.place_of(at), reach: 30.0))
+  expect written.size + counted.sum(each => each.0) == expected.size
+  missing = expected.filter(((name, at)) => {
+    not written.any(each => each.0 == name and each.1.is_next_to(grid.place_of(at), grid))
+  })
+
+  expect missing.size == counted.sum(each => each.0)
+  for (_, at) in missing {
+    expect counted.any(each => each.1.is_next_to(grid.place_of(at), grid))
   }
+}
+
+// Whether any two of a picture's labels are written over each other.
+pub fn has_overlap(svg: Element) -> Bool {
+  extents = svg.all("text.label").map(label => Extent.of(label))
+  extents.any(a => {
+    extents.count(b => a.left < b.right and b.left < a.right and a.top < b.bottom and b.top < a.bottom) > 1
+  })
 }
 
 // The axis runs through both of its marks and out of the picture. All that's on the left of someone

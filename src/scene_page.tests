@@ -145,6 +145,10 @@ test "the page's style sheet gives the diagram the colours that its legend names
     expect hue(style(sheet.body, "axis", "stroke")) == "dark"
     expect style(sheet.body, "axis", "stroke-dasharray").words().count() == 2
 
+    // picture.tests takes a label's size and place from these.
+    expect style(sheet.body, "label", "font-size") == "14px"
+    expect style(sheet.body, "label", "text-anchor") == "middle"
+
     // The tint has to show, without hiding the grid.
     expect hue(style(sheet.body, "left", "fill")) == "yellow"
     expect style(sheet.body, "left", "fill-opacity").to_float() is some(opacity)
