@@ -67,6 +67,8 @@ None.
 - A scene's page has a diagram for the opening, and one for the end of each shot that has a walk or
   turn. Each has the whole camera move of every shot that begins or ends while it applies, and only
   the flagged cuts that its line judged.
+- A mark's label is above it, and a camera's is below. But one that would run into another after moving
+  in from the edge goes on the other side, if that's clear. In a label's count, "1A ends" is a name too.
 - Placing a mark for a name that has one moves it, and it shows the spelling last placed. README.md
   says which spellings are one name. A space there is any that Unicode lists as one (Zs).
 - A scene that was saved with several marks for one name keeps them, despite rule 13. A spelling picks

@@ -90,6 +90,15 @@ A name doesn't say what language it's in, so those four are one letter in every 
 so is Asli, and two characters called Sıla and Sila need something more to tell them apart. Other
 accents still count, so Isik isn't Işık.
 
+## Labels in a diagram
+The names or slates at one spot share a label, which moves in from the edge as far as it has to. It has
+room for 79 letters. A longer one shows as many whole names as fit, and ends with a count of the rest,
+such as "and 47 more". The tables below the diagram have them all.
+
+That takes every letter to be 8 pixels wide, in a picture that's 640 across. Fonts differ, so a label in
+wider letters, such as capitals or Chinese, can still lose its end at the edge. Labels of spots that are
+close together can overlap.
+
 ## What's proved
 Flags:
 - A camera's side is the sign of the exact cross product, and it's neutral just when that is zero.
@@ -163,6 +172,7 @@ each route to say who is really asking, and to send the refusal.
 - That each form and link does what its label says, and that the tables, pictures and sheets show
   the scene and its flags. Random edits are entered through the forms and compared with a plain
   model, and each picture is read back against its own grid and its legend.
+- That each label lies inside its picture, next to its spot, and shows or counts every name there.
 - That a shot's form says how it saw the shot, and that its refusal shows the shot as it now is. Old
   forms are saved among random edits, scripts and crashes, and several at once.
 - That a second tap on a form of a production, scene or shot does no more than the first, and that a form

@@ -2,8 +2,9 @@
 import markup
 import ./axis { Axis, Point }
 import ./diagram { Cut, Diagram, Mark, Shot }
+import ./labels { Label }
 
-const width = 640
+pub const width = 640
 const height = 440
 const margin = 56        // pixels around the outermost points, which leaves room for their labels
 const min_span = 300     // centimetres, so that a lone mark doesn't fill the picture
@@ -75,15 +76,17 @@ fn draw(marks: [Mark], line: Axis?, shots: [Shot], flagged: [Cut], walks: [Walk]
     parts.push(arrow(view.pixel(walk.from), view.pixel(walk.to)))
   }
 
-  parts.append(view.marks(marks))
-  parts.append(view.cameras(shots))
+  var names = List<Label>()
+  parts.append(view.marks(marks, edit names))
+  parts.append(view.cameras(shots, edit names))
+  parts.append(labels.draw(names))
   """
     <svg class="diagram" viewBox="0 0 {width} {height}" role="img" aria-label="Overhead diagram">{parts}</svg>
     """
 }
 
 // Measured from the picture's top left corner.
-data Pixel { x: Int, y: Int }
+pub data Pixel { x: Int, y: Int }
 
 // The part of the floor that's shown. Both directions have one scale, so that angles are true.
 data View { centre_x: F64, centre_y: F64, pixels_per_cm: F64 }
@@ -160,33 +163,32 @@ fn View.axis(self, line: Axis) -> Html {
     """
 }
 
-fn View.marks(self, marks: [Mark]) -> List<Html> {
-  var parts = List<Html>(), names = Map<Pixel, List<Text>>()
-  for mark in marks { names.get_or_insert(@pixel(mark.at), []).push(mark.name) }
-  for at, here in names {
-    parts.push(
-      "<circle class='mark' cx='{at.x}' cy='{at.y}' r='{mark_radius}'/>{label(at.x, at.y - 15, here)}"
-    )
+fn View.marks(self, marks: [Mark], edit names: List<Label>) -> List<Html> {
+  var parts = List<Html>(), spots = Map<Pixel, List<Text>>()
+  for mark in marks { spots.get_or_insert(@pixel(mark.at), []).push(mark.name) }
+  for at, here in spots {
+    parts.push("<circle class='mark' cx='{at.x}' cy='{at.y}' r='{mark_radius}'/>")
+    names.push(Label(here, at, is_above: true))
   }
 
   parts
 }
 
 // Cameras often return to one spot, so the shots there share a label.
-fn View.cameras(self, shots: [Shot]) -> List<Html> {
-  var parts = List<Html>(), labels = Map<Pixel, List<Text>>()
+fn View.cameras(self, shots: [Shot], edit names: List<Label>) -> List<Html> {
+  var parts = List<Html>(), spots = Map<Pixel, List<Text>>()
   for shot in shots {
     start = @pixel(shot.camera.start)
-    labels.get_or_insert(start, []).push(shot.label)
+    spots.get_or_insert(start, []).push(shot.label)
     if shot.camera.moves_to is some(point) {
       end = @pixel(point)
       parts.push("{segment("move", start, end)}{square("move-end", end)}")
-      labels.get_or_insert(end, []).push("{shot.label} ends")
+      spots.get_or_insert(end, []).push("{shot.label} ends")
     }
   }
 
   for shot in shots { parts.push(square("camera", @pixel(shot.camera.start))) }
-  for at, here in labels { parts.push(label(at.x, at.y + 24, here)) }
+  for at, here in spots { names.push(Label(here, at, is_above: false)) }
   parts
 }
 
@@ -208,8 +210,4 @@ fn arrow(from: Pixel, to: Pixel) -> Html {
 
 fn square(class: Literal, at: Pixel) -> Html {
   "<rect class='{class}' x='{at.x - 7}' y='{at.y - 7}' width='14' height='14'/>"
-}
-
-fn label(x: Int, y: Int, names: [Text]) -> Html {
-  "<text class='label' x='{x}' y='{y}'>{names.join(", ")}</text>"
 }
