@@ -85,7 +85,8 @@ None.
   and for a script that sends a shot without the form's hidden field, `seen`.
 - A form for a new production, scene or shot that's sent again with the same values adds nothing, and
   leads where it first did. That has no time limit, and holds even if what it added has been edited or
-  deleted. For that, an id and a hash of each accepted form are kept for good. A refused one isn't counted.
+  deleted. For that, an id and a hash of each accepted form are kept for good. A form that was
+  refused can be sent again.
 - That form adds a new one if any value differs, if its page has been loaded again (as some browsers do
   on Back), or if a script leaves out its hidden field, `form_id`.
 - A script may repeat a form under one `idempotency-key`, and the edit is made once. But a repeated

@@ -47,8 +47,8 @@ A login ends when you log out, or after 30 days. An account keeps 20 at once, so
 that was used least recently. A sheet then gets 401, and with `--fail` that last command exits with an
 error. To log in again, post the same name and password to `/login`.
 
-A double tap on the button that adds a production, a scene or a shot adds just one. Each form has a hidden
-`form_id` for that. A script that leaves it out, as this one does, adds one with every post.
+A double tap on the button that adds a production, a scene or a shot adds just one. Its form has a
+hidden `form_id` for that. A script that leaves it out, as this one does, adds one with every post.
 
 ## Walks and turns
 The marks and the axis say how a scene opens. A walk takes a character to a new point, and a turn makes
@@ -142,12 +142,13 @@ Edits:
   such check on removing a shot, or on a script that leaves out the form's hidden field, `seen`.
 - The supervisor's edit is made to the diagram as it's stored, and its result is what's stored next.
   The scene keeps its title and photo, and no other scene changes.
-- Adding a production, scene or shot from a form saves a receipt, which is never changed or removed. If
-  the form's receipt is there already, nothing changes.
+- The check for a repeated form saves a receipt along with what's added, and changes nothing if that
+  receipt is there already. No route changes or removes a receipt.
 
 These proofs start once a form has been read, and stop before the disk. The rest is only tested:
 - that each form and route asks for the right edit, and which reason and shot a refusal gives
-- that a form finds its receipt just when it's sent with the same values, and leads where it first did
+- that each form which adds something makes that check, finds its receipt just when it's sent with the
+  same values, and then leads where it first did
 - that a Remove button is refused once its own mark has gone
 - that the limits are 200 marks, 500 shots, and 50 walks and turns
 - changes to titles and photos
@@ -175,13 +176,13 @@ each route to say who is really asking, and to send the refusal.
 - That each label lies inside its picture, next to its spot, and shows or counts every name there.
 - That a shot's form says how it saw the shot, and that its refusal shows the shot as it now is. Old
   forms are saved among random edits, scripts and crashes, and several at once.
-- That a second tap on a form of a production, scene or shot does no more than the first, and that a form
-  which adds one does so once, among other taps, crashes and disk faults.
+- That a second tap on a form of a production, scene or shot does no more than the first, and that a
+  form which adds one does so once, among other taps, crashes and disk faults.
 - That a saved edit or photo survives crashes, disk faults and other edits at the same time.
 - That an outsider learns nothing from any other reply, such as their own production's page or a
   refused form, and that every route under a production gives them the same 404.
-- That a login ends when this page says, and that every sheet then gets 401. test/readme.sh runs the script
-  under "Running it", and checks that its last command fails when it's refused.
+- That a login ends when this page says, and that every sheet then gets 401. test/readme.sh runs the
+  script under "Running it", and checks that its last command fails when it's refused.
 - That an open page catches up: the server tells it of each edit, and it loads src/live.js.
   test/live.sh runs that script against the built server, through late replies, a restart, a hidden
   tab and a silent network. It needs Node, and is skipped where there's none.
