@@ -48,7 +48,9 @@ spec fn distance_squared(a: Point, b: Point) -> Int {
 pub fn Point.distance_to(self, other: Point) -> Int {
   // The true distance is less than half a centimetre from the result.
   claim result >= 0 and 4 * distance_squared(self, other) < (2 * result + 1) * (2 * result + 1)
-  claim if result > 0 { (2 * result - 1) * (2 * result - 1) < 4 * distance_squared(self, other) }
+  claim if result > 0 {
+    (2 * result - 1) * (2 * result - 1) < 4 * distance_squared(self, other)
+  }
 
   (dx, dy) = (@x - other.x, @y - other.y)
   ((4 * (dx * dx + dy * dy)).isqrt() + 1) / 2

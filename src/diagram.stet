@@ -381,7 +381,8 @@ pub fn Diagram.replace_shot(edit self, id: Str, setup: Setup, position: Int?, se
   @set_shots(shots)
 }
 
-// Where `put_on_axis` would take a camera, how far that is, and who stands there as its shot begins.
+// Where `put_on_axis` would take a camera, how far that is, and who stands there as its shot
+// begins.
 pub data Forecast { spot: Point, centimetres: Int, standing: List<Name> }
 
 // For the shot at `index`, or none if the axis hasn't been drawn.

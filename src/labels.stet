@@ -34,7 +34,9 @@ fn shortened(names: [Text]) -> Text {
   words
 }
 
-fn Label.y(self) -> Int { @spot.y + if @is_above { -15 } else { 24 } }
+fn Label.y(self) -> Int {
+  @spot.y + if @is_above { -15 } else { 24 }
+}
 
 fn Label.overlaps(self, other: Label) -> Bool {
   (@y() - other.y()).abs() < line_height and (@x - other.x).abs() < @half_width + other.half_width

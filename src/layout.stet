@@ -70,9 +70,13 @@ pub fn error_page(request: Request, failure: error.Error) -> Response {
   if http.refusal_of(failure) is some(:not_signed_in) and request.method == "GET" {
     // To a script, a redirect would look like a sheet with no flags.
     if not request.route().ends_with(".csv") { return http.redirect("/login") }
-    return public_page(401, "You aren't logged in", """
-      <p role="alert">Your login may have ended. <a href="/login">Log in</a>, and download the sheet again.</p>
-      """)
+    return public_page(
+      401,
+      "You aren't logged in",
+      """
+        <p role="alert">Your login may have ended. <a href="/login">Log in</a>, and download the sheet again.</p>
+        """,
+    )
   }
 
   public_page(

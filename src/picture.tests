@@ -144,8 +144,8 @@ fn Extent.of(label: Element) -> Extent {
   Extent { left: at.x - half, right: at.x + half, top: at.y - line_height, bottom: at.y }
 }
 
-// A label is within a line or two of its spot. Its middle is too, unless it's against an edge of the
-// picture, and then it still has to run past the spot.
+// A label is within a line or two of its spot. Its middle is too, unless it's against an edge of
+// the picture, and then it still has to run past the spot.
 fn Extent.is_next_to(self, spot: Place, grid: Grid) -> Bool {
   middle = Place { x: (@left + @right) / 2.0, y: @bottom }
   is_at_edge = @left < letter_width or @right > grid.corner.x - letter_width
@@ -163,7 +163,9 @@ fn expect_labels(labels: [Element], expected: [(Text, Point)], grid: Grid) {
     expect 0.0 <= extent.top and extent.bottom + line_height / 2.0 <= grid.corner.y
     (names, rest) = label.text().cut_text(", and ")
     for name in names.split_text(", ") { written.push((name, extent)) }
-    if rest is some(more) { counted.push((more.trim_suffix(" more").to_int() else panic("a count is missing"), extent)) }
+    if rest is some(more) {
+      counted.push((more.trim_suffix(" more").to_int() else panic("a count is missing"), extent))
+    }
   }
 
   expect written.size + counted.sum(each => each.0) == expected.size
@@ -181,7 +183,9 @@ fn expect_labels(labels: [Element], expected: [(Text, Point)], grid: Grid) {
 pub fn has_overlap(svg: Element) -> Bool {
   extents = svg.all("text.label").map(label => Extent.of(label))
   extents.any(a => {
-    extents.count(b => a.left < b.right and b.left < a.right and a.top < b.bottom and b.top < a.bottom) > 1
+    extents.count(
+      b => a.left < b.right and b.left < a.right and a.top < b.bottom and b.top < a.bottom
+    ) > 1
   })
 }
 
