@@ -70,11 +70,19 @@ pub fn crossed_scene(
 
 // Adds a scene whose axis runs from Rick at (0, 0) to `other` at (200, 0). Shots 1A and 1B are both
 // on its left, so no cut is flagged.
-pub fn clean_scene(supervisor: TestClient, production: Str, other: Str = "Ilsa") -> Text {
+pub fn clean_scene(
+  supervisor: TestClient,
+  production: Str,
+  other: Str = "Ilsa",
+  has_axis: Bool = true,
+) -> Text {
   scene = submit(supervisor, "{production}/scenes", "title=Cafe")
   _ = submit(supervisor, "{scene}/marks", "name=Rick&x=0&y=0")
   _ = submit(supervisor, "{scene}/marks", "name={other.percent_encode()}&x=200&y=0")
-  _ = submit(supervisor, "{scene}/axis", "from=Rick&to={other.percent_encode()}")
+  if has_axis {
+    _ = submit(supervisor, "{scene}/axis", "from=Rick&to={other.percent_encode()}")
+  }
+
   _ = submit(supervisor, "{scene}/shots", "label=1A&x=50&y=100")
   _ = submit(supervisor, "{scene}/shots", "label=1B&x=150&y=200")
   scene

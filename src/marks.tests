@@ -238,6 +238,29 @@ test "a saved scene keeps both Aslı and ASLI, and each name picks its own" with
   })
 }
 
+test "ASLİ could mean either of a saved scene's Aslı and ASLI, until one is removed"
+    with scenarios {
+  scenarios.run(main_that_may_double_marks, () => {
+    ann = sign_up("ann")
+    scene = two_hander(ann, submit(ann, "/productions", "title=Rope"))
+    send_sigterm()
+    start(["DOUBLE=turkish"])
+
+    var tab = browser.open(ann, scene)
+    try_placing(edit tab, "ASLİ", 200, 350)
+    expect tab.reply.status() == 409
+    expect refusal_in(tab.reply)
+      == "That spelling could mean more than one mark. Copy the name from the list, or remove a mark."
+
+    _ = submit(ann, "{scene}/marks/delete", "name=asli")
+    tab = browser.open(ann, scene)
+    expect listed_marks(tab) == ["Rick (0, 0)", "Aslı (200, 0)"]
+    try_placing(edit tab, "ASLİ", 200, 350)
+    expect listed_marks(tab) == ["Rick (0, 0)", "ASLİ (200, 350)"]
+    expect sheet_rows(ann, scene) == ["Cafe,1,1A,50,100,left,1B,150,200,right,Rick,ASLİ"]
+  })
+}
+
 test "an old button for the walk of one of a doubled mark doesn't remove the other's"
     with scenarios {
   scenarios.run(main_that_may_double_marks, () => {

@@ -1,6 +1,6 @@
 // A form that adds something may be sent more than once, as by a double tap.
 import tasks
-import server/scenarios { TestClient, kill, power_loss, start, wait }
+import server/scenarios { TestClient, kill, power_loss, start, stored_rows, wait }
 import ./browser { Tab }
 import ./elements { Element }
 import ./helpers {
@@ -265,5 +265,83 @@ test "a form that was refused can be sent again, and a repeat needs no room" wit
     _ = submit(ann, "{films[0]}/delete")
     added = send(form, "Start a production", [("Title", "Vertigo")])
     expect send(form, "Start a production", [("Title", "Vertigo")]) == added
+  })
+}
+
+test "after a restart, each form leads where it first did, even to a scene that has been deleted"
+    with scenarios {
+  with_server(() => {
+    ann = sign_up("ann")
+    film = submit(ann, "/productions", "title=Casablanca")
+    scene = clean_scene(ann, film)
+    (scene_page, film_page, home) =
+      (browser.open(ann, scene), browser.open(ann, film), browser.open(ann, "/"))
+    expect add_shot(scene_page, "1C", 50, 150) == scene
+    bar = send(film_page, "Add a scene", [("Number and heading", "Bar")])
+    rope = send(home, "Start a production", [("Title", "Rope")])
+
+    kill()
+    start([])
+    expect add_shot(scene_page, "1C", 50, 150) == scene
+    expect send(film_page, "Add a scene", [("Number and heading", "Bar")]) == bar
+    expect send(home, "Start a production", [("Title", "Rope")]) == rope
+    expect labels(ann, scene) == ["1A", "1B", "1C"]
+    expect Kind.scene.listed(ann, film) == [scene, bar]
+    expect Kind.production.listed(ann, "/") == [film, rope]
+
+    _ = submit(ann, "{bar}/delete")
+    var tab = copy film_page
+    tab.try_press("Add a scene", [("Number and heading", "Bar")])
+    expect tab.path == bar and tab.reply.status() == 404
+    expect Kind.scene.listed(ann, film) == [scene]
+  })
+}
+
+// Receipts are kept for good, so a build that hashed anything else would add old forms' things
+// again.
+test "a receipt's key is the one that earlier builds saved for the same form" with scenarios {
+  with_server(() => {
+    ann = sign_up("ann")
+    film = submit(ann, "/productions", "title=Rope&form_id=f")
+    scene = submit(ann, "{film}/scenes", "title=Bar&form_id=f")
+    _ = submit(ann, "{scene}/shots", "label=1C&x=50&y=150&form_id=f")
+    _ = submit(ann, "{scene}/shots", "label=1D&x=1&y=2&end_x=3&end_y=4&position=1&form_id=f")
+    saved: [(Str, Str)] = [
+      ("/productions", `"Rope"`),
+      ("{film}/scenes", `"Bar"`),
+      ("{scene}/shots", `[{"label":"1C","camera":{"start":{"x":50,"y":150}}},null]`),
+      (
+        "{scene}/shots",
+        `[{"label":"1D","camera":{"start":{"x":1,"y":2},"moves_to":{"x":3,"y":4}}},1]`,
+      ),
+    ]
+
+    for (path, values) in saved {
+      key = codec.hex(sha256.sha256(json.encode(["f", path, values])))
+      expect stored_rows("receipts").any(row => row.key.contains(key))
+    }
+  })
+}
+
+test "only a form that adds something heeds `form_id`, and only one that saves a shot heeds `seen`"
+    with scenarios {
+  with_server(() => {
+    ann = sign_up("ann")
+    film = submit(ann, "/productions", "title=Casablanca")
+    scene = clean_scene(ann, film)
+    shot = shot_address(ann, scene, "1A")
+    for x in [1, 2, 1] { _ = submit(ann, shot, "label=1A&x={x}&y=100&form_id=f") }
+    expect browser.open(ann, scene).rows(["Camera (cm)"])[0] == "(1, 100)"
+
+    for page in [scene, film] {
+      for title in ["Bar", "Roof", "Bar"] {
+        _ = submit(ann, "{page}/title", "title={title}&form_id=f")
+      }
+
+      expect browser.open(ann, page).page().one("h1").text() == "Bar"
+    }
+
+    _ = submit(ann, "{scene}/shots", "label=1C&x=0&y=50&seen=%7B")
+    expect labels(ann, scene) == ["1A", "1B", "1C"]
   })
 }

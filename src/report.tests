@@ -1,6 +1,9 @@
 import server/scenarios { Reply, TestClient, anonymous }
+import ./browser
 import ./elements
-import ./helpers { crossed_scene, sign_up, submit, two_hander, with_server }
+import ./helpers {
+  clean_scene, crossed_scene, shot_address, sign_up, submit, two_hander, with_server,
+}
 
 const header = "Scene,Cut,From shot,From x (cm),From y (cm),From side,To shot,To x (cm),To y (cm),To side,Axis from,Axis to"
 
@@ -47,6 +50,22 @@ test "the page and the sheets have just the flagged cuts, for the axis as it is 
     redrawn: List<Text> = ["Cafe,2,1B,70,-80,right,1C,-90,-5,left,Rick,Sam"]
     expect rows(ann.get("{film}/flags.csv")) == redrawn + in_street
     expect ann.get("{cafe}/flags").contains("Cut 2: 1B to 1C")
+  })
+}
+
+test "the page of flags gives the opening axis only until someone walks, even a bystander"
+    with scenarios {
+  with_server(() => {
+    ann = sign_up("ann")
+    scene = clean_scene(ann, submit(ann, "/productions", "title=Rope"))
+    _ = submit(ann, "{scene}/marks", "name=Sam&x=100&y=250")
+    opening = "The axis runs from Rick to Ilsa."
+    expect ann.get("{scene}/flags").contains(opening)
+
+    _ = submit(ann, "{shot_address(ann, scene, "1B")}/walks", "name=Sam&x=100&y=300")
+    expect not ann.get("{scene}/flags").contains(opening)
+    expect browser.open(ann, scene).page().all("svg").size == 2
+    expect rows(ann.get("{scene}/flags.csv")).is_empty()
   })
 }
 

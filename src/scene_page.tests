@@ -130,6 +130,32 @@ test "the slates at a spot near the edge are inside the picture, or else counted
   })
 }
 
+// Adds a shot such as 10A for each number, at two spots in turn, and returns the spots' labels.
+fn add_slates(supervisor: TestClient, scene: Str, first: Int, last: Int) -> List<Text> {
+  for i in first..=last {
+    _ = submit(
+      supervisor,
+      "{scene}/shots",
+      "label={i}A&x={if i % 2 == 0 { -150 } else { 350 }}&y=-60",
+    )
+  }
+
+  labels = browser.open(supervisor, scene).page().one("svg").all("text.label")
+  labels[2..].map(label => "{label.text()} at ({label.get("x") else ""}, {label.get("y") else ""})")
+}
+
+test "a label that would run into another goes above its spot" with scenarios {
+  with_server(() => {
+    ann = sign_up("ann")
+    scene = two_hander(ann, submit(ann, "/productions", "title=Rope"))
+    west = "10A, 12A, 14A, 16A, 18A, 20A, 22A, 24A"
+    east = "11A, 13A, 15A, 17A, 19A, 21A, 23A, 25A"
+    expect add_slates(ann, scene, 10, 25) == ["{west} at (156, 276)", "{east} at (484, 276)"]
+    expect add_slates(ann, scene, 26, 27)
+      == ["{west}, 26A at (176, 237)", "{east}, 27A at (464, 276)"]
+  })
+}
+
 test "the page's style sheet gives the diagram the colours that its legend names" with scenarios {
   with_server(() => {
     tab = open_sample(as_crew: true)
