@@ -6,7 +6,8 @@ import unicode
 import server/store
 import ./axis { Axis, Camera, Point, Verdict }
 import ./blocking { Line, stays_apart }
-import ./words { Name, plainly_typed, with_one_i }
+import ./names
+import ./words { Name }
 
 pub const max_marks = 200
 pub const max_shots = 500
@@ -31,7 +32,7 @@ fn Shot.action_count(self) -> Int {
 }
 
 // Whether one of its walks, or its turn, names the mark that has this key.
-fn Shot.names(self, key: Str) -> Bool {
+fn Shot.names_mark(self, key: Str) -> Bool {
   @walks.has(key) or (@turn is some(ends) and (key == ends.from or key == ends.to))
 }
 
@@ -48,11 +49,8 @@ pub fn Shot.setup(self) -> Setup {
 pub data AxisEnds { from: Text, to: Text }
 
 // The marks and the axis say how the scene opens.
-//
-// A mark's key is the `unicode.name_key` of the name that it was first placed with. `key_for` finds
-// it from any other spelling.
 pub type Diagram {
-  pub readonly marks: Map<Text, Mark> = Map(),
+  pub readonly marks: Map<Text, Mark> = Map(),  // by the keys that names.stet gives
   pub readonly axis_ends: AxisEnds? = none,
   pub readonly shots: List<Shot> = [],  // in shooting order
 }
@@ -150,7 +148,7 @@ pub fn Diagram.lines(self) -> List<Frozen<Line>> {
 
 // Adds a character's mark, or moves it if they have one. The axis moves with its marks.
 pub fn Diagram.place_mark(edit self, mark: Mark) {
-  spec picked = (old self).key_for(mark.name)
+  spec picked = names.resolve(old @marks, mark.name)
   spec placed = picked else ""
   spec is_one_too_many = not (old @marks).has(placed) and old @marks.size >= max_marks
   spec meets_other_end = (old @axis_ends) is some(ends)
@@ -166,10 +164,10 @@ pub fn Diagram.place_mark(edit self, mark: Mark) {
 
   // The harm: someone who has a mark is never given another.
   claim every had, _ in old @marks {
-    if is_alike(had, unicode.name_key(mark.name)) { @marks.size == old @marks.size }
+    if names.is_same_character(had, unicode.name_key(mark.name)) { @marks.size == old @marks.size }
   }
 
-  key = @key_for(mark.name) else fail Refusal.name_is_unclear
+  key = names.resolve(@marks, mark.name) else fail Refusal.name_is_unclear
   if not @marks.has(key) and @marks.size >= max_marks { fail Refusal.too_many_marks }
   if @other_end(key) is some(other) and @marks[other].at == mark.at {
     fail Refusal.axis_has_no_length
@@ -193,7 +191,7 @@ fn without_entry<T: Copy + Owned>(map: Map<Text, T>, key: Str) -> Map<Text, T> {
 }
 
 pub fn Diagram.remove_mark(edit self, name: Str) {
-  spec picked = (old self).key_for(name)
+  spec picked = names.resolve(old @marks, name)
   spec removed = picked else ""
   spec holds_axis = (old @axis_ends) is some(ends) and (removed == ends.from or removed == ends.to)
   spec is_named = any shot in old @shots {
@@ -206,8 +204,8 @@ pub fn Diagram.remove_mark(edit self, name: Str) {
   claim if succeeds { not @marks.has(removed) }
   claim @differs_only_in_mark(old self, removed)
 
-  key = @key_of(name)
-  if @shots.first_where(shot => shot.names(key)) is some(shot) {
+  key = @require_mark(name)
+  if @shots.first_where(shot => shot.names_mark(key)) is some(shot) {
     fail Refusal.mark_is_named_in(shot.label)
   }
 
@@ -222,11 +220,11 @@ spec fn Diagram.differs_only_in_mark(self, was: Diagram, key: Str) -> Bool {
 }
 
 pub fn Diagram.draw_axis(edit self, from: Str, to: Str) {
-  spec first = (old self).mark_for(from)
-  spec second = (old self).mark_for(to)
+  spec first = (old self).mark_named(from)
+  spec second = (old self).mark_named(to)
   spec asked = AxisEnds {
-    from: (old self).key_for(from) else "",
-    to: (old self).key_for(to) else "",
+    from: names.resolve(old @marks, from) else "",
+    to: names.resolve(old @marks, to) else "",
   }
 
   claim succeeds
@@ -237,8 +235,8 @@ pub fn Diagram.draw_axis(edit self, from: Str, to: Str) {
   claim if fails { identical(self, old self) }
   claim if succeeds {
     @axis_ends is some(drawn)
-      and (old self).key_for(from) == drawn.from
-      and (old self).key_for(to) == drawn.to
+      and names.resolve(old @marks, from) == drawn.from
+      and names.resolve(old @marks, to) == drawn.to
   }
 
   claim if succeeds {
@@ -247,7 +245,7 @@ pub fn Diagram.draw_axis(edit self, from: Str, to: Str) {
 
   claim identical(@marks, old @marks) and @shots == old @shots
 
-  ends = AxisEnds { from: @key_of(from), to: @key_of(to) }
+  ends = AxisEnds { from: @require_mark(from), to: @require_mark(to) }
   if @marks[ends.from].at == @marks[ends.to].at { fail Refusal.axis_has_no_length }
   check_lines(@marks, ends, @shots)
   @axis_ends = ends
@@ -264,49 +262,14 @@ fn check_lines(marks: Map<Text, Mark>, opening: AxisEnds?, shots: [Shot]) {
   }
 }
 
-// The key of the mark that a name picks, or of a new one if that character has none.
-//
-// A scene that was saved when more spellings counted may have several marks for one character. Each
-// is then picked only by its own spelling, or by one that's typed alike and fits no other mark. Any
-// other gives none.
-fn Diagram.key_for(self, name: Str) -> Text? {
-  spec typed = unicode.name_key(name)
-
-  claim if @marks.has(typed) { result == typed }
-  claim if result is some(key) { key == typed or (@marks.has(key) and is_alike(key, typed)) }
-  claim if result is some(key) and not @marks.has(typed) {
-    every other, _ in @marks {
-      if is_alike(other, typed) and other != key {
-        is_typed_alike(key, typed) and not is_typed_alike(other, typed)
-      }
-    }
-  }
-
-  claim if result is none { @marks.keys().count(key => is_alike(key, typed)) > 1 }
-
-  spelled = unicode.name_key(name)
-  if @marks.has(spelled) { return spelled }
-  alike = @marks.keys().filter(key => is_alike(key, spelled))
-  if alike.size <= 1 { return alike.first() else spelled }
-  closest = alike.filter(key => is_typed_alike(key, spelled))
-  if closest.size > 1 { none } else { closest.first() }
-}
-
-// Whether two keys are one character's.
-fn is_alike(key: Str, other: Str) -> Bool {
-  with_one_i(plainly_typed(key)) == with_one_i(plainly_typed(other))
-}
-
-// Whether they differ only in their apostrophes and spaces.
-fn is_typed_alike(key: Str, other: Str) -> Bool { plainly_typed(key) == plainly_typed(other) }
-
-spec fn Diagram.mark_for(self, name: Str) -> Mark? { @marks.get(try @key_for(name)) }
-
-fn Diagram.key_of(self, name: Str) -> Text {
-  key = @key_for(name) else fail Refusal.name_is_unclear
+// The key of the mark that an edit names. The edit is refused if there isn't just one.
+fn Diagram.require_mark(self, name: Str) -> Text {
+  key = names.resolve(@marks, name) else fail Refusal.name_is_unclear
   if not @marks.has(key) { fail Refusal.no_such_mark }
   key
 }
+
+spec fn Diagram.mark_named(self, name: Str) -> Mark? { @marks.get(try names.resolve(@marks, name)) }
 
 // If the axis ends at this mark, returns the key of the mark at its other end.
 fn Diagram.other_end(self, key: Str) -> Text? {
@@ -459,11 +422,11 @@ pub fn Diagram.remove_shot(edit self, id: Str) {
 // Has a character walk to `to` during a shot, in place of any walk that they have in it.
 pub fn Diagram.set_walk(edit self, id: Str, name: Str, to: Point) {
   spec found = (old @shots).find_where(each => each.id == id)
-  spec walker = (old self).key_for(name) else ""
+  spec walker = names.resolve(old @marks, name) else ""
 
   claim succeeds
     == (found is some(at)
-      and (old self).mark_for(name) is not none
+      and (old self).mark_named(name) is not none
       and (old self).allows(
         at,
         with_entry((old @shots)[at].walks, walker, to),
@@ -474,17 +437,17 @@ pub fn Diagram.set_walk(edit self, id: Str, name: Str, to: Point) {
     @shots[at].walks.get(walker) == to and @differs_only_in_walk(old self, at, walker)
   }
 
-  (index, key) = (@index_of(id), @key_of(name))
+  (index, key) = (@index_of(id), @require_mark(name))
   @set_action(index, with_entry(@shots[index].walks, key, to), @shots[index].turn)
 }
 
 pub fn Diagram.remove_walk(edit self, id: Str, name: Str) {
   spec found = (old @shots).find_where(each => each.id == id)
-  spec walker = (old self).key_for(name) else ""
+  spec walker = names.resolve(old @marks, name) else ""
 
   claim succeeds
     == (found is some(at)
-      and (old self).mark_for(name) is not none
+      and (old self).mark_named(name) is not none
       and (old @shots)[at].walks.has(walker)
       and (old self).allows(
         at,
@@ -496,7 +459,7 @@ pub fn Diagram.remove_walk(edit self, id: Str, name: Str) {
     not @shots[at].walks.has(walker) and @differs_only_in_walk(old self, at, walker)
   }
 
-  (index, key) = (@index_of(id), @key_of(name))
+  (index, key) = (@index_of(id), @require_mark(name))
   if not @shots[index].walks.has(key) { fail Refusal.no_such_walk }
   @set_action(index, without_entry(@shots[index].walks, key), @shots[index].turn)
 }
@@ -505,15 +468,15 @@ pub fn Diagram.remove_walk(edit self, id: Str, name: Str) {
 pub fn Diagram.set_turn(edit self, id: Str, from: Str, to: Str) {
   spec found = (old @shots).find_where(each => each.id == id)
   spec asked = AxisEnds {
-    from: (old self).key_for(from) else "",
-    to: (old self).key_for(to) else "",
+    from: names.resolve(old @marks, from) else "",
+    to: names.resolve(old @marks, to) else "",
   }
 
   claim succeeds
     == (found is some(at)
       and (old @axis_ends) is not none
-      and (old self).mark_for(from) is not none
-      and (old self).mark_for(to) is not none
+      and (old self).mark_named(from) is not none
+      and (old self).mark_named(to) is not none
       and (old self).allows(at, (old @shots)[at].walks, asked))
   claim if fails { identical(self, old self) }
   claim if succeeds and found is some(at) {
@@ -522,7 +485,7 @@ pub fn Diagram.set_turn(edit self, id: Str, from: Str, to: Str) {
 
   index = @index_of(id)
   if @axis_ends is none { fail Refusal.no_axis_to_turn }
-  ends = AxisEnds { from: @key_of(from), to: @key_of(to) }
+  ends = AxisEnds { from: @require_mark(from), to: @require_mark(to) }
   @set_action(index, @shots[index].walks, ends)
 }
 

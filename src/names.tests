@@ -1,6 +1,5 @@
 // Compares the marks that names pick with a plain model. The model builds each name from its parts,
 // so it knows which are one character without reading any text.
-import unicode
 import ./axis { Point }
 import ./diagram { Diagram, Mark, as_saved }
 import ./words { Name }
