@@ -1,6 +1,7 @@
-// One scene's overhead diagram, the edits that can be made to it, and its cuts.
-//
-// Verdicts are never stored. They're worked out from the diagram each time, so none can be stale.
+// One scene's overhead diagram, as it's stored, and the line at each moment of the scene. Its parts
+// judge its cuts and make its edits.
+part diagram/cuts
+
 import json { Json }
 import unicode
 import server/store
@@ -144,6 +145,14 @@ pub fn Diagram.lines(self) -> List<Frozen<Line>> {
   }
 
   lines
+}
+
+// A scene with no walks or turns is judged by its opening axis throughout.
+pub proof fn still_scene_has_one_line(scene: Diagram, count: Int) {
+  require 0 <= count <= scene.shots.size
+  require every shot in scene.shots { shot.walks.is_empty() and shot.turn is none }
+
+  claim scene.line_after(count).map(line => (line.from, line.to)) == scene.axis_marks()
 }
 
 // Adds a character's mark, or moves it if they have one. The axis moves with its marks.
@@ -579,73 +588,4 @@ spec fn Diagram.differs_only_in_shots(self, was: Diagram) -> Bool {
 
 fn Diagram.index_of(self, id: Str) -> Int {
   @shots.find_where(shot => shot.id == id) else fail Refusal.no_such_shot
-}
-
-// Cut 1 goes from the first shot to the second. `line` is the one that it's judged against.
-pub data Cut {
-  number: Int,
-  outgoing: read Shot,
-  incoming: read Shot,
-  line: Frozen<Line>,
-  verdict: Verdict,
-}
-
-// Every cut, in shooting order. There's nothing to judge until the axis has been drawn.
-pub fn Diagram.cuts(self) -> List<Cut> {
-  claim result.size == if @axis_ends is none { 0 } else { max(@shots.size - 1, 0) }
-  claim every i, cut in result {
-    cut.number == i + 1 and cut.outgoing == @shots[i] and cut.incoming == @shots[i + 1]
-  }
-
-  claim every i, cut in result { (cut.verdict is :flagged) == @jumps_after(i) }
-  claim every cut in result {
-    @line_after(cut.number) == cut.line.value
-      and cut.verdict == cut.line.axis().judge(cut.outgoing.camera, cut.incoming.camera)
-  }
-
-  if @axis_ends is none { return [] }
-  lines = @lines()
-  List.filled_by(max(@shots.size - 1, 0), i => {
-    (outgoing, incoming, line) = (@shots[i], @shots[i + 1], lines[i + 1])
-    verdict = line.axis().judge(outgoing.camera, incoming.camera)
-    Cut { number: i + 1, outgoing, incoming, line, verdict }
-  })
-}
-
-pub fn Diagram.flagged_cuts(self) -> List<Cut> {
-  claim every cut in result { @jumps_after(cut.number - 1) }
-  claim every i in 0..@shots.size {
-    if @jumps_after(i) { result.any(cut => cut.number == i + 1) }
-  }
-
-  claim every cut in result {
-    cut.outgoing == @shots[cut.number - 1] and cut.incoming == @shots[cut.number]
-  }
-
-  claim every i in 1..result.size { result[i - 1].number < result[i].number }
-
-  @cuts().filter(cut => cut.verdict is :flagged)
-}
-
-// Whether the cut after the shot at index `i` jumps the line, as that stands at the cut.
-pub spec fn Diagram.jumps_after(self, i: Int) -> Bool {
-  0 <= i < @shots.size - 1
-    and @line_after(i + 1) is some(line)
-    and axis.jumps(line.axis(), @shots[i].camera, @shots[i + 1].camera)
-}
-
-// The harm: a walk or turn reaches back, and changes the verdict on a cut before its shot. Each of
-// the four edits that set or remove one claims what this requires.
-pub proof fn earlier_cuts_stand(was: Diagram, now: Diagram, index: Int) {
-  require now.differs_only_in_action(was, index) and was.axis_ends is not none
-
-  claim every i in 0..index { now.cuts()[i].verdict == was.cuts()[i].verdict }
-}
-
-// A scene with no walks or turns is judged by its opening axis throughout.
-pub proof fn still_scene_has_one_line(scene: Diagram, count: Int) {
-  require 0 <= count <= scene.shots.size
-  require every shot in scene.shots { shot.walks.is_empty() and shot.turn is none }
-
-  claim scene.line_after(count).map(line => (line.from, line.to)) == scene.axis_marks()
 }
