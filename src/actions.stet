@@ -70,7 +70,7 @@ fn walk_form(drawn: Diagram, address: Href) -> Html {
 }
 
 fn turn_form(drawn: Diagram, shot: Shot, address: Href) -> Html {
-  if drawn.axis_ends is none {
+  if not drawn.has_axis() {
     return "<p class='hint'>Draw the scene's axis to turn it.</p>"
   }
 

@@ -7,7 +7,7 @@ part diagram/put_on_axis
 import json { Json }
 import unicode
 import server/store
-import ./axis { Axis, Camera, Point, Verdict }
+import ./axis { Camera, Point, Verdict }
 import ./blocking { Line, stays_apart }
 import ./maps { with_entry, without_entry }
 import ./names
@@ -49,50 +49,36 @@ pub type Diagram {
   pub readonly axis_ends: AxisEnds? = none,
   pub readonly shots: List<Shot> = [],  // in shooting order
 }
-  // The axis always runs through two marks that are at different places.
+  // As the scene opens, the axis joins two marks that are at different places.
   claim if @axis_ends is some(ends) {
     @marks.get(ends.from) is some(from) and @marks.get(ends.to) is some(to) and from.at != to.at
   }
 
-  // So does the line, as each shot ends. Saved data is tested against the first way of saying that.
+  // No shot's walks or turn then put the line's two characters on one spot. This doesn't look at
+  // the opening, so it needs the claim above. A saved scene is tested against both as it's read.
   claim blocking.first_collision(@marks, @axis_ends, @shots) is none
+
+  // The same rule for the whole scene, in the form that the proofs use. It can't be run, since it's
+  // built on recursive spec functions, so for a saved scene it's proved from those two tests.
   claim stays_apart(@marks, @axis_ends, @shots)
 
 pub Diagram is store.Row
 
 pub fn Diagram.new() -> Diagram { Diagram {} }
 
-// The marks that the axis runs from and to, once it's been drawn.
-pub fn Diagram.axis_marks(self) -> (Mark, Mark)? {
-  claim (result is none) == (@axis_ends is none)
-  claim if result is some((from, to)) and @axis_ends is some(ends) {
-    from == @marks[ends.from] and to == @marks[ends.to]
-  }
-
-  ends = try @axis_ends
-  (@marks[ends.from], @marks[ends.to])
-}
-
-pub fn Diagram.axis(self) -> Axis? {
-  claim (result is none) == (@axis_ends is none)
-  claim if result is some(line) and @axis_ends is some(ends) {
-    line.from == @marks[ends.from].at and line.to == @marks[ends.to].at
-  }
-
-  (from, to) = try @axis_marks()
-  Axis { from: from.at, to: to.at }
-}
+pub fn Diagram.has_axis(self) -> Bool { @axis_ends is not none }
 
 // Where a character who has a mark stands once `count` shots have ended.
 pub fn Diagram.mark_after(self, count: Int, key: Str) -> Mark {
   blocking.mark_after(@marks, @shots[..count], key) else panic("the key is one of the marks'")
 }
 
-// The line once `count` shots have ended, or none if the axis hasn't been drawn.
+// The line once `count` shots have ended, or none if the axis hasn't been drawn. So the opening
+// axis is `line_after(0)`.
 pub fn Diagram.line_after(self, count: Int) -> Line? {
   require 0 <= count <= @shots.size
 
-  claim (result is none) == (@axis_ends is none)
+  claim (result is not none) == @has_axis()
   claim if result is some(line) and @axis_ends is some(opening) {
     line.is_after(@marks, opening, @shots[..count])
   }
@@ -103,7 +89,7 @@ pub fn Diagram.line_after(self, count: Int) -> Line? {
 // The line as the scene opens, and then as each shot ends. It's empty until the axis is drawn.
 // Shots that leave the line alone share it, since a production's page judges every scene's cuts.
 pub fn Diagram.lines(self) -> List<Frozen<Line>> {
-  claim result.size == if @axis_ends is none { 0 } else { @shots.size + 1 }
+  claim result.size == if @has_axis() { @shots.size + 1 } else { 0 }
   claim every count, each in result { @line_after(count) == each.value }
 
   var line = Frozen.of(@line_after(0) else return [])
@@ -127,5 +113,10 @@ pub proof fn still_scene_has_one_line(scene: Diagram, count: Int) {
   require 0 <= count <= scene.shots.size
   require every shot in scene.shots { shot.walks.is_empty() and shot.turn is none }
 
-  claim scene.line_after(count).map(line => (line.from, line.to)) == scene.axis_marks()
+  claim scene.line_after(count) == scene.line_after(0)
+  claim if scene.axis_ends is some(ends) {
+    scene.line_after(count) is some(line)
+      and line.from == scene.marks[ends.from]
+      and line.to == scene.marks[ends.to]
+  }
 }

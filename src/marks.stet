@@ -42,8 +42,8 @@ pub fn remove_button(action: Href, key: Str, name: Str, label: Str) -> Html {
 }
 
 pub fn axis_in_words(drawn: Diagram) -> Text {
-  (from, to) = drawn.axis_marks() else return "The axis hasn't been drawn yet."
-  "The axis runs from {from.name} to {to.name}."
+  opening = drawn.line_after(0) else return "The axis hasn't been drawn yet."
+  "The axis runs {opening.text()}."
 }
 
 pub fn forms(drawn: Diagram, scene: Href) -> Html {

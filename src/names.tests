@@ -125,7 +125,7 @@ test "however a name is spelled, it picks its character's mark, and never guesse
 
     expect is_accepted(edit drawn, step, at) == expected
     expect drawn.marks.values() == marks.map(each => each.mark())
-    expect drawn.axis().map(line => (line.from, line.to)) == ends
+    expect drawn.line_after(0).map(line => (line.from.at, line.to.at)) == ends
   }
 }
 

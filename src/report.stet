@@ -102,10 +102,10 @@ fn is_e_slate(text: Str) -> Bool {
 fn rows_for(scene: Scene) -> List<List<Text>> {
   spec drawn = scene.diagram
 
-  claim if drawn.axis() is none {
-    result.size == if drawn.shots.size >= 2 { 1 } else { 0 }
-  } else {
+  claim if drawn.has_axis() {
     result.size == drawn.flagged_cuts().size
+  } else {
+    result.size == if drawn.shots.size >= 2 { 1 } else { 0 }
   }
 
   // The harm: a scene looks clean, though one of its cuts jumps the axis or was never judged.
@@ -115,7 +115,7 @@ fn rows_for(scene: Scene) -> List<List<Text>> {
     }
   }
 
-  if scene.diagram.axis() is none {
+  if not scene.diagram.has_axis() {
     if scene.diagram.shots.size < 2 { return [] }
     var cells: List<Text> = [scene.title, "not judged: no axis"]
     cells.grow_to(columns.size, "")

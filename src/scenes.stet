@@ -159,7 +159,7 @@ pub fn section(state: State, viewer: Viewer, form_id: Str) -> Html {
 
 // How many of a scene's cuts are flagged. A scene that can't be judged mustn't look clean.
 pub fn summary(drawn: Diagram) -> Html {
-  if drawn.axis() is none {
+  if not drawn.has_axis() {
     return "<span class='hint'>No axis yet, so no cut is judged</span>"
   }
 

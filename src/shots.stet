@@ -28,7 +28,7 @@ pub fn section(drawn: Diagram, scene: Href, may_edit: Bool) -> Html {
   (lines, cuts) = (drawn.lines(), drawn.cuts())
   var rows = List<Html>()
   for i, shot in drawn.shots {
-    side = if lines.is_empty() { "" } else { sides(shot.camera, lines[i], lines[i + 1]) }
+    side = if drawn.has_axis() { sides(shot.camera, lines[i], lines[i + 1]) } else { "" }
     cut: Html = if cuts.get(i) is some(next) { verdict_in_words(next.verdict) } else { "" }
     link: Html = if may_edit { "<a href='{scene}/shots/{shot.id}'>Edit</a>" } else { "" }
     rows.push("""

@@ -56,7 +56,7 @@ pub fn Diagram.set_turn(edit self, id: Str, from: Str, to: Str) {
 
   claim succeeds
     == (found is some(at)
-      and (old @axis_ends) is not none
+      and (old self).has_axis()
       and (old self).mark_named(from) is not none
       and (old self).mark_named(to) is not none
       and (old self).allows(at, (old @shots)[at].walks, asked))
@@ -66,7 +66,7 @@ pub fn Diagram.set_turn(edit self, id: Str, from: Str, to: Str) {
   }
 
   index = @index_of(id)
-  if @axis_ends is none { fail Refusal.no_axis_to_turn }
+  if not @has_axis() { fail Refusal.no_axis_to_turn }
   ends = AxisEnds { from: @require_mark(from), to: @require_mark(to) }
   @set_action(index, @shots[index].walks, ends)
 }

@@ -37,7 +37,7 @@ pub spec fn Diagram.jumps_after(self, i: Int) -> Bool {
 
 // Every cut, in shooting order. There's nothing to judge until the axis has been drawn.
 pub fn Diagram.cuts(self) -> List<Cut> {
-  claim result.size == if @axis_ends is none { 0 } else { max(@shots.size - 1, 0) }
+  claim result.size == if @has_axis() { max(@shots.size - 1, 0) } else { 0 }
   claim every i, cut in result {
     cut.number == i + 1 and cut.outgoing == @shots[i] and cut.incoming == @shots[i + 1]
   }
@@ -48,7 +48,7 @@ pub fn Diagram.cuts(self) -> List<Cut> {
       and cut.verdict == cut.line.axis().judge(cut.outgoing.camera, cut.incoming.camera)
   }
 
-  if @axis_ends is none { return [] }
+  if not @has_axis() { return [] }
   lines = @lines()
   List.filled_by(max(@shots.size - 1, 0), i => {
     (outgoing, incoming, line) = (@shots[i], @shots[i + 1], lines[i + 1])
@@ -60,7 +60,7 @@ pub fn Diagram.cuts(self) -> List<Cut> {
 // The harm: a walk or turn reaches back, and changes the verdict on a cut before its shot. Each of
 // the four edits that set or remove one claims what this requires.
 pub proof fn earlier_cuts_stand(was: Diagram, now: Diagram, index: Int) {
-  require now.differs_only_in_action(was, index) and was.axis_ends is not none
+  require now.differs_only_in_action(was, index) and was.has_axis()
 
   claim every i in 0..index { now.cuts()[i].verdict == was.cuts()[i].verdict }
 }

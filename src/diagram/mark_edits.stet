@@ -88,7 +88,7 @@ pub fn Diagram.draw_axis(edit self, from: Str, to: Str) {
   }
 
   claim if succeeds {
-    @axis() is some(line) and line.from == first?.at and line.to == second?.at
+    @line_after(0) is some(line) and line.from.at == first?.at and line.to.at == second?.at
   }
 
   claim identical(@marks, old @marks) and @shots == old @shots

@@ -1,10 +1,14 @@
+import ../axis { Axis }
+
 test "the axis follows its marks, however their names are typed" {
   var diagram = three_hander()
   diagram.place_mark(mark("BO", 300, 50))
   expect diagram.marks.size == 3
-  expect diagram.axis() == Axis { from: Point { x: 0, y: 0 }, to: Point { x: 300, y: 50 } }
+  expect diagram.line_after(0)?.axis()
+    == Axis { from: Point { x: 0, y: 0 }, to: Point { x: 300, y: 50 } }
   diagram.draw_axis("cy", "ann")
-  expect diagram.axis() == Axis { from: Point { x: 0, y: 200 }, to: Point { x: 0, y: 0 } }
+  expect diagram.line_after(0)?.axis()
+    == Axis { from: Point { x: 0, y: 200 }, to: Point { x: 0, y: 0 } }
 }
 
 test "the axis needs two marks at different places" {

@@ -9,7 +9,7 @@ pub data Forecast { spot: Point, centimetres: Int, standing: List<Name> }
 pub fn Diagram.forecast(self, index: Int) -> Forecast? {
   require 0 <= index < @shots.size
 
-  claim (result is none) == (@axis_ends is none)
+  claim (result is not none) == @has_axis()
   claim if result is some(told) {
     told.centimetres == @shots[index].camera.start.distance_to(told.spot)
   }
@@ -24,7 +24,7 @@ pub fn Diagram.forecast(self, index: Int) -> Forecast? {
 pub fn Diagram.put_on_axis(edit self, id: Str) {
   spec found = (old @shots).find_where(each => each.id == id)
 
-  claim succeeds == (found is not none and (old @axis_ends) is not none)
+  claim succeeds == (found is not none and (old self).has_axis())
   claim if fails { identical(self, old self) }
   claim if succeeds and found is some(at) {
     (old self).line_after(at) is some(line)
