@@ -2,12 +2,8 @@ import tasks
 import server/scenarios { TestClient }
 import ./browser { Tab }
 import ./helpers {
-  crossed_scene, refusal_in, scene_html, shot_address, sign_up, status_of, submit, with_server,
-}
-
-fn new_scene(supervisor: TestClient, other: Str = "Ilsa", has_axis: Bool = true) -> Text {
-  film = submit(supervisor, "/productions", "title=Rope")
-  crossed_scene(supervisor, film, other: other, has_axis: has_axis)
+  crossed_scene, new_film, refusal_in, scene_html, shot_address, sign_up, status_of, submit,
+  with_server,
 }
 
 fn walk(edit tab: Tab, name: Str, x: Int, y: Int) {
@@ -22,7 +18,7 @@ test "the forms for walks and turns do what their labels say" with scenarios {
   with_server(() => {
     ann = sign_up("ann")
     odd = `O'Hara & "Zoë" <2>`
-    var tab = browser.open(ann, new_scene(ann, other: odd))
+    var tab = browser.open(ann, crossed_scene(ann, new_film(ann), other: odd))
     for (name, x, y) in [("Rick", 1, 2), (odd, 3, -4), ("Rick", 5, 6)] {
       tab.click("Edit", in_row: "1B")
       walk(edit tab, name, x, y)
@@ -55,7 +51,10 @@ test "a shot's page offers no turn until the axis is drawn" with scenarios {
   with_server(() => {
     ann = sign_up("ann")
     has_axis = each(false, true)
-    tab = browser.open(ann, shot_address(ann, new_scene(ann, has_axis: has_axis), "1A"))
+    tab = browser.open(
+      ann,
+      shot_address(ann, crossed_scene(ann, new_film(ann), has_axis: has_axis), "1A"),
+    )
     expect tab.reply.contains("Set the walk") and tab.reply.contains("Set the turn") == has_axis
   })
 }
@@ -63,7 +62,7 @@ test "a shot's page offers no turn until the axis is drawn" with scenarios {
 test "a bad walk or turn is refused with a reason, and changes nothing" with scenarios {
   with_server(() => {
     ann = sign_up("ann")
-    scene = new_scene(ann)
+    scene = crossed_scene(ann, new_film(ann))
     shot = shot_address(ann, scene, "1A")
     label = `<b>{shot}&`
     _ = submit(ann, shot, "label={label.percent_encode()}&x=0&y=0")
@@ -97,7 +96,7 @@ test "a bad walk or turn is refused with a reason, and changes nothing" with sce
 test "a walk and a turn follow their character's mark, however it's spelled" with scenarios {
   with_server(() => {
     ann = sign_up("ann")
-    scene = new_scene(ann, other: "O'Hara")
+    scene = crossed_scene(ann, new_film(ann), other: "O'Hara")
     shot = shot_address(ann, scene, "1A")
     _ = submit(ann, "{shot}/walks", "name=o’hara&x=1&y=2")
     _ = submit(ann, "{shot}/walks", "name=O‘HARA&x=3&y=4")
@@ -112,7 +111,7 @@ test "a walk and a turn follow their character's mark, however it's spelled" wit
 test "of two walks to one spot that are entered at once, just one is accepted" with scenarios {
   with_server(() => {
     ann = sign_up("ann")
-    scene = new_scene(ann)
+    scene = crossed_scene(ann, new_film(ann))
     (first, second) = (shot_address(ann, scene, "1A"), shot_address(ann, scene, "1B"))
     statuses = simulate(
       only: [],

@@ -4,7 +4,8 @@ import server/scenarios { TestClient, kill, start }
 import ./axis { Camera, Centimetres, Point }
 import ./browser { Tab }
 import ./helpers {
-  add_crew, refusal_in, scene_html, shot_address, sign_up, status_of, submit, with_server,
+  add_crew, empty_scene, refusal_in, scene_html, shot_address, sign_up, status_of, submit,
+  with_server,
 }
 import ./picture { Plan, expect_to_show }
 
@@ -29,7 +30,7 @@ data Cafe { ann: TestClient, film: Text, scene: Text }
 fn Cafe.new(has_axis: Bool = true) -> Cafe {
   ann = sign_up("ann")
   film = submit(ann, "/productions", "title=Casablanca")
-  scene = submit(ann, "{film}/scenes", "title=Cafe")
+  scene = empty_scene(ann, film)
   for (name, mark) in [("Rick", rick), ("Ilsa", ilsa), ("Sam", sam)] {
     _ = submit(ann, "{scene}/marks", "name={name}&x={mark.x}&y={mark.y}")
   }

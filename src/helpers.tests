@@ -38,17 +38,34 @@ pub fn add_crew(supervisor: TestClient, production: Str, name: Str) -> Text {
   between(row, `action="`, `"`)
 }
 
-// Adds a scene whose axis runs east along y = 0, from Rick to Ilsa, and returns its page.
-pub fn two_hander(supervisor: TestClient, production: Str, title: Str = "Cafe") -> Text {
-  scene = submit(supervisor, "{production}/scenes", "title={title}")
+// Starts a production, and returns its page.
+pub fn new_film(supervisor: TestClient) -> Text { submit(supervisor, "/productions", "title=Rope") }
+
+// Adds a scene that has nothing in it, and returns its page.
+pub fn empty_scene(supervisor: TestClient, production: Str, title: Str = "Cafe") -> Text {
+  submit(supervisor, "{production}/scenes", "title={title}")
+}
+
+// Adds a scene with Rick at (0, 0) and `other` at (200, 0), and no shots. If it has an axis, that
+// runs east from Rick to `other`.
+pub fn two_hander(
+  supervisor: TestClient,
+  production: Str,
+  title: Str = "Cafe",
+  other: Str = "Ilsa",
+  has_axis: Bool = true,
+) -> Text {
+  scene = empty_scene(supervisor, production, title)
   _ = submit(supervisor, "{scene}/marks", "name=Rick&x=0&y=0")
-  _ = submit(supervisor, "{scene}/marks", "name=Ilsa&x=200&y=0")
-  _ = submit(supervisor, "{scene}/axis", "from=Rick&to=Ilsa")
+  _ = submit(supervisor, "{scene}/marks", "name={other.percent_encode()}&x=200&y=0")
+  if has_axis {
+    _ = submit(supervisor, "{scene}/axis", "from=Rick&to={other.percent_encode()}")
+  }
+
   scene
 }
 
-// Adds a scene with Rick at (0, 0) and `other` at (200, 0), and shots 1A and 1B on either side of
-// them. If it has an axis, that runs from Rick to `other`, so the cut is flagged.
+// A `two_hander` whose shots 1A and 1B are on either side of the axis, so the cut is flagged.
 pub fn crossed_scene(
   supervisor: TestClient,
   production: Str,
@@ -56,33 +73,20 @@ pub fn crossed_scene(
   other: Str = "Ilsa",
   has_axis: Bool = true,
 ) -> Text {
-  scene = submit(supervisor, "{production}/scenes", "title={title}")
-  _ = submit(supervisor, "{scene}/marks", "name=Rick&x=0&y=0")
-  _ = submit(supervisor, "{scene}/marks", "name={other.percent_encode()}&x=200&y=0")
-  if has_axis {
-    _ = submit(supervisor, "{scene}/axis", "from=Rick&to={other.percent_encode()}")
-  }
-
+  scene = two_hander(supervisor, production, title, other, has_axis)
   _ = submit(supervisor, "{scene}/shots", "label=1A&x=50&y=-100")
   _ = submit(supervisor, "{scene}/shots", "label=1B&x=150&y=100")
   scene
 }
 
-// Adds a scene whose axis runs from Rick at (0, 0) to `other` at (200, 0). Shots 1A and 1B are both
-// on its left, so no cut is flagged.
+// A `two_hander` whose shots 1A and 1B are both on the left of the axis, so no cut is flagged.
 pub fn clean_scene(
   supervisor: TestClient,
   production: Str,
   other: Str = "Ilsa",
   has_axis: Bool = true,
 ) -> Text {
-  scene = submit(supervisor, "{production}/scenes", "title=Cafe")
-  _ = submit(supervisor, "{scene}/marks", "name=Rick&x=0&y=0")
-  _ = submit(supervisor, "{scene}/marks", "name={other.percent_encode()}&x=200&y=0")
-  if has_axis {
-    _ = submit(supervisor, "{scene}/axis", "from=Rick&to={other.percent_encode()}")
-  }
-
+  scene = two_hander(supervisor, production, other: other, has_axis: has_axis)
   _ = submit(supervisor, "{scene}/shots", "label=1A&x=50&y=100")
   _ = submit(supervisor, "{scene}/shots", "label=1B&x=150&y=200")
   scene

@@ -6,8 +6,8 @@ import server/scenarios { TestClient, anonymous, served_routes, wait }
 import server/two_worlds
 import ./elements
 import ./helpers {
-  add_crew, between, jpeg, log_in, send_photo, shot_address, sign_up, status_of, submit, two_hander,
-  with_server,
+  add_crew, between, jpeg, log_in, new_film, send_photo, shot_address, sign_up, status_of, submit,
+  two_hander, with_server,
 }
 
 // Adds a scene with a flagged cut, and returns the page of one of its shots. If a test below can't
@@ -78,7 +78,7 @@ test "every route under a production gives an outsider the 404 of one that doesn
     with scenarios {
   with_server(() => {
     (ann, bo, _) = (sign_up("ann"), sign_up("bo"), sign_up("cy"))
-    film = submit(ann, "/productions", "title=Rope")
+    film = new_film(ann)
     _ = submit(ann, add_crew(ann, film, "bo"))
     shot = fill_scene(ann, film, "ann")
     removal = add_crew(ann, film, "cy")
@@ -109,7 +109,7 @@ test "however a login ends, every sheet is refused, and all else leads to the lo
     with scenarios {
   with_server(() => {
     ann = sign_up("ann")
-    shot = fill_scene(ann, submit(ann, "/productions", "title=Rope"), "ann")
+    shot = fill_scene(ann, new_film(ann), "ann")
     paths = served_routes()
       .filter(((method, pattern)) => method == "GET" and (pattern == "/" or pattern.contains(":")))
       .map(((_, pattern)) => path_for(pattern, shot))
@@ -154,7 +154,7 @@ test "nobody else can tell that Ann has started a production, or added a shot" w
   set_time_limit(5m)
   two_worlds.run(with_server, worlds => {
     (ann, bo) = (sign_up("ann"), set_up_customer("bo").people[0])
-    shot = fill_scene(ann, submit(ann, "/productions", "title=Rope"), "ann")
+    shot = fill_scene(ann, new_film(ann), "ann")
     _ = worlds.secretly(owner: ann, outsiders: [bo, anonymous()], () => {
       _ = submit(ann, "/productions", "title=Vertigo")
       ann.post(shot.cut_last('/').0, "label=Secret&x=0&y=0", :form)

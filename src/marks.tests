@@ -7,15 +7,15 @@ import server/scenarios { send_sigterm, start }
 import ./browser { Tab }
 import ./diagram { with_doubled_mark, with_two_turkish_marks }
 import ./helpers {
-  clean_scene, crossed_scene, refusal_in, scene_html, sheet_rows, shot_address, sign_up, status_of,
-  submit, two_hander, with_server,
+  clean_scene, crossed_scene, empty_scene, new_film, refusal_in, scene_html, sheet_rows,
+  shot_address, sign_up, status_of, submit, two_hander, with_server,
 }
 import ./main
 
 test "the page shows the marks and the axis as they change" with scenarios {
   with_server(() => {
     ann = sign_up("ann")
-    scene = two_hander(ann, submit(ann, "/productions", "title=Rope"))
+    scene = two_hander(ann, new_film(ann))
     expect ann.get(scene).contains("The axis runs from Rick to Ilsa.")
 
     _ = submit(ann, "{scene}/marks", "name=Sam&x=0&y=100")
@@ -31,7 +31,7 @@ test "the page shows the marks and the axis as they change" with scenarios {
 test "a bad mark or axis is refused with a reason, and changes nothing" with scenarios {
   with_server(() => {
     ann = sign_up("ann")
-    scene = two_hander(ann, submit(ann, "/productions", "title=Rope"))
+    scene = two_hander(ann, new_film(ann))
     before = scene_html(ann, scene)
     for form in ["name=Sam&x=1000001&y=0", "name=Sam&x=1.5&y=0", "name=Sam&x=1", "name=&x=1&y=1"] {
       expect status_of(ann, "{scene}/marks", form) == 400
@@ -55,8 +55,8 @@ fn says(tab: Tab, sentence: Str) -> Bool { tab.page().texts("p").any(text => tex
 test "the forms for marks and the axis do what their labels say" with scenarios {
   with_server(() => {
     ann = sign_up("ann")
-    film = submit(ann, "/productions", "title=Rope")
-    var tab = browser.open(ann, submit(ann, "{film}/scenes", "title=Cafe"))
+    film = new_film(ann)
+    var tab = browser.open(ann, empty_scene(ann, film))
 
     // A name has to come back whole from the page's menus and hidden fields.
     odd = `O'Hara & "Zoë" <2>`
@@ -88,7 +88,7 @@ fn try_placing(edit tab: Tab, name: Str, x: Int, y: Int) {
 test "a curly apostrophe moves the mark that has a straight one" with scenarios {
   with_server(() => {
     ann = sign_up("ann")
-    scene = crossed_scene(ann, submit(ann, "/productions", "title=Rope"), other: "O'Hara")
+    scene = crossed_scene(ann, new_film(ann), other: "O'Hara")
     var tab = browser.open(ann, scene)
     try_placing(edit tab, "O’Hara", 0, 0)
     expect refusal_in(tab.reply) == "The axis needs two marks at different places."
@@ -108,7 +108,7 @@ test "a curly apostrophe moves the mark that has a straight one" with scenarios 
 test "any spaces inside a name count as one, but not as none" with scenarios {
   with_server(() => {
     ann = sign_up("ann")
-    film = submit(ann, "/productions", "title=Rope")
+    film = new_film(ann)
     var tab = browser.open(ann, crossed_scene(ann, film, other: "Mary Ann"))
     try_placing(edit tab, "MaryAnn", 0, 200)
     expect listed_marks(tab) == ["Rick (0, 0)", "Mary Ann (200, 0)", "MaryAnn (0, 200)"]
@@ -124,7 +124,7 @@ test "any spaces inside a name count as one, but not as none" with scenarios {
 test "I, i, İ and ı are one letter in a mark, a walk, a turn and the axis" with scenarios {
   with_server(() => {
     ann = sign_up("ann")
-    film = submit(ann, "/productions", "title=Rope")
+    film = new_film(ann)
     for (first, second) in [
       ("Aslı", "ASLI"),
       ("Işık", "IŞIK"),
@@ -154,7 +154,7 @@ test "I, i, İ and ı are one letter in a mark, a walk, a turn and the axis" wit
 test "any other accent still tells two characters apart" with scenarios {
   with_server(() => {
     ann = sign_up("ann")
-    film = submit(ann, "/productions", "title=Rope")
+    film = new_film(ann)
     for (first, second) in [("Lois", "Loïs"), ("Işık", "Isik"), ("Iza", "Iża")] {
       var tab = browser.open(ann, clean_scene(ann, film, other: first))
       try_placing(edit tab, second, 200, 300)
@@ -193,7 +193,7 @@ fn main_that_may_double_marks() -> u8 {
 test "a saved scene keeps a doubled mark, until one of the two is removed" with scenarios {
   scenarios.run(main_that_may_double_marks, () => {
     ann = sign_up("ann")
-    scene = two_hander(ann, submit(ann, "/productions", "title=Rope"))
+    scene = two_hander(ann, new_film(ann))
     send_sigterm()
     start(["DOUBLE=yes"])
 
@@ -225,7 +225,7 @@ test "a saved scene keeps a doubled mark, until one of the two is removed" with 
 test "a saved scene keeps both Aslı and ASLI, and each name picks its own" with scenarios {
   scenarios.run(main_that_may_double_marks, () => {
     ann = sign_up("ann")
-    scene = two_hander(ann, submit(ann, "/productions", "title=Rope"))
+    scene = two_hander(ann, new_film(ann))
     send_sigterm()
     start(["DOUBLE=turkish"])
 
@@ -242,7 +242,7 @@ test "ASLİ could mean either of a saved scene's Aslı and ASLI, until one is re
     with scenarios {
   scenarios.run(main_that_may_double_marks, () => {
     ann = sign_up("ann")
-    scene = two_hander(ann, submit(ann, "/productions", "title=Rope"))
+    scene = two_hander(ann, new_film(ann))
     send_sigterm()
     start(["DOUBLE=turkish"])
 
@@ -265,7 +265,7 @@ test "an old button for the walk of one of a doubled mark doesn't remove the oth
     with scenarios {
   scenarios.run(main_that_may_double_marks, () => {
     ann = sign_up("ann")
-    scene = two_hander(ann, submit(ann, "/productions", "title=Rope"))
+    scene = two_hander(ann, new_film(ann))
     send_sigterm()
     start(["DOUBLE=yes"])
     shot = shot_address(ann, scene, "1A")
@@ -285,7 +285,7 @@ test "an old button for the walk of one of a doubled mark doesn't remove the oth
 test "tapping Remove twice on one of a doubled mark doesn't remove the other" with scenarios {
   scenarios.run(main_that_may_double_marks, () => {
     ann = sign_up("ann")
-    scene = two_hander(ann, submit(ann, "/productions", "title=Rope"))
+    scene = two_hander(ann, new_film(ann))
     send_sigterm()
     start(["DOUBLE=yes"])
     _ = submit(ann, "{scene}/marks", "name=Sam&x=0&y=100")

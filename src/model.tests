@@ -3,7 +3,7 @@
 import server/scenarios { TestClient, kill, start }
 import ./axis { Camera, Point }
 import ./browser
-import ./helpers { refusal_in, sign_up, submit, with_server }
+import ./helpers { empty_scene, new_film, refusal_in, sign_up, with_server }
 import ./picture { Plan, expect_to_show }
 
 // On so small a floor, cameras often stand exactly on the axis, and marks often meet.
@@ -312,8 +312,8 @@ test "after any edits, the pages and sheets flag just the cuts that swap the cha
   set_time_limit(120s)
   with_server(() => {
     ann = sign_up("ann")
-    film = submit(ann, "/productions", "title=Rope")
-    scene = submit(ann, "{film}/scenes", "title=Cafe")
+    film = new_film(ann)
+    scene = empty_scene(ann, film)
     spots = [Spot { x: -1, y: 0 }, Spot { x: 1, y: 1 }, Spot { x: 0, y: -2 }]
     var model = Model { marks: spots.map(spot => spacing.point(spot)) }
     var tab = browser.open(ann, scene)

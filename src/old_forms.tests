@@ -2,10 +2,8 @@
 import tasks
 import server/scenarios { TestClient, kill, start }
 import ./browser { Tab }
-import ./helpers { add_crew, crossed_scene, shot_address, sign_up, status_of, submit, with_server }
-
-fn new_cafe(supervisor: TestClient) -> Text {
-  crossed_scene(supervisor, submit(supervisor, "/productions", "title=Rope"))
+import ./helpers {
+  add_crew, crossed_scene, new_film, shot_address, sign_up, status_of, submit, with_server,
 }
 
 fn open_form(supervisor: TestClient, scene: Str, label: Str) -> Tab {
@@ -19,7 +17,7 @@ fn listed_shots(client: TestClient, scene: Str) -> List<Text> {
 test "an old form can't undo a correction, and its refusal has the shot to edit" with scenarios {
   with_server(() => {
     ann = sign_up("ann")
-    scene = new_cafe(ann)
+    scene = crossed_scene(ann, new_film(ann))
     var laptop = open_form(ann, scene, "1B"), tablet = open_form(ann, scene, "1B")
     expect tablet.page().one("main").all("form")[0].get("autocomplete") == "off"
     laptop.press("Save the shot", [("Camera y (cm)", "-100")])
@@ -40,7 +38,7 @@ test "an old form can't undo a correction, and its refusal has the shot to edit"
 test "other edits don't put a form out of date, and it may be sent twice" with scenarios {
   with_server(() => {
     ann = sign_up("ann")
-    scene = new_cafe(ann)
+    scene = crossed_scene(ann, new_film(ann))
     form = open_form(ann, scene, "1B")
     _ = submit(ann, "{scene}/shots", "label=1X&x=-100&y=0&position=2")
     _ = submit(ann, "{scene}/marks", "name=Ilsa&x=300&y=0")
@@ -56,7 +54,7 @@ test "other edits don't put a form out of date, and it may be sent twice" with s
 test "a script's edit puts a form out of date, even after a restart" with scenarios {
   with_server(() => {
     ann = sign_up("ann")
-    scene = new_cafe(ann)
+    scene = crossed_scene(ann, new_film(ann))
     var tab = open_form(ann, scene, "1B")
     _ = submit(ann, tab.path, "label=1B&x=150&y=100&end_x=150&end_y=-100")
     kill()
@@ -70,7 +68,7 @@ test "a script's edit puts a form out of date, even after a restart" with scenar
 test "an old form still removes its shot, and can't bring it back" with scenarios {
   with_server(() => {
     ann = sign_up("ann")
-    scene = new_cafe(ann)
+    scene = crossed_scene(ann, new_film(ann))
     var laptop = open_form(ann, scene, "1B"), tablet = open_form(ann, scene, "1B")
     _ = submit(ann, tablet.path, "label=1B&x=150&y=-100")
     tablet.press("Remove the shot")
@@ -83,7 +81,7 @@ test "a form whose record of the shot is damaged is refused, and not taken for a
     with scenarios {
   with_server(() => {
     ann = sign_up("ann")
-    scene = new_cafe(ann)
+    scene = crossed_scene(ann, new_film(ann))
     expect status_of(ann, shot_address(ann, scene, "1B"), "label=1C&x=0&y=0&seen=%7B") == 400
     expect listed_shots(ann, scene) == ["1A | (50, -100)", "1B | (150, 100)"]
   })
@@ -92,7 +90,7 @@ test "a form whose record of the shot is damaged is refused, and not taken for a
 test "an old form's refusal shows the shot to nobody but the supervisor" with scenarios {
   with_server(() => {
     (ann, bo, cy) = (sign_up("ann"), sign_up("bo"), sign_up("cy"))
-    film = submit(ann, "/productions", "title=Rope")
+    film = new_film(ann)
     _ = add_crew(ann, film, "bo")
     tab = open_form(ann, crossed_scene(ann, film), "1B")
     seen = tab.page().all("input").first_where(input => input.get("name") == "seen")?.get("value")
@@ -165,7 +163,7 @@ test "whatever is edited meanwhile, a form only replaces the shot that it showed
   set_time_limit(120s)
   with_server(() => {
     ann = sign_up("ann")
-    scene = new_cafe(ann)
+    scene = crossed_scene(ann, new_film(ann))
     (shot, other) = (shot_address(ann, scene, "1B"), shot_address(ann, scene, "1A"))
     var stored = Values { texts: ["1B", "150", "100", "", ""] }, place = 2
     if has_move { stored = stored.after(:add_or_drop_move) }
@@ -213,7 +211,7 @@ test "of the forms that are saved at once with different changes, just one is ac
     with scenarios {
   with_server(() => {
     ann = sign_up("ann")
-    form = open_form(ann, new_cafe(ann), "1B")
+    form = open_form(ann, crossed_scene(ann, new_film(ann)), "1B")
     asked = [Field.shot, Field.x, Field.y].map(field => values_in(form).after(:retype(field)))
     statuses = simulate(only: [], () => tasks.map_index(asked.size, i => {
       var tab = copy form

@@ -1,5 +1,8 @@
 import server/scenarios { TestClient, becomes_true, count_files_containing, power_loss, start }
-import ./helpers { add_crew, between, jpeg, refusal_in, send_photo, sign_up, submit, with_server }
+import ./helpers {
+  add_crew, between, empty_scene, jpeg, new_film, refusal_in, send_photo, sign_up, submit,
+  with_server,
+}
 import ./main
 
 test "a photo is known by its first bytes" {
@@ -12,9 +15,9 @@ test "a photo is known by its first bytes" {
 test "the crew sees the latest photo, and nobody else does" with scenarios {
   with_server(() => {
     (ann, bo, cy) = (sign_up("ann"), sign_up("bo"), sign_up("cy"))
-    film = submit(ann, "/productions", "title=Rope")
+    film = new_film(ann)
     _ = add_crew(ann, film, "bo")
-    scene = submit(ann, "{film}/scenes", "title=Cafe")
+    scene = empty_scene(ann, film)
     expect bo.get("{scene}/photo").status() == 404
 
     expect send_photo(ann, scene, jpeg("first plan")).status() == 303
@@ -36,8 +39,8 @@ test "the crew sees the latest photo, and nobody else does" with scenarios {
 test "a photo's file goes when the photo, its scene or its production does" with scenarios {
   with_server(() => {
     ann = sign_up("ann")
-    film = submit(ann, "/productions", "title=Rope")
-    scene = submit(ann, "{film}/scenes", "title=Cafe")
+    film = new_film(ann)
+    scene = empty_scene(ann, film)
     _ = send_photo(ann, scene, jpeg("secret plan"))
     expect count_files_containing("secret plan") == 1
     _ = submit(ann, "{each("{scene}/photo", scene, film)}/delete")
@@ -49,7 +52,7 @@ test "a photo's file goes when the photo, its scene or its production does" with
 test "whatever fails, a scene has its old photo or all of its new one" with scenarios {
   with_server(() => {
     ann = sign_up("ann")
-    scene = submit(ann, "{submit(ann, "/productions", "title=Rope")}/scenes", "title=Cafe")
+    scene = empty_scene(ann, new_film(ann))
     _ = send_photo(ann, scene, jpeg("old"))
     reply = simulate(() => send_photo(ann, scene, jpeg("new")))
     kept = ann.get("{scene}/photo").bytes()
@@ -62,14 +65,13 @@ fn serve_with_small_quota() -> u8 {
   0
 }
 
-fn new_scene(supervisor: TestClient) -> Text {
-  submit(supervisor, "{submit(supervisor, "/productions", "title=Rope")}/scenes", "title=Cafe")
-}
-
 test "a supervisor whose photos fill their quota is told so, and can make room" with scenarios {
   scenarios.run(serve_with_small_quota, () => {
     (ann, bo) = (sign_up("ann"), sign_up("bo"))
-    (first, second, third, bos) = (new_scene(ann), new_scene(ann), new_scene(ann), new_scene(bo))
+    first = empty_scene(ann, new_film(ann))
+    second = empty_scene(ann, new_film(ann))
+    third = empty_scene(ann, new_film(ann))
+    bos = empty_scene(bo, new_film(bo))
     half = jpeg("x".repeat(97))
     for scene in [first, second] { expect send_photo(ann, scene, half).status() == 303 }
     expect refusal_in(send_photo(ann, third, jpeg("")))

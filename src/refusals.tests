@@ -1,6 +1,8 @@
 // Which reason an edit is given, if there's more than one to refuse it.
 import server/scenarios { TestClient }
-import ./helpers { clean_scene, refusal_in, sheet_rows, shot_address, sign_up, submit, with_server }
+import ./helpers {
+  clean_scene, new_film, refusal_in, sheet_rows, shot_address, sign_up, submit, with_server,
+}
 
 fn answer_to(client: TestClient, path: Str, form: Str) -> Text {
   reply = client.post(path, form, :form)
@@ -10,7 +12,7 @@ fn answer_to(client: TestClient, path: Str, form: Str) -> Text {
 test "a mark's refusal says whether the opening axis or a shot is in the way" with scenarios {
   with_server(() => {
     ann = sign_up("ann")
-    scene = clean_scene(ann, submit(ann, "/productions", "title=Rope"))
+    scene = clean_scene(ann, new_film(ann))
     _ = submit(ann, "{shot_address(ann, scene, "1A")}/walks", "name=Ilsa&x=0&y=300")
     expect answer_to(ann, "{scene}/marks", "name=Rick&x=200&y=0")
       == "409 The axis needs two marks at different places."
@@ -27,7 +29,7 @@ test "a missing shot is reported before a missing axis, and that before a missin
     with scenarios {
   with_server(() => {
     ann = sign_up("ann")
-    scene = clean_scene(ann, submit(ann, "/productions", "title=Rope"), has_axis: false)
+    scene = clean_scene(ann, new_film(ann), has_axis: false)
     (kept, removed) = (shot_address(ann, scene, "1A"), shot_address(ann, scene, "1B"))
     _ = submit(ann, "{removed}/delete")
     expect answer_to(ann, "{kept}/turn", "from=Rick&to=Louis")

@@ -4,7 +4,8 @@ import server/scenarios { TestClient, kill, power_loss, start, stored_rows, wait
 import ./browser { Tab }
 import ./elements { Element }
 import ./helpers {
-  add_crew, clean_scene, jpeg, sheet_rows, shot_address, sign_up, status_of, submit, with_server,
+  add_crew, clean_scene, jpeg, new_film, sheet_rows, shot_address, sign_up, status_of, submit,
+  with_server,
 }
 
 // Sends a form that stays open, and returns the page that it leads to.
@@ -26,7 +27,7 @@ test "a shot's form that's sent again adds nothing, at once, after a restart or 
     with scenarios {
   with_server(() => {
     ann = sign_up("ann")
-    scene = clean_scene(ann, submit(ann, "/productions", "title=Rope"))
+    scene = clean_scene(ann, new_film(ann))
     form = browser.open(ann, scene)
     typed: [(Str, Str)] = [
       ("Shot", "1C"),
@@ -53,7 +54,7 @@ test "a shot's form that's sent again adds nothing, at once, after a restart or 
 test "a changed form adds its shot, and so do a fresh one and a script" with scenarios {
   with_server(() => {
     ann = sign_up("ann")
-    scene = clean_scene(ann, submit(ann, "/productions", "title=Rope"))
+    scene = clean_scene(ann, new_film(ann))
     form = browser.open(ann, scene)
     for (label, x) in [("1C", 50), ("1D", 60), ("1C", 50)] { _ = add_shot(form, label, x, 150) }
     expect labels(ann, scene) == ["1A", "1B", "1C", "1D"]
@@ -85,7 +86,7 @@ test "a form for a production or a scene that's sent twice leads to the one that
 
 // A new production's pages, and the list that it's in.
 fn new_pages(supervisor: TestClient) -> List<Text> {
-  film = submit(supervisor, "/productions", "title=Rope")
+  film = new_film(supervisor)
   scene = clean_scene(supervisor, film)
   ["/", film, scene, shot_address(supervisor, scene, "1B")]
 }
@@ -259,7 +260,7 @@ test "a form is only a repeat for its own sender and its own scene" with scenari
 test "a form that was refused can be sent again, and a repeat needs no room" with scenarios {
   with_server(() => {
     ann = sign_up("ann")
-    films = List.filled_by(100, _ => submit(ann, "/productions", "title=Rope"))
+    films = List.filled_by(100, _ => new_film(ann))
     form = browser.open(ann, "/")
     expect form.post(form.form("Start a production"), [("Title", "Vertigo")]).status() == 409
     _ = submit(ann, "{films[0]}/delete")

@@ -2,7 +2,8 @@ import server/scenarios { Reply, TestClient, anonymous }
 import ./browser
 import ./elements
 import ./helpers {
-  clean_scene, crossed_scene, shot_address, sign_up, submit, two_hander, with_server,
+  clean_scene, crossed_scene, empty_scene, new_film, shot_address, sign_up, submit, two_hander,
+  with_server,
 }
 
 const header = "Scene,Cut,From shot,From x (cm),From y (cm),From side,To shot,To x (cm),To y (cm),To side,Axis from,Axis to"
@@ -19,7 +20,7 @@ test "the page and the sheets have just the flagged cuts, for the axis as it is 
     with scenarios {
   with_server(() => {
     ann = sign_up("ann")
-    film = submit(ann, "/productions", "title=Rope")
+    film = new_film(ann)
     cafe = two_hander(ann, film, "Cafe")
     _ = submit(ann, "{film}/scenes", "title=Empty")
     street = two_hander(ann, film, "Street")
@@ -57,7 +58,7 @@ test "the page of flags gives the opening axis only until someone walks, even a 
     with scenarios {
   with_server(() => {
     ann = sign_up("ann")
-    scene = clean_scene(ann, submit(ann, "/productions", "title=Rope"))
+    scene = clean_scene(ann, new_film(ann))
     _ = submit(ann, "{scene}/marks", "name=Sam&x=100&y=250")
     opening = "The axis runs from Rick to Ilsa."
     expect ann.get("{scene}/flags").contains(opening)
@@ -72,7 +73,7 @@ test "the page of flags gives the opening axis only until someone walks, even a 
 test "a spreadsheet can't take a title for a formula, or a shot for a number" with scenarios {
   with_server(() => {
     ann = sign_up("ann")
-    film = submit(ann, "/productions", "title=Rope")
+    film = new_film(ann)
     scene = two_hander(ann, film, "%3DSUM(A1)")
     expect rows(ann.get("{film}/flags.csv")).is_empty()
     _ = submit(ann, "{scene}/shots", "label=12E3&x=0&y=1")
@@ -87,7 +88,7 @@ test "a spreadsheet can't take a title for a formula, or a shot for a number" wi
 
 // Puts `text` in every cell that someone types, and expects both sheets to have `written` there.
 fn expect_sheets_to_write(ann: TestClient, text: Str, written: Str) {
-  film = submit(ann, "/productions", "title=Rope")
+  film = new_film(ann)
   typed = text.percent_encode()
   scene = two_hander(ann, film, typed)
   _ = submit(ann, "{scene}/marks", "name={typed}&x=-200&y=0")
@@ -120,7 +121,7 @@ test "a slate such as 12E is written bare, and nothing else loses its '" with sc
 test "a bare slate doesn't unguard the rest of its row" with scenarios {
   with_server(() => {
     ann = sign_up("ann")
-    scene = two_hander(ann, submit(ann, "/productions", "title=Rope"), "%3DSUM(A1)")
+    scene = two_hander(ann, new_film(ann), "%3DSUM(A1)")
     for form in ["label=12E&x=0&y=1", "label=12E3&x=0&y=-1", "label=+12E&x=0&y=1"] {
       _ = submit(ann, "{scene}/shots", form)
     }
@@ -135,7 +136,7 @@ test "a bare slate doesn't unguard the rest of its row" with scenarios {
 test "a browser keeps no copy of a page or a sheet that has flags" with scenarios {
   with_server(() => {
     ann = sign_up("ann")
-    film = submit(ann, "/productions", "title=Rope")
+    film = new_film(ann)
     scene = two_hander(ann, film)
     for path in [film, "{film}/flags.csv", scene, "{scene}/flags", "{scene}/flags.csv"] {
       expect ann.get(path).header("cache-control").contains("no-store")
@@ -146,8 +147,8 @@ test "a browser keeps no copy of a page or a sheet that has flags" with scenario
 test "a scene that has no axis never looks clean" with scenarios {
   with_server(() => {
     ann = sign_up("ann")
-    film = submit(ann, "/productions", "title=Rope")
-    scene = submit(ann, "{film}/scenes", "title=Cafe")
+    film = new_film(ann)
+    scene = empty_scene(ann, film)
     for y in [100, -100] { _ = submit(ann, "{scene}/shots", "label=A&x=0&y={y}") }
     for path in [film, scene, "{scene}/flags"] {
       page = ann.get(path)
@@ -160,7 +161,7 @@ test "a scene that has no axis never looks clean" with scenarios {
 test "a scene whose cuts aren't judged has one row, until its axis is drawn" with scenarios {
   with_server(() => {
     ann = sign_up("ann")
-    film = submit(ann, "/productions", "title=Rope")
+    film = new_film(ann)
     street = crossed_scene(ann, film, "Street", has_axis: false)
     _ = crossed_scene(ann, film, "Cafe")
     roof = submit(ann, "{film}/scenes", "title=Roof")
@@ -184,7 +185,7 @@ test "once a login has ended, a sheet gets 401 and a link to log in, whether or 
     with scenarios {
   with_server(() => {
     (ann, bo) = (sign_up("ann"), sign_up("bo"))
-    film = submit(ann, "/productions", "title=Rope")
+    film = new_film(ann)
     scene = two_hander(ann, film)
     _ = submit(ann, "/logout")
 

@@ -2,14 +2,15 @@ import server/scenarios { TestClient, anonymous }
 import ./axis { Camera, Point }
 import ./browser { Tab }
 import ./helpers {
-  add_crew, between, jpeg, send_photo, shot_address, sign_up, submit, two_hander, with_server,
+  add_crew, between, jpeg, new_film, send_photo, shot_address, sign_up, submit, two_hander,
+  with_server,
 }
 import ./picture { Plan, expect_to_show }
 
 test "an open page hears of every edit to its scene, and finds it in the live part" with scenarios {
   with_server(() => {
     (ann, bo) = (sign_up("ann"), sign_up("bo"))
-    film = submit(ann, "/productions", "title=Rope")
+    film = new_film(ann)
     _ = add_crew(ann, film, "bo")
     scene = two_hander(ann, film)
     _ = submit(ann, "{scene}/shots", "label=A&x=0&y=100")
@@ -50,7 +51,7 @@ fn live_part(page: Str) -> Text { between(page, `<section id="live">`, "</sectio
 test "a stream ends when its scene is deleted, or its viewer is taken off the crew" with scenarios {
   with_server(() => {
     (ann, bo) = (sign_up("ann"), sign_up("bo"))
-    film = submit(ann, "/productions", "title=Rope")
+    film = new_film(ann)
     removal = add_crew(ann, film, "bo")
     scene = two_hander(ann, film)
     events = bo.stream("{scene}/changes")
@@ -65,7 +66,7 @@ test "a stream ends when its scene is deleted, or its viewer is taken off the cr
 // Ann's scene, which has a camera move and then a flagged cut, as she or her crew sees it.
 fn open_sample(as_crew: Bool) -> Tab {
   (ann, bo) = (sign_up("ann"), sign_up("bo"))
-  film = submit(ann, "/productions", "title=Rope")
+  film = new_film(ann)
   _ = add_crew(ann, film, "bo")
   scene = two_hander(ann, film)
   _ = submit(ann, "{scene}/shots", "label=A&x=0&y=90&end_x=50&end_y=120")
@@ -109,7 +110,7 @@ fn whole_labels(client: TestClient, scene: Str) -> List<Text> {
 test "the slates at a spot near the edge are inside the picture, or else counted" with scenarios {
   with_server(() => {
     ann = sign_up("ann")
-    scene = two_hander(ann, submit(ann, "/productions", "title=Rope"))
+    scene = two_hander(ann, new_film(ann))
     for i, letter in "ABCDEFGHJKLM".char_list() {
       _ = submit(
         ann,
@@ -147,7 +148,7 @@ fn add_slates(supervisor: TestClient, scene: Str, first: Int, last: Int) -> List
 test "a label that would run into another goes above its spot" with scenarios {
   with_server(() => {
     ann = sign_up("ann")
-    scene = two_hander(ann, submit(ann, "/productions", "title=Rope"))
+    scene = two_hander(ann, new_film(ann))
     west = "10A, 12A, 14A, 16A, 18A, 20A, 22A, 24A"
     east = "11A, 13A, 15A, 17A, 19A, 21A, 23A, 25A"
     expect add_slates(ann, scene, 10, 25) == ["{west} at (156, 276)", "{east} at (484, 276)"]

@@ -1,13 +1,14 @@
 import tasks
 import server/scenarios { power_loss, start, stored_rows }
 import ./helpers {
-  add_crew, jpeg, send_photo, shot_address, sign_up, status_of, submit, two_hander, with_server,
+  add_crew, jpeg, new_film, send_photo, shot_address, sign_up, status_of, submit, two_hander,
+  with_server,
 }
 
 test "a supervisor adds, renames and deletes scenes, and the crew only sees them" with scenarios {
   with_server(() => {
     (ann, bo) = (sign_up("ann"), sign_up("bo"))
-    film = submit(ann, "/productions", "title=Rope")
+    film = new_film(ann)
     _ = add_crew(ann, film, "bo")
     scene = submit(ann, "{film}/scenes", "title=Diner")
     expect submit(ann, "{scene}/title", "title=Kitchen") == scene
@@ -39,7 +40,7 @@ test "whatever fails, different edits that are made to a scene at once don't und
     with scenarios {
   with_server(() => {
     ann = sign_up("ann")
-    scene = two_hander(ann, submit(ann, "/productions", "title=Rope"))
+    scene = two_hander(ann, new_film(ann))
     for label in ["Moved", "Dropped"] { _ = submit(ann, "{scene}/shots", "label={label}&x=0&y=1") }
     (moved, dropped) = (shot_address(ann, scene, "Moved"), shot_address(ann, scene, "Dropped"))
 
@@ -75,7 +76,7 @@ test "edits that are made at once are all accepted, and an open page hears of th
     with scenarios {
   with_server(() => {
     ann = sign_up("ann")
-    scene = two_hander(ann, submit(ann, "/productions", "title=Rope"))
+    scene = two_hander(ann, new_film(ann))
     events = ann.stream("{scene}/changes")
     (_, _, upload, shown) = simulate(
       only: [],

@@ -2,12 +2,8 @@ import tasks
 import server/scenarios { Reply, TestClient }
 import ./browser
 import ./helpers {
-  add_crew, between, clean_scene, crossed_scene, shot_address, sign_up, status_of, submit,
+  add_crew, between, clean_scene, crossed_scene, new_film, shot_address, sign_up, status_of, submit,
   two_hander, with_server,
-}
-
-fn new_scene(supervisor: TestClient) -> Text {
-  two_hander(supervisor, submit(supervisor, "/productions", "title=Rope"))
 }
 
 // A shot's camera, its side and the verdict on the cut from it, as the page has them.
@@ -18,7 +14,7 @@ fn row(page: Reply, label: Str) -> Text {
 test "the page gives each shot's side, and each cut's verdict" with scenarios {
   with_server(() => {
     ann = sign_up("ann")
-    scene = new_scene(ann)
+    scene = two_hander(ann, new_film(ann))
     for form in [
       "label=A&x=0&y=100&end_x=&end_y=&position=",  // as a browser sends blank inputs
       "label=B&x=200&y=100&end_x=200&end_y=-100",
@@ -43,7 +39,7 @@ test "the page gives each shot's side, and each cut's verdict" with scenarios {
 test "the supervisor corrects and removes a shot, and the crew can't" with scenarios {
   with_server(() => {
     (ann, bo) = (sign_up("ann"), sign_up("bo"))
-    film = submit(ann, "/productions", "title=Rope")
+    film = new_film(ann)
     _ = add_crew(ann, film, "bo")
     scene = two_hander(ann, film)
     _ = submit(ann, "{scene}/shots", "label=A&x=0&y=100")
@@ -77,7 +73,7 @@ test "whatever fails, shots that are added at once are all kept, and a retry add
     with scenarios {
   with_server(() => {
     ann = sign_up("ann")
-    scene = new_scene(ann)
+    scene = two_hander(ann, new_film(ann))
     replies = simulate(() => tasks.map_index(3, i => add_shot(ann, scene, i)))
 
     saved = ann.get(scene)
@@ -93,7 +89,7 @@ test "whatever fails, shots that are added at once are all kept, and a retry add
 test "an axis can't be drawn to a mark that's removed at the same time" with scenarios {
   with_server(() => {
     ann = sign_up("ann")
-    scene = new_scene(ann)
+    scene = two_hander(ann, new_film(ann))
     _ = submit(ann, "{scene}/marks", "name=Sam&x=0&y=100")
     statuses = simulate(
       only: [],
@@ -111,7 +107,7 @@ test "an axis can't be drawn to a mark that's removed at the same time" with sce
 test "the forms for shots do what their labels say" with scenarios {
   with_server(() => {
     ann = sign_up("ann")
-    var tab = browser.open(ann, new_scene(ann))
+    var tab = browser.open(ann, two_hander(ann, new_film(ann)))
     columns: [Str] = ["Order", "Shot", "Camera (cm)", "Side", "Cut to the next shot"]
     tab.press("Add the shot", [("Shot", "A"), ("Camera x (cm)", "-5"), ("Camera y (cm)", "6")])
     tab.press("Add the shot", [
@@ -165,7 +161,7 @@ test "a shot's page says where a press would take its camera, by the line as it 
     with scenarios {
   with_server(() => {
     ann = sign_up("ann")
-    scene = clean_scene(ann, submit(ann, "/productions", "title=Rope"))
+    scene = clean_scene(ann, new_film(ann))
     expect forecast(ann, scene, "1B") == "The saved camera would go to (150, 0), 200 cm away."
 
     _ = submit(ann, "{shot_address(ann, scene, "1A")}/walks", "name=Ilsa&x=0&y=200")
@@ -182,7 +178,7 @@ test "a shot's page warns of a long way to a slanted line, and of everyone who s
     with scenarios {
   with_server(() => {
     ann = sign_up("ann")
-    scene = clean_scene(ann, submit(ann, "/productions", "title=Rope"))
+    scene = clean_scene(ann, new_film(ann))
     _ = submit(ann, "{scene}/marks", "name=Ilsa&x=317&y=140")
     _ = submit(ann, "{scene}/shots", "label=1C&x=158&y=70")
     way = "The saved camera would go to (0, 0), 173 cm away."
@@ -200,7 +196,7 @@ test "a shot's page warns of a long way to a slanted line, and of everyone who s
 test "a shot's page says if there's no axis to put its camera on" with scenarios {
   with_server(() => {
     ann = sign_up("ann")
-    scene = crossed_scene(ann, submit(ann, "/productions", "title=Rope"), has_axis: false)
+    scene = crossed_scene(ann, new_film(ann), has_axis: false)
     expect forecast(ann, scene, "1A") == "There's no axis yet to put it on."
   })
 }
