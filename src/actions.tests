@@ -1,17 +1,10 @@
 import tasks
-import server/scenarios { TestClient }
-import ./browser { Tab }
+import server/scenarios
+import ./axis { at }
+import ./browser
 import ./helpers {
   crossed_scene, new_film, refusal_in, scene_html, shot_address, sign_up, status_of, submit,
-  with_server,
-}
-
-fn walk(edit tab: Tab, name: Str, x: Int, y: Int) {
-  tab.press("Set the walk", [
-    ("Character", name),
-    ("Walks to x (cm)", "{x}"),
-    ("Walks to y (cm)", "{y}"),
-  ])
+  try_walking, with_server,
 }
 
 test "the forms for walks and turns do what their labels say" with scenarios {
@@ -19,9 +12,10 @@ test "the forms for walks and turns do what their labels say" with scenarios {
     ann = sign_up("ann")
     odd = `O'Hara & "Zoë" <2>`
     var tab = browser.open(ann, crossed_scene(ann, new_film(ann), other: odd))
-    for (name, x, y) in [("Rick", 1, 2), (odd, 3, -4), ("Rick", 5, 6)] {
+    for (name, to) in [("Rick", at(1, 2)), (odd, at(3, -4)), ("Rick", at(5, 6))] {
       tab.click("Edit", in_row: "1B")
-      walk(edit tab, name, x, y)
+      try_walking(edit tab, name, to)
+      expect tab.reply.status() == 200
     }
 
     tab.click("Edit", in_row: "1B")

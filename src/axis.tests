@@ -58,7 +58,7 @@ test "a shot is neutral only while its camera is on the axis" {
   expect east.judge(still(300), moving(-300, 0)) is :flagged
 }
 
-fn at(x: Centimetres, y: Centimetres) -> Point { Point { x, y } }
+pub fn at(x: Centimetres, y: Centimetres) -> Point { Point { x, y } }
 
 fn from_origin(x: Centimetres, y: Centimetres) -> Axis { Axis { from: at(0, 0), to: at(x, y) } }
 

@@ -1,15 +1,13 @@
 // Worked examples, which each start from the same scene.
 import tasks
 import server/scenarios { TestClient, kill, start }
-import ./axis { Camera, Centimetres, Point }
+import ./axis { Camera, at }
 import ./browser { Tab }
 import ./helpers {
-  add_crew, empty_scene, refusal_in, scene_html, shot_address, sign_up, status_of, submit,
+  add_crew, empty_scene, refusal_in, rows_in, scene_html, shot_address, sign_up, status_of, submit,
   with_server,
 }
 import ./picture { Plan, expect_to_show }
-
-fn at(x: Centimetres, y: Centimetres) -> Point { Point { x, y } }
 
 const rick = at(0, 0)
 const ilsa = at(200, 0)
@@ -73,9 +71,9 @@ fn Cafe.html(self) -> Text { scene_html(@ann, @scene) }
 fn Cafe.tab(self) -> Tab { browser.open(@ann, @scene) }
 
 fn Cafe.rows(self) -> List<Text> {
-  sheet = @ann.get("{@scene}/flags.csv").body
-  expect @ann.get("{@film}/flags.csv").body == sheet
-  sheet.replace(`"`, "").lines()[1..].map(line => copy line)
+  sheet = @ann.get("{@scene}/flags.csv")
+  expect @ann.get("{@film}/flags.csv").body == sheet.body
+  rows_in(sheet)
 }
 
 fn Cafe.flags(self) -> List<Text> { @rows().map(row => copy row.split(',').list()[1]) }

@@ -1,7 +1,7 @@
 // The diagrams that the tests of this module's parts start from, and a test of its lines.
-import ./axis { Centimetres }
+import ./axis { Centimetres, at }
 
-fn mark(name: Name, x: Centimetres, y: Centimetres) -> Mark { Mark { name, at: Point { x, y } } }
+fn mark(name: Name, x: Centimetres, y: Centimetres) -> Mark { Mark { name, at: at(x, y) } }
 
 // The axis runs east from Ann to Bo, and Cy stands north of Ann.
 fn three_hander() -> Diagram {
@@ -15,7 +15,7 @@ fn three_hander() -> Diagram {
 }
 
 fn shot(label: Name, x: Centimetres, y: Centimetres) -> Shot {
-  Shot { id: label, label, camera: Camera { start: Point { x, y } } }
+  Shot { id: label, label, camera: Camera { start: at(x, y) } }
 }
 
 fn setup(label: Name, x: Centimetres, y: Centimetres) -> Setup { shot(label, x, y).setup() }
@@ -25,8 +25,6 @@ fn with_shots(shots: [Shot]) -> Diagram {
   for each in shots { diagram.add_shot(each.id, each.setup(), none) }
   diagram
 }
-
-fn at(x: Centimetres, y: Centimetres) -> Point { Point { x, y } }
 
 fn three_shots() -> Diagram {
   with_shots([shot("A", 0, 0), shot("B", 0, 0), shot("C", 0, 0)])
@@ -58,7 +56,7 @@ pub fn with_two_turkish_marks() -> Diagram {
 
 fn with_walk(shot: Shot, key: Text, x: Centimetres, y: Centimetres) -> Shot {
   var walks = copy shot.walks
-  walks[key] = Point { x, y }
+  walks[key] = at(x, y)
   Shot { ..shot, walks }
 }
 

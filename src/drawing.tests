@@ -1,10 +1,8 @@
 import unicode
-import ./axis { Camera }
+import ./axis { Camera, at }
 import ./diagram { Setup }
 import ./elements
 import ./picture { Plan, expect_to_show, has_overlap }
-
-fn at(x: axis.Centimetres, y: axis.Centimetres) -> Point { Point { x, y } }
 
 // The axis runs north from Ann to Bo. A is west of it, and B and C share a spot to its east.
 fn sample() -> Diagram {

@@ -1,6 +1,8 @@
 // What the tests of the whole server share. They run it on a simulated network, disk and clock.
 import multipart
 import server/scenarios { Reply, TestClient, anonymous, as_user }
+import ./axis { Point }
+import ./browser { Tab }
 import ./elements
 import ./main
 
@@ -98,16 +100,38 @@ pub fn scene_html(supervisor: TestClient, scene: Str) -> Text {
   page.replace(between(page, "name='form_id' value='", "'"), "")
 }
 
-// The rows of a scene's sheet, without their double quotes.
-pub fn sheet_rows(client: TestClient, scene: Str) -> List<Text> {
-  reply = client.get("{scene}/flags.csv")
-  expect reply.status() == 200
-  reply.body.replace(`"`, "").lines()[1..].map(line => copy line)
+const sheet_header = "Scene,Cut,From shot,From x (cm),From y (cm),From side,To shot,To x (cm),To y (cm),To side,Axis from,Axis to"
+
+// A sheet's rows below its header, without the quotes that it may put around any cell.
+pub fn rows_in(sheet: Reply) -> List<Text> {
+  expect sheet.status() == 200 and sheet.header("content-disposition").contains("flagged-cuts.csv")
+  text = sheet.body.replace(`"`, "")
+  expect text.starts_with("\u{feff}{sheet_header}\r\n")
+  text.lines()[1..].map(line => copy line)
+}
+
+// `page` is the address of a scene or a production.
+pub fn sheet_rows(client: TestClient, page: Str) -> List<Text> {
+  rows_in(client.get("{page}/flags.csv"))
 }
 
 // The page that edits the first shot with this label.
 pub fn shot_address(supervisor: TestClient, scene: Str, label: Str) -> Text {
   between(between(supervisor.get(scene).body, "</td><td>{label}</td>", "</tr>"), "href='", "'")
+}
+
+// Fills in the form for a mark, on a scene's page.
+pub fn try_placing(edit tab: Tab, name: Str, at: Point) {
+  tab.try_press("Place the mark", [("Character", name), ("x (cm)", "{at.x}"), ("y (cm)", "{at.y}")])
+}
+
+// Fills in the form for a walk, on a shot's page.
+pub fn try_walking(edit tab: Tab, name: Str, to: Point) {
+  tab.try_press("Set the walk", [
+    ("Character", name),
+    ("Walks to x (cm)", "{to.x}"),
+    ("Walks to y (cm)", "{to.y}"),
+  ])
 }
 
 // The server only looks at a photo's first bytes.

@@ -4,11 +4,12 @@ import server/members
 import server/rules
 import server/saved_state
 import server/scenarios { send_sigterm, start }
+import ./axis { at }
 import ./browser { Tab }
 import ./diagram { with_doubled_mark, with_two_turkish_marks }
 import ./helpers {
   clean_scene, crossed_scene, empty_scene, new_film, refusal_in, scene_html, sheet_rows,
-  shot_address, sign_up, status_of, submit, two_hander, with_server,
+  shot_address, sign_up, status_of, submit, try_placing, two_hander, with_server,
 }
 import ./main
 
@@ -81,20 +82,16 @@ test "the forms for marks and the axis do what their labels say" with scenarios 
   })
 }
 
-fn try_placing(edit tab: Tab, name: Str, x: Int, y: Int) {
-  tab.try_press("Place the mark", [("Character", name), ("x (cm)", "{x}"), ("y (cm)", "{y}")])
-}
-
 test "a curly apostrophe moves the mark that has a straight one" with scenarios {
   with_server(() => {
     ann = sign_up("ann")
     scene = crossed_scene(ann, new_film(ann), other: "O'Hara")
     var tab = browser.open(ann, scene)
-    try_placing(edit tab, "O’Hara", 0, 0)
+    try_placing(edit tab, "O’Hara", at(0, 0))
     expect refusal_in(tab.reply) == "The axis needs two marks at different places."
 
     tab = browser.open(ann, scene)
-    try_placing(edit tab, "O’Hara", 0, 200)
+    try_placing(edit tab, "O’Hara", at(0, 200))
     expect listed_marks(tab) == ["Rick (0, 0)", "O’Hara (0, 200)"]
     expect says(tab, "The axis runs from Rick to O’Hara.")
     expect tab.rows(["Side"]) == ["right", "right"] and tab.reply.contains("No flagged cuts")
@@ -110,12 +107,12 @@ test "any spaces inside a name count as one, but not as none" with scenarios {
     ann = sign_up("ann")
     film = new_film(ann)
     var tab = browser.open(ann, crossed_scene(ann, film, other: "Mary Ann"))
-    try_placing(edit tab, "MaryAnn", 0, 200)
+    try_placing(edit tab, "MaryAnn", at(0, 200))
     expect listed_marks(tab) == ["Rick (0, 0)", "Mary Ann (200, 0)", "MaryAnn (0, 200)"]
     expect tab.reply.contains(">1 flagged cut<")
 
     name = each("mary  ann", "mary\u{a0}ann")
-    try_placing(edit tab, name, 0, 200)
+    try_placing(edit tab, name, at(0, 200))
     expect listed_marks(tab).size == 3 and tab.reply.contains("No flagged cuts")
     expect tab.reply.body.contains("<td>{name}</td><td>(0, 200)</td>")
   })
@@ -134,7 +131,7 @@ test "I, i, İ and ı are one letter in a mark, a walk, a turn and the axis" wit
     ] {
       scene = clean_scene(ann, film, other: first)
       var tab = browser.open(ann, scene)
-      try_placing(edit tab, second, 200, 300)
+      try_placing(edit tab, second, at(200, 300))
       expect listed_marks(tab) == ["Rick (0, 0)", "{second} (200, 300)"]
       expect sheet_rows(ann, scene) == ["Cafe,1,1A,50,100,left,1B,150,200,right,Rick,{second}"]
 
@@ -157,7 +154,7 @@ test "any other accent still tells two characters apart" with scenarios {
     film = new_film(ann)
     for (first, second) in [("Lois", "Loïs"), ("Işık", "Isik"), ("Iza", "Iża")] {
       var tab = browser.open(ann, clean_scene(ann, film, other: first))
-      try_placing(edit tab, second, 200, 300)
+      try_placing(edit tab, second, at(200, 300))
       expect listed_marks(tab) == ["Rick (0, 0)", "{first} (200, 0)", "{second} (200, 300)"]
     }
   })
@@ -216,7 +213,7 @@ test "a saved scene keeps a doubled mark, until one of the two is removed" with 
 
     tab.press("Remove", in_row: "O'Hara")
     expect listed_marks(tab) == ["Rick (0, 0)", "O’Hara (200, 0)"]
-    try_placing(edit tab, "O'Hara", 0, 200)
+    try_placing(edit tab, "O'Hara", at(0, 200))
     expect listed_marks(tab) == ["Rick (0, 0)", "O'Hara (0, 200)"]
     expect tab.reply.contains("No flagged cuts")
   })
@@ -232,7 +229,7 @@ test "a saved scene keeps both Aslı and ASLI, and each name picks its own" with
     var tab = browser.open(ann, scene)
     expect listed_marks(tab) == ["Rick (0, 0)", "Aslı (200, 0)", "ASLI (200, 300)"]
     expect sheet_rows(ann, scene).is_empty()
-    try_placing(edit tab, "Aslı", 200, 350)
+    try_placing(edit tab, "Aslı", at(200, 350))
     expect listed_marks(tab) == ["Rick (0, 0)", "Aslı (200, 350)", "ASLI (200, 300)"]
     expect sheet_rows(ann, scene) == ["Cafe,1,1A,50,100,left,1B,150,200,right,Rick,Aslı"]
   })
@@ -247,7 +244,7 @@ test "ASLİ could mean either of a saved scene's Aslı and ASLI, until one is re
     start(["DOUBLE=turkish"])
 
     var tab = browser.open(ann, scene)
-    try_placing(edit tab, "ASLİ", 200, 350)
+    try_placing(edit tab, "ASLİ", at(200, 350))
     expect tab.reply.status() == 409
     expect refusal_in(tab.reply)
       == "That spelling could mean more than one mark. Copy the name from the list, or remove a mark."
@@ -255,7 +252,7 @@ test "ASLİ could mean either of a saved scene's Aslı and ASLI, until one is re
     _ = submit(ann, "{scene}/marks/delete", "name=asli")
     tab = browser.open(ann, scene)
     expect listed_marks(tab) == ["Rick (0, 0)", "Aslı (200, 0)"]
-    try_placing(edit tab, "ASLİ", 200, 350)
+    try_placing(edit tab, "ASLİ", at(200, 350))
     expect listed_marks(tab) == ["Rick (0, 0)", "ASLİ (200, 350)"]
     expect sheet_rows(ann, scene) == ["Cafe,1,1A,50,100,left,1B,150,200,right,Rick,ASLİ"]
   })

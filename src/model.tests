@@ -3,7 +3,9 @@
 import server/scenarios { TestClient, kill, start }
 import ./axis { Camera, Point }
 import ./browser
-import ./helpers { empty_scene, new_film, refusal_in, sign_up, with_server }
+import ./helpers {
+  empty_scene, new_film, refusal_in, sheet_rows, sign_up, try_placing, try_walking, with_server,
+}
 import ./picture { Plan, expect_to_show }
 
 // On so small a floor, cameras often stand exactly on the axis, and marks often meet.
@@ -207,10 +209,7 @@ fn Model.plans(self) -> List<Plan> {
 
 fn expect_to_agree(model: Model, client: TestClient, film: Str, scene: Str) {
   flags = model.flags()
-  for sheet in [client.get("{film}/flags.csv"), client.get("{scene}/flags.csv")] {
-    unquoted = sheet.body.replace(`"`, "")  // The sheet may put quotes around any cell.
-    expect unquoted.lines()[1..].map(line => copy line) == model.sheet()
-  }
+  for page in [film, scene] { expect sheet_rows(client, page) == model.sheet() }
 
   var tab = browser.open(client, scene)
   rows = tab.rows(["Shot", "Side", "Walks and turn", "Cut to the next shot"])
@@ -245,14 +244,6 @@ fn expect_to_agree(model: Model, client: TestClient, film: Str, scene: Str) {
   }
 }
 
-fn place(edit tab: browser.Tab, who: Character, at: Point) {
-  tab.try_press("Place the mark", [
-    ("Character", who.name),
-    ("x (cm)", "{at.x}"),
-    ("y (cm)", "{at.y}"),
-  ])
-}
-
 fn enter_shot(edit tab: browser.Tab, button: Str, label: Str, camera: Camera, index: Int) {
   tab.try_press(button, [
     ("Shot", label),
@@ -275,11 +266,7 @@ fn act(edit model: Model, edit tab: browser.Tab, label: Str, action: Action, spa
       }
 
       tab.click("Edit", in_row: label)
-      tab.try_press("Set the walk", [
-        ("Character", who.name),
-        ("Walks to x (cm)", "{to.x}"),
-        ("Walks to y (cm)", "{to.y}"),
-      ])
+      try_walking(edit tab, who.name, to)
     }
     :turn(from, to) => if model.has_axis {
       model.turns.retain(turn => turn.0 != label)
@@ -317,7 +304,7 @@ test "after any edits, the pages and sheets flag just the cuts that swap the cha
     spots = [Spot { x: -1, y: 0 }, Spot { x: 1, y: 1 }, Spot { x: 0, y: -2 }]
     var model = Model { marks: spots.map(spot => spacing.point(spot)) }
     var tab = browser.open(ann, scene)
-    for who in Character.all { place(edit tab, who, model.mark(who).1) }
+    for who in Character.all { try_placing(edit tab, who.name, model.mark(who).1) }
 
     // The axis may be drawn before the shots and their walks, among them or after them.
     var opening = takes.map(shot => Edit.add_shot(shot, 0))
@@ -330,7 +317,7 @@ test "after any edits, the pages and sheets flag just the cuts that swap the cha
       match change {
         :place(who, spot) => {
           next.marks[Int(who)] = spacing.point(spot)
-          place(edit tab, who, spacing.point(spot))
+          try_placing(edit tab, who.name, spacing.point(spot))
         }
         :draw_axis(from, to) => {
           (next.has_axis, next.from, next.to) = (true, from, to)

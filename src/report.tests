@@ -1,19 +1,9 @@
-import server/scenarios { Reply, TestClient, anonymous }
+import server/scenarios { TestClient, anonymous }
 import ./browser
 import ./elements
 import ./helpers {
-  clean_scene, crossed_scene, empty_scene, new_film, shot_address, sign_up, submit, two_hander,
-  with_server,
-}
-
-const header = "Scene,Cut,From shot,From x (cm),From y (cm),From side,To shot,To x (cm),To y (cm),To side,Axis from,Axis to"
-
-// The rows below the header, without the quotes that the sheet may put around any cell.
-fn rows(reply: Reply) -> List<Text> {
-  expect reply.header("content-disposition").contains("flagged-cuts.csv")
-  text = reply.body.replace(`"`, "")
-  expect text.starts_with("\u{feff}{header}\r\n")
-  text.lines()[1..].map(line => copy line)
+  clean_scene, crossed_scene, empty_scene, new_film, sheet_rows, shot_address, sign_up, submit,
+  two_hander, with_server,
 }
 
 test "the page and the sheets have just the flagged cuts, for the axis as it is now"
@@ -40,8 +30,8 @@ test "the page and the sheets have just the flagged cuts, for the axis as it is 
       "Cafe,3,1C,-90,-5,right,1D,-90,5,left,Rick,Ilsa",
     ]
     in_street: List<Text> = ["Street,1,2A,1,2,left,2B,3,-4,right,Rick,Ilsa"]
-    expect rows(ann.get("{cafe}/flags.csv")) == in_cafe
-    expect rows(ann.get("{film}/flags.csv")) == in_cafe + in_street
+    expect sheet_rows(ann, cafe) == in_cafe
+    expect sheet_rows(ann, film) == in_cafe + in_street
     page = ann.get("{cafe}/flags").body
     expect page.contains("Cut 1: 1A to 1B") and page.count("<svg") == 2
     expect page.contains("from (30, 40) on the left of the axis to (50, -60) on its right")
@@ -49,7 +39,7 @@ test "the page and the sheets have just the flagged cuts, for the axis as it is 
     _ = submit(ann, "{cafe}/marks", "name=Sam&x=0&y=100")
     _ = submit(ann, "{cafe}/axis", "from=Rick&to=Sam")
     redrawn: List<Text> = ["Cafe,2,1B,70,-80,right,1C,-90,-5,left,Rick,Sam"]
-    expect rows(ann.get("{film}/flags.csv")) == redrawn + in_street
+    expect sheet_rows(ann, film) == redrawn + in_street
     expect ann.get("{cafe}/flags").contains("Cut 2: 1B to 1C")
   })
 }
@@ -66,7 +56,7 @@ test "the page of flags gives the opening axis only until someone walks, even a 
     _ = submit(ann, "{shot_address(ann, scene, "1B")}/walks", "name=Sam&x=100&y=300")
     expect not ann.get("{scene}/flags").contains(opening)
     expect browser.open(ann, scene).page().all("svg").size == 2
-    expect rows(ann.get("{scene}/flags.csv")).is_empty()
+    expect sheet_rows(ann, scene).is_empty()
   })
 }
 
@@ -75,13 +65,13 @@ test "a spreadsheet can't take a title for a formula, or a shot for a number" wi
     ann = sign_up("ann")
     film = new_film(ann)
     scene = two_hander(ann, film, "%3DSUM(A1)")
-    expect rows(ann.get("{film}/flags.csv")).is_empty()
+    expect sheet_rows(ann, film).is_empty()
     _ = submit(ann, "{scene}/shots", "label=12E3&x=0&y=1")
     _ = submit(ann, "{scene}/shots", "label=12&x=0&y=-1")
-    expect rows(ann.get("{each(film, scene)}/flags.csv"))
+    expect sheet_rows(ann, each(film, scene))
       == ["'=SUM(A1),1,'12E3,0,1,left,12,0,-1,right,Rick,Ilsa"]
     unjudged = crossed_scene(ann, film, "%3DSUM(A2)", has_axis: false)
-    expect rows(ann.get("{unjudged}/flags.csv")) == ["'=SUM(A2),not judged: no axis,,,,,,,,,,"]
+    expect sheet_rows(ann, unjudged) == ["'=SUM(A2),not judged: no axis,,,,,,,,,,"]
     expect sign_up("bo").get("{film}/flags.csv").status() == 404
   })
 }
@@ -100,8 +90,8 @@ fn expect_sheets_to_write(ann: TestClient, text: Str, written: Str) {
     ("from=Rick&to={typed}", "{written},0,1,right,{written},0,-1,left,Rick,{written}"),
   ] {
     _ = submit(ann, "{scene}/axis", ends)
-    expect rows(ann.get("{scene}/flags.csv")) == ["{written},1,{row}"]
-    expect rows(ann.get("{film}/flags.csv")) == ["{written},1,{row}", unjudged]
+    expect sheet_rows(ann, scene) == ["{written},1,{row}"]
+    expect sheet_rows(ann, film) == ["{written},1,{row}", unjudged]
   }
 }
 
@@ -126,7 +116,7 @@ test "a bare slate doesn't unguard the rest of its row" with scenarios {
       _ = submit(ann, "{scene}/shots", form)
     }
 
-    expect rows(ann.get("{scene}/flags.csv")) == [
+    expect sheet_rows(ann, scene) == [
       "'=SUM(A1),1,12E,0,1,left,'12E3,0,-1,right,Rick,Ilsa",
       "'=SUM(A1),2,'12E3,0,-1,right,' 12E,0,1,left,Rick,Ilsa",
     ]
@@ -169,15 +159,15 @@ test "a scene whose cuts aren't judged has one row, until its axis is drawn" wit
 
     unjudged: Text = "Street,not judged: no axis,,,,,,,,,,"
     in_cafe: Text = "Cafe,1,1A,50,-100,right,1B,150,100,left,Rick,Ilsa"
-    expect rows(ann.get("{film}/flags.csv")) == [unjudged, in_cafe]
-    expect rows(ann.get("{street}/flags.csv")) == [unjudged]
-    expect rows(ann.get("{roof}/flags.csv")).is_empty()
+    expect sheet_rows(ann, film) == [unjudged, in_cafe]
+    expect sheet_rows(ann, street) == [unjudged]
+    expect sheet_rows(ann, roof).is_empty()
 
     _ = submit(ann, "{street}/axis", "from=Rick&to=Ilsa")
-    expect rows(ann.get("{film}/flags.csv")) == [in_cafe.replace("Cafe", "Street"), in_cafe]
+    expect sheet_rows(ann, film) == [in_cafe.replace("Cafe", "Street"), in_cafe]
     _ = submit(ann, "{street}/marks", "name=Ilsa&x=0&y=200")
-    expect rows(ann.get("{film}/flags.csv")) == [in_cafe]
-    expect rows(ann.get("{street}/flags.csv")).is_empty()
+    expect sheet_rows(ann, film) == [in_cafe]
+    expect sheet_rows(ann, street).is_empty()
   })
 }
 

@@ -2,13 +2,8 @@ import tasks
 import server/scenarios { Reply, TestClient }
 import ./browser
 import ./helpers {
-  add_crew, between, clean_scene, crossed_scene, new_film, shot_address, sign_up, status_of, submit,
+  add_crew, clean_scene, crossed_scene, new_film, shot_address, sign_up, status_of, submit,
   two_hander, with_server,
-}
-
-// A shot's camera, its side and the verdict on the cut from it, as the page has them.
-fn row(page: Reply, label: Str) -> Text {
-  between(page.body, "<td>{label}</td><td>", "</td><td></td><td><a").replace("</td><td>", " | ")
 }
 
 test "the page gives each shot's side, and each cut's verdict" with scenarios {
@@ -25,14 +20,17 @@ test "the page gives each shot's side, and each cut's verdict" with scenarios {
       _ = submit(ann, "{scene}/shots", form)
     }
 
-    page = ann.get(scene)
-    expect row(page, "A") == "(0, 100) | left | OK: same side"
-    expect row(page, "B")
-      == "(200, 100) → (200, -100) | left → right | OK: the move carried it across"
-    expect row(page, "C") == "(0, -100) | right | <strong class='flagged'>Crosses the axis</strong>"
-    expect row(page, "D") == "(0, 100) | left | OK: a camera is on the axis"
-    expect row(page, "E") == "(-100, 0) | neutral | "
-    expect page.contains(">1 flagged cut<")
+    tab = browser.open(ann, scene)
+    expect tab.rows(["Shot", "Camera (cm)", "Side", "Cut to the next shot"]) == [
+      "A | (0, 100) | left | OK: same side",
+      "B | (200, 100) → (200, -100) | left → right | OK: the move carried it across",
+      "C | (0, -100) | right | Crosses the axis",
+      "D | (0, 100) | left | OK: a camera is on the axis",
+      "E | (-100, 0) | neutral | ",
+    ]
+
+    expect tab.rows(["Walks and turn", ""]).all(cells => cells == " | Edit")
+    expect tab.page().texts("strong.flagged") == ["1 flagged cut", "Crosses the axis"]
   })
 }
 
@@ -154,7 +152,7 @@ fn forecast(supervisor: TestClient, scene: Str, label: Str) -> Text {
 fn press(supervisor: TestClient, scene: Str, label: Str) -> Text {
   var tab = browser.open(supervisor, shot_address(supervisor, scene, label))
   tab.press("Put it on the axis")
-  row(tab.reply, label).cut_text(" | ").0
+  tab.rows(["Camera (cm)"])[tab.rows(["Shot"]).find(label) else panic("the shot isn't listed")]
 }
 
 test "a shot's page says where a press would take its camera, by the line as it begins"

@@ -1,7 +1,7 @@
 // Goes through the site from its front page, using only the links and forms that are shown.
 import server/scenarios { anonymous }
 import ./browser { Tab }
-import ./helpers { jpeg, with_server }
+import ./helpers { jpeg, rows_in, with_server }
 
 fn join(name: Str) -> Tab {
   var tab = browser.open(anonymous(), "/")
@@ -42,8 +42,7 @@ test "a supervisor enters a scene, attaches its plan and downloads its flags" wi
       ann.click(link)
     }
 
-    expect ann.reply.body.replace(`"`, "").lines()[1..]
-      == ["Cafe,1,A,50,90,left,B,60,-80,right,Rick,Ilsa"]
+    expect rows_in(ann.reply) == ["Cafe,1,A,50,90,left,B,60,-80,right,Rick,Ilsa"]
   })
 }
 

@@ -1,3 +1,5 @@
+import ../axis { at }
+
 test "a walk or turn that's set again is replaced, and can be removed just once" {
   var diagram = three_shots()
   diagram.set_walk("B", "Cy", at(1, 1))

@@ -1,3 +1,5 @@
+import ../axis { at }
+
 test "no edit leaves the line's two characters on one spot as a shot ends" {
   var diagram = three_shots()
   expect diagram.set_turn("B", "Cy", "cy") fails :line_has_no_length_after("B")

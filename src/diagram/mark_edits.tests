@@ -1,4 +1,4 @@
-import ../axis { Axis }
+import ../axis { Axis, at }
 
 test "the axis follows its marks, however their names are typed" {
   var diagram = three_hander()
