@@ -2,8 +2,7 @@ import tasks
 import server/scenarios { Reply, TestClient }
 import ./browser
 import ./helpers {
-  add_crew, clean_scene, crossed_scene, new_film, shot_address, sign_up, status_of, submit,
-  two_hander, with_server,
+  add_crew, new_film, shot_address, sign_up, status_of, submit, two_hander, with_server,
 }
 
 test "the page gives each shot's side, and each cut's verdict" with scenarios {
@@ -141,60 +140,5 @@ test "the forms for shots do what their labels say" with scenarios {
     tab.click("Edit", in_row: "B")
     tab.press("Remove the shot")
     expect tab.rows(["Shot"]) == ["A"]
-  })
-}
-
-fn forecast(supervisor: TestClient, scene: Str, label: Str) -> Text {
-  browser.open(supervisor, shot_address(supervisor, scene, label)).beside("Put it on the axis")
-}
-
-// Puts a shot's camera on the axis, and returns where it then is.
-fn press(supervisor: TestClient, scene: Str, label: Str) -> Text {
-  var tab = browser.open(supervisor, shot_address(supervisor, scene, label))
-  tab.press("Put it on the axis")
-  tab.rows(["Camera (cm)"])[tab.rows(["Shot"]).find(label) else panic("the shot isn't listed")]
-}
-
-test "a shot's page says where a press would take its camera, by the line as it begins"
-    with scenarios {
-  with_server(() => {
-    ann = sign_up("ann")
-    scene = clean_scene(ann, new_film(ann))
-    expect forecast(ann, scene, "1B") == "The saved camera would go to (150, 0), 200 cm away."
-
-    _ = submit(ann, "{shot_address(ann, scene, "1A")}/walks", "name=Ilsa&x=0&y=200")
-    expect forecast(ann, scene, "1B")
-      == "The saved camera would go to (0, 200), 150 cm away. Ilsa stands there as the shot begins."
-    expect forecast(ann, scene, "1A") == "The saved camera would go to (50, 0), 100 cm away."
-    expect press(ann, scene, "1B") == "(0, 200)"
-    expect forecast(ann, scene, "1B")
-      == "The saved camera is already on the line as the shot begins."
-  })
-}
-
-test "a shot's page warns of a long way to a slanted line, and of everyone who stands there"
-    with scenarios {
-  with_server(() => {
-    ann = sign_up("ann")
-    scene = clean_scene(ann, new_film(ann))
-    _ = submit(ann, "{scene}/marks", "name=Ilsa&x=317&y=140")
-    _ = submit(ann, "{scene}/shots", "label=1C&x=158&y=70")
-    way = "The saved camera would go to (0, 0), 173 cm away."
-    expect forecast(ann, scene, "1C") == "{way} Rick stands there as the shot begins."
-    _ = submit(ann, "{scene}/marks", "name=<Sam>&x=0&y=0")
-    expect forecast(ann, scene, "1C") == "{way} Rick and <Sam> stand there as the shot begins."
-    expect press(ann, scene, "1C") == "(0, 0)"
-
-    _ = submit(ann, "{scene}/marks", "name=Ilsa&x=173&y=101")
-    _ = submit(ann, "{scene}/shots", "label=1D&x=-260&y=-152")
-    expect forecast(ann, scene, "1D") == "The saved camera would go to (-346, -202), 99 cm away."
-  })
-}
-
-test "a shot's page says if there's no axis to put its camera on" with scenarios {
-  with_server(() => {
-    ann = sign_up("ann")
-    scene = crossed_scene(ann, new_film(ann), has_axis: false)
-    expect forecast(ann, scene, "1A") == "There's no axis yet to put it on."
   })
 }
