@@ -4,6 +4,7 @@ import markup
 import server/http { Anyone, Request, Response }
 import server/page
 import server/verbs { Verbs }
+import ./refusals
 
 const style: Literal = embed "style.css"
 
@@ -91,6 +92,8 @@ pub fn error_page(request: Request, failure: error.Error) -> Response {
 
 // The errors' own words for these are a bare code, or need some context.
 fn explanation(failure: error.Error) -> Text {
+  if refusals.with_label(failure) is some(words) { return words }
+
   match failure.code {
     "bad_password" if failure.status == 401 => "That name or password is wrong."
     "bad_password" => "Choose another password. It was refused because {failure.public_message()}."
@@ -98,9 +101,6 @@ fn explanation(failure: error.Error) -> Text {
     "taken" => "Someone has already signed up with that name."
     "too_many" => "There have been too many tries. Wait a little, and try again."
     "over_quota" => "You have no room for that photo. Remove another first."
-    "shot_in_the_way" if failure.sentence() is some((sentence, [(_, label)])) => {
-      sentence.replace(`{shot}`, label)
-    }
     code if code == failure.public_message() => error.new(failure.status).public_message()
     else => failure.public_message()
   }

@@ -10,6 +10,7 @@ import ./axis { Camera, Centimetres, Point, Verdict }
 import ./blocking { Line }
 import ./diagram { Diagram, Forecast, Setup }
 import ./layout { number_input }
+import ./refusals
 import ./repeats
 import ./scenes
 import ./state { database, Scene, State }
@@ -214,7 +215,7 @@ fn replace_shot(
   database.write(request, caller, (state, tx) => {
     scenes.change_diagram(edit state, tx, production, scene, drawn => {
       drawn.replace_shot(shot, edited, form.position, seen)
-    }) catch error.Error { code: "shot_has_changed", .. } {
+    }) catch error.Error { code: refusals.shot_has_changed, .. } {
       current = access.supervisor_for(state, tx, production).scene(state, scene)
       edit_page(current, scenes.address(production, scene), shot, has_changed: true)
     }
