@@ -6,8 +6,7 @@ import ./axis { Point }
 import ./diagram { AxisEnds, Diagram, Shot }
 import ./layout
 import ./marks { AxisForm, MarkForm, NameForm }
-import ./scenes
-import ./state { database }
+import ./scene_edits
 
 pub fn add_routes(edit router: http.Router<Text>) {
   router.write("POST /productions/:production/scenes/:scene/shots/:shot/walks", set_walk)
@@ -85,10 +84,8 @@ fn set_walk(
   shot: Str,
   form: MarkForm,
 ) -> Response {
-  database.write(request, caller, (state, tx) => {
-    scenes.change_diagram(edit state, tx, production, scene, drawn => {
-      drawn.set_walk(shot, form.name, Point { x: form.x, y: form.y })
-    })
+  scene_edits.write_diagram(caller, request, production, scene, drawn => {
+    drawn.set_walk(shot, form.name, Point { x: form.x, y: form.y })
   })
 }
 
@@ -100,11 +97,9 @@ fn remove_walk(
   shot: Str,
   form: NameForm,
 ) -> Response {
-  database.write(request, caller, (state, tx) => {
-    scenes.change_diagram(edit state, tx, production, scene, drawn => {
-      form.check_key(drawn)
-      drawn.remove_walk(shot, form.name)
-    })
+  scene_edits.write_diagram(caller, request, production, scene, drawn => {
+    form.check_key(drawn)
+    drawn.remove_walk(shot, form.name)
   })
 }
 
@@ -116,10 +111,8 @@ fn set_turn(
   shot: Str,
   form: AxisForm,
 ) -> Response {
-  database.write(request, caller, (state, tx) => {
-    scenes.change_diagram(edit state, tx, production, scene, drawn => {
-      drawn.set_turn(shot, form.from, form.to)
-    })
+  scene_edits.write_diagram(caller, request, production, scene, drawn => {
+    drawn.set_turn(shot, form.from, form.to)
   })
 }
 
@@ -130,7 +123,5 @@ fn remove_turn(
   scene: Str,
   shot: Str,
 ) -> Response {
-  database.write(request, caller, (state, tx) => {
-    scenes.change_diagram(edit state, tx, production, scene, drawn => drawn.remove_turn(shot))
-  })
+  scene_edits.write_diagram(caller, request, production, scene, drawn => drawn.remove_turn(shot))
 }

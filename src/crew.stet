@@ -5,6 +5,7 @@ import server/http { Request, Response, SignedIn }
 import server/private_rows { Private }
 import server/verbs { Verbs }
 import ./access { Viewer }
+import ./addresses
 import ./layout
 import ./state { database, State }
 
@@ -45,7 +46,7 @@ fn add(caller: SignedIn<Text>, request: Request, production: Str, form: NameForm
 
     if member.id == tx.user_id { fail error.conflict("You're this production's supervisor.") }
     state.crew.put((production, member.id), Private(production, member.name))
-    http.redirect("/productions/{production}")
+    http.redirect(addresses.of_production(production))
   })
 }
 
@@ -53,7 +54,7 @@ fn remove(caller: SignedIn<Text>, request: Request, production: Str, member: Str
   database.write(request, caller, (state, tx) => {
     _ = access.supervisor_for(state, tx, production)
     drop_member(edit state, production, member)
-    http.redirect("/productions/{production}")
+    http.redirect(addresses.of_production(production))
   })
 }
 

@@ -5,8 +5,7 @@ import server/verbs { Verbs }
 import ./axis { Centimetres, Point }
 import ./diagram { AxisEnds, Diagram, Mark, Refusal }
 import ./layout
-import ./scenes
-import ./state { database }
+import ./scene_edits
 import ./words { Name }
 
 pub fn add_routes(edit router: http.Router<Text>) {
@@ -94,9 +93,7 @@ fn place(
   form: MarkForm,
 ) -> Response {
   mark = Mark { name: form.name, at: Point { x: form.x, y: form.y } }
-  database.write(request, caller, (state, tx) => {
-    scenes.change_diagram(edit state, tx, production, scene, drawn => drawn.place_mark(mark))
-  })
+  scene_edits.write_diagram(caller, request, production, scene, drawn => drawn.place_mark(mark))
 }
 
 // A button also sends its mark's key. Once that mark has gone, its name may pick a look-alike.
@@ -113,11 +110,9 @@ fn remove(
   scene: Str,
   form: NameForm,
 ) -> Response {
-  database.write(request, caller, (state, tx) => {
-    scenes.change_diagram(edit state, tx, production, scene, drawn => {
-      form.check_key(drawn)
-      drawn.remove_mark(form.name)
-    })
+  scene_edits.write_diagram(caller, request, production, scene, drawn => {
+    form.check_key(drawn)
+    drawn.remove_mark(form.name)
   })
 }
 
@@ -130,13 +125,7 @@ fn draw_axis(
   scene: Str,
   form: AxisForm,
 ) -> Response {
-  database.write(request, caller, (state, tx) => {
-    scenes.change_diagram(
-      edit state,
-      tx,
-      production,
-      scene,
-      drawn => drawn.draw_axis(form.from, form.to),
-    )
+  scene_edits.write_diagram(caller, request, production, scene, drawn => {
+    drawn.draw_axis(form.from, form.to)
   })
 }

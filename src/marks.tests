@@ -12,6 +12,7 @@ import ./helpers {
   shot_address, sign_up, status_of, submit, try_placing, two_hander, with_server,
 }
 import ./main
+import ./state { database }
 
 test "the page shows the marks and the axis as they change" with scenarios {
   with_server(() => {
@@ -169,7 +170,7 @@ fn double_marks(doubled: Diagram) {
     for (production, scene) in database.state().scenes.all().keys() {
       database.change(rules.no_caller(), (stored, tx) => {
         tx.act_for(operator, error.found(stored.productions.get(production)).supervisor)
-        _ = scenes.change_diagram(edit stored, tx, production, scene, drawn => { drawn = doubled })
+        scene_edits.change_diagram(edit stored, tx, production, scene, drawn => { drawn = doubled })
       })
     }
 

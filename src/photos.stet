@@ -6,8 +6,9 @@ import server/attachments
 import server/http { Request, Response, SignedIn }
 import server/verbs { Verbs }
 import ./access
+import ./addresses
 import ./layout
-import ./scenes
+import ./scene_edits
 import ./state { database, Photo, State }
 
 const max_photo_megabytes = 25
@@ -84,9 +85,13 @@ fn upload(caller: SignedIn<Text>, production: Str, scene: Str, form: multipart.F
     database.upload_folder(),
     [sent.content],
     database,
-    (state, tx, files) => scenes.change(edit state, tx, production, scene, row => {
-      row.photo = Photo { file: files[0], media_type }
-    }),
+    (state, tx, files) => {
+      scene_edits.change(edit state, tx, production, scene, row => {
+        row.photo = Photo { file: files[0], media_type }
+      })
+
+      http.redirect(addresses.of_scene(production, scene))
+    },
   )
 }
 
@@ -107,6 +112,7 @@ pub fn find(state: State, caller: SignedIn<Text>, production: Str, scene: Str) -
 
 fn remove(caller: SignedIn<Text>, request: Request, production: Str, scene: Str) -> Response {
   database.write(request, caller, (state, tx) => {
-    scenes.change(edit state, tx, production, scene, row => { row.photo = none })
+    scene_edits.change(edit state, tx, production, scene, row => { row.photo = none })
+    http.redirect(addresses.of_scene(production, scene))
   })
 }

@@ -4,6 +4,7 @@ import server/http { Request, Response, SignedIn }
 import server/private_rows { Private }
 import server/verbs { Verbs }
 import ./access
+import ./addresses
 import ./crew
 import ./layout
 import ./repeats
@@ -54,7 +55,7 @@ fn create(caller: SignedIn<Text>, request: Request, form: TitleForm) -> Response
       state.productions.insert(id, Production { supervisor: tx.user_id, title })
     })
 
-    http.redirect("/productions/{added}")
+    http.redirect(addresses.of_production(added))
   })
 }
 
@@ -66,7 +67,7 @@ fn show(caller: SignedIn<Text>, request: Request, production: Str) -> Response {
 pub fn page(state: State, caller: SignedIn<Text>, production: Str, form_id: Str) -> Response {
   viewer = access.viewer_for(state, caller, production)
   title = viewer.title(state)
-  address: Href = "/productions/{production}"
+  address = addresses.of_production(production)
   forms: Html = if viewer.may_edit {
     "{crew.section(state, viewer)}{layout.settings(address, "production", title)}"
   } else {
@@ -81,7 +82,7 @@ fn rename(caller: SignedIn<Text>, request: Request, production: Str, form: Title
     _ = access.supervisor_for(state, tx, production)
     title = Private<Title>(production, form.title)
     _ = state.productions.update(production, row => { row.title = title })
-    http.redirect("/productions/{production}")
+    http.redirect(addresses.of_production(production))
   })
 }
 

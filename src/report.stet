@@ -5,6 +5,7 @@ import server/http { Request, Response, SignedIn }
 import server/sheets
 import server/verbs { Verbs }
 import ./access
+import ./addresses
 import ./diagram { Cut }
 import ./drawing
 import ./layout
@@ -29,7 +30,7 @@ fn show_flags(caller: SignedIn<Text>, request: Request, production: Str, scene: 
 
 pub fn flags_page(state: State, caller: SignedIn<Text>, production: Str, scene: Str) -> Response {
   shown = access.viewer_for(state, caller, production).scene(state, scene)
-  list_flags(shown, scenes.address(production, scene))
+  list_flags(shown, addresses.of_scene(production, scene))
 }
 
 fn list_flags(shown: Scene, address: Href) -> Response {

@@ -4,6 +4,7 @@ import server/http { Anyone, Request, Response, SignedIn }
 import server/updates
 import server/verbs { Verbs }
 import ./access
+import ./addresses
 import ./drawing
 import ./layout
 import ./marks
@@ -35,7 +36,7 @@ pub fn page(
 ) -> Response {
   viewer = access.viewer_for(state, caller, production)
   shown = viewer.scene(state, scene)
-  address = scenes.address(production, scene)
+  address = addresses.of_scene(production, scene)
   editing: Html = if viewer.may_edit { forms(shown, address, form_id) } else { "" }
   body: Html = """
     <p><a href="/productions/{production}">{viewer.title(state)}</a></p>

@@ -1,14 +1,13 @@
-// Adding, renaming and deleting a production's scenes.
-import error
+// Listing, adding, renaming and deleting a production's scenes.
 import markup
 import server/http { Request, Response, SignedIn }
 import server/private_rows { Private }
-import server/saved_state { Tx }
 import server/verbs { Verbs }
 import ./access { Viewer }
-import ./diagram { Diagram, Refusal }
-import ./refusals
+import ./addresses
+import ./diagram { Diagram }
 import ./repeats
+import ./scene_edits
 import ./state { database, Scene, State }
 import ./words { Title }
 
@@ -16,81 +15,6 @@ pub fn add_routes(edit router: http.Router<Text>) {
   router.write("POST /productions/:production/scenes", create)
   router.write("POST /productions/:production/scenes/:scene/title", rename)
   router.write("POST /productions/:production/scenes/:scene/delete", delete)
-}
-
-pub fn address(production: Str, scene: Str) -> Href { "/productions/{production}/scenes/{scene}" }
-
-// Makes the supervisor's edit to a scene, and sends them back to its page. The scene is read inside
-// the change, so that edits made at the same time don't undo each other.
-pub fn change(
-  edit state: State,
-  tx: Tx,
-  production: Str,
-  id: Str,
-  make_edit: fn(edit Scene) fails error.Error,
-) -> Response {
-  // Every other scene, and every production and crew, stays as it was.
-  claim state.scenes.differs_only_at(old state.scenes, (production, id))
-  claim identical(state, State { ..old state, scenes: state.scenes })
-  claim if fails { identical(state, old state) }
-
-  // This holds whatever the edit does, so the rule on revisions needn't look inside each one.
-  claim if succeeds {
-    reader = private_rows.read_as(production)
-    (old state).scenes.row((production, id))?.read(reader) is some(was)
-      and state.scenes.row((production, id))?.read(reader) is some(now)
-      and now.revision > was.revision
-  }
-
-  var scene = access.supervisor_for(state, tx, production).scene(state, id)
-  revision = scene.revision + 1
-  make_edit(edit scene)
-  scene.revision = revision
-  state.scenes.put((production, id), Private(production, scene))
-  http.redirect(address(production, id))
-}
-
-pub fn change_diagram(
-  edit state: State,
-  tx: Tx,
-  production: Str,
-  id: Str,
-  make_edit: fn(edit Diagram) fails Refusal,
-) -> Response {
-  change(edit state, tx, production, id, scene => {
-    make_edit(edit scene.diagram) catch refusal { fail refusals.explain(refusal) }
-  })
-}
-
-// A proof, which nothing calls. The supervisor's edit is given the diagram as it's stored, what the
-// edit leaves is what's stored next, and the scene keeps its title and its photo.
-pub fn diagram_edit_is_saved(
-  edit state: State,
-  tx: Tx,
-  production: Str,
-  id: Str,
-  edited: Diagram,
-) -> ProofOnly<Bool> fails nothing {
-  claim result
-
-  viewer = access.supervisor_for(state, tx, production) catch _ { return proof_only(true) }
-  before = viewer.scene(state, id) catch _ { return proof_only(true) }
-  var given = copy edited
-  _ = change_diagram(
-    edit state,
-    tx,
-    production,
-    id,
-    drawn => swap(edit drawn, edit given),
-  ) catch _ {
-    return proof_only(false)
-  }
-
-  after = viewer.scene(state, id) catch _ { return proof_only(false) }
-  proof_only(
-    identical(given, before.diagram)
-      and identical(after, Scene { ..before, diagram: edited, revision: after.revision })
-  )
 }
 
 // The part of a production's page that lists its scenes, in the order that they were added.
@@ -101,7 +25,7 @@ pub fn section(state: State, viewer: Viewer, form_id: Str) -> Html {
     (_, id) = row.key()
     scene = viewer.open(row.value())
     rows.push("""
-      <tr><td><a href="{address(production, id)}">{scene.title}</a></td><td>{summary(scene.diagram)}</td></tr>
+      <tr><td><a href="{addresses.of_scene(production, id)}">{scene.title}</a></td><td>{summary(scene.diagram)}</td></tr>
       """)
   }
 
@@ -146,7 +70,7 @@ fn create(caller: SignedIn<Text>, request: Request, production: Str, form: Title
       state.scenes.insert((production, id), Private(production, scene))
     })
 
-    http.redirect(address(production, added))
+    http.redirect(addresses.of_scene(production, added))
   })
 }
 
@@ -158,7 +82,8 @@ fn rename(
   form: TitleForm,
 ) -> Response {
   database.write(request, caller, (state, tx) => {
-    change(edit state, tx, production, scene, row => { row.title = form.title })
+    scene_edits.change(edit state, tx, production, scene, row => { row.title = form.title })
+    http.redirect(addresses.of_scene(production, scene))
   })
 }
 
@@ -166,6 +91,6 @@ fn delete(caller: SignedIn<Text>, request: Request, production: Str, scene: Str)
   database.write(request, caller, (state, tx) => {
     _ = access.supervisor_for(state, tx, production).scene(state, scene)
     state.scenes.remove((production, scene))
-    http.redirect("/productions/{production}")
+    http.redirect(addresses.of_production(production))
   })
 }

@@ -6,13 +6,14 @@ import server/http { Request, Response, SignedIn }
 import server/verbs { Verbs }
 import ./access
 import ./actions
+import ./addresses
 import ./axis { Camera, Centimetres, Point, Verdict }
 import ./blocking { Line }
 import ./diagram { Diagram, Forecast, Setup }
 import ./layout { number_input }
 import ./refusals
 import ./repeats
-import ./scenes
+import ./scene_edits
 import ./state { database, Scene, State }
 import ./words { Name }
 
@@ -131,12 +132,12 @@ fn add(
   sent = repeats.fingerprint(request, form.form_id, (setup, form.position))
   database.write(request, caller, (stored, write) => {
     _ = repeats.add_once(edit stored, edit write, sent, (state, tx, id) => {
-      _ = scenes.change_diagram(edit state, tx, production, scene, drawn => {
+      scene_edits.change_diagram(edit state, tx, production, scene, drawn => {
         drawn.add_shot(id, setup, form.position)
       })
     })
 
-    http.redirect(scenes.address(production, scene))
+    http.redirect(addresses.of_scene(production, scene))
   })
 }
 
@@ -159,7 +160,7 @@ pub fn page(
 ) -> Response {
   viewer = access.viewer_for(state, caller, production)
   viewer.check_may_edit()
-  edit_page(viewer.scene(state, scene), scenes.address(production, scene), shot)
+  edit_page(viewer.scene(state, scene), addresses.of_scene(production, scene), shot)
 }
 
 // `has_changed` says that this page is the reply to a form that was out of date.
@@ -212,13 +213,16 @@ fn replace_shot(
   form: ShotForm,
 ) -> Response {
   (edited, seen) = (form.setup(), form.seen_setup())
+  address = addresses.of_scene(production, scene)
   database.write(request, caller, (state, tx) => {
-    scenes.change_diagram(edit state, tx, production, scene, drawn => {
+    scene_edits.change_diagram(edit state, tx, production, scene, drawn => {
       drawn.replace_shot(shot, edited, form.position, seen)
     }) catch error.Error { code: refusals.shot_has_changed, .. } {
       current = access.supervisor_for(state, tx, production).scene(state, scene)
-      edit_page(current, scenes.address(production, scene), shot, has_changed: true)
+      return edit_page(current, address, shot, has_changed: true)
     }
+
+    http.redirect(address)
   })
 }
 
@@ -229,9 +233,7 @@ fn put_on_axis(
   scene: Str,
   shot: Str,
 ) -> Response {
-  database.write(request, caller, (state, tx) => {
-    scenes.change_diagram(edit state, tx, production, scene, drawn => drawn.put_on_axis(shot))
-  })
+  scene_edits.write_diagram(caller, request, production, scene, drawn => drawn.put_on_axis(shot))
 }
 
 fn remove(
@@ -241,7 +243,5 @@ fn remove(
   scene: Str,
   shot: Str,
 ) -> Response {
-  database.write(request, caller, (state, tx) => {
-    scenes.change_diagram(edit state, tx, production, scene, drawn => drawn.remove_shot(shot))
-  })
+  scene_edits.write_diagram(caller, request, production, scene, drawn => drawn.remove_shot(shot))
 }
