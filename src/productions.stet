@@ -48,15 +48,17 @@ pub fn list_page(state: State, caller: SignedIn<Text>, form_id: Str) -> Response
 data TitleForm is http.Form { title: Title, form_id: Text? = none }
 
 fn create(caller: SignedIn<Text>, request: Request, form: TitleForm) -> Response {
-  sent = repeats.fingerprint(request, form.form_id, form.title)
-  database.write(request, caller, (stored, write) => {
-    added = repeats.add_once(edit stored, edit write, sent, (state, tx, id) => {
+  repeats.write_once(
+    caller,
+    request,
+    form.form_id,
+    form.title,
+    addresses.of_production,
+    (state, tx, id) => {
       title = Private<Title>(id, form.title)
       state.productions.insert(id, Production { supervisor: tx.user_id, title })
-    })
-
-    http.redirect(addresses.of_production(added))
-  })
+    },
+  )
 }
 
 fn show(caller: SignedIn<Text>, request: Request, production: Str) -> Response {

@@ -7,9 +7,9 @@ import error
 import json { Json }
 import markup
 import sha256
-import server/http { Request }
+import server/http { Request, Response, SignedIn }
 import server/saved_state { Tx }
-import ./state { State }
+import ./state { database, State }
 
 pub fn new_form_id() -> Text { codec.hex(Random.bytes(16)) }
 
@@ -17,14 +17,31 @@ pub fn hidden_field(form_id: Str) -> Html {
   "<input type='hidden' name='form_id' value='{form_id}'>"
 }
 
+// A whole route for a form that adds something. `values` is all that the form asks for. `add` is
+// given the new thing's id, and so is `leads_to`, which is the page to show next.
+pub fn write_once<T: Json>(
+  caller: SignedIn<Text>,
+  request: Request,
+  form_id: Text?,
+  values: T,
+  leads_to: fn(Str) -> Href,
+  add: fn(edit State, Tx, Str) fails error.Error,
+) -> Response {
+  sent = fingerprint(request, form_id, values)
+  database.write(request, caller, (state, tx) => {
+    http.redirect(leads_to(add_once(edit state, edit tx, sent, add)))
+  })
+}
+
 // What a form has in common with its repeats, and with nothing else. A script may send no id.
-pub fn fingerprint<T: Json>(request: Request, form_id: Text?, values: T) -> Text? {
+// Receipts are kept for good, so what's hashed for a form mustn't change.
+fn fingerprint<T: Json>(request: Request, form_id: Text?, values: T) -> Text? {
   codec.hex(sha256.sha256(json.encode([try form_id, request.path, json.encode(values)])))
 }
 
 // Calls `add` with a new id, unless this form has been accepted before. Either way, it returns the
 // id of what the form added, which may have been changed or deleted since.
-pub fn add_once(
+fn add_once(
   edit state: State,
   edit tx: Tx,
   fingerprint: Text?,

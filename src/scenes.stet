@@ -62,16 +62,18 @@ pub fn summary(drawn: Diagram) -> Html {
 data TitleForm is http.Form { title: Title, form_id: Text? = none }
 
 fn create(caller: SignedIn<Text>, request: Request, production: Str, form: TitleForm) -> Response {
-  sent = repeats.fingerprint(request, form.form_id, form.title)
-  database.write(request, caller, (stored, write) => {
-    added = repeats.add_once(edit stored, edit write, sent, (state, tx, id) => {
+  repeats.write_once(
+    caller,
+    request,
+    form.form_id,
+    form.title,
+    id => addresses.of_scene(production, id),
+    (state, tx, id) => {
       _ = access.supervisor_for(state, tx, production)
       scene = Scene { title: form.title, diagram: Diagram() }
       state.scenes.insert((production, id), Private(production, scene))
-    })
-
-    http.redirect(addresses.of_scene(production, added))
-  })
+    },
+  )
 }
 
 fn rename(

@@ -129,16 +129,18 @@ fn add(
   form: ShotForm,
 ) -> Response {
   setup = form.setup()
-  sent = repeats.fingerprint(request, form.form_id, (setup, form.position))
-  database.write(request, caller, (stored, write) => {
-    _ = repeats.add_once(edit stored, edit write, sent, (state, tx, id) => {
+  repeats.write_once(
+    caller,
+    request,
+    form.form_id,
+    (setup, form.position),
+    _ => addresses.of_scene(production, scene),
+    (state, tx, id) => {
       scene_edits.change_diagram(edit state, tx, production, scene, drawn => {
         drawn.add_shot(id, setup, form.position)
       })
-    })
-
-    http.redirect(addresses.of_scene(production, scene))
-  })
+    },
+  )
 }
 
 fn show(
