@@ -6,6 +6,7 @@ import server/verbs { Verbs }
 import ./access
 import ./addresses
 import ./crew
+import ./forms { NewTitleForm, RenameForm }
 import ./layout
 import ./repeats
 import ./scenes
@@ -45,9 +46,7 @@ pub fn list_page(state: State, caller: SignedIn<Text>, form_id: Str) -> Response
   )
 }
 
-data TitleForm is http.Form { title: Title, form_id: Text? = none }
-
-fn create(caller: SignedIn<Text>, request: Request, form: TitleForm) -> Response {
+fn create(caller: SignedIn<Text>, request: Request, form: NewTitleForm) -> Response {
   repeats.write_once(
     caller,
     request,
@@ -70,16 +69,16 @@ pub fn page(state: State, caller: SignedIn<Text>, production: Str, form_id: Str)
   viewer = access.viewer_for(state, caller, production)
   title = viewer.title(state)
   address = addresses.of_production(production)
-  forms: Html = if viewer.may_edit {
+  controls: Html = if viewer.may_edit {
     "{crew.section(state, viewer)}{layout.settings(address, "production", title)}"
   } else {
     layout.button("{address}/leave", "Leave this production's crew")
   }
 
-  layout.member_page(title, "<h1>{title}</h1>{scenes.section(state, viewer, form_id)}{forms}")
+  layout.member_page(title, "<h1>{title}</h1>{scenes.section(state, viewer, form_id)}{controls}")
 }
 
-fn rename(caller: SignedIn<Text>, request: Request, production: Str, form: TitleForm) -> Response {
+fn rename(caller: SignedIn<Text>, request: Request, production: Str, form: RenameForm) -> Response {
   database.write(request, caller, (state, tx) => {
     _ = access.supervisor_for(state, tx, production)
     title = Private<Title>(production, form.title)

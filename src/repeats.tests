@@ -346,3 +346,21 @@ test "only a form that adds something heeds `form_id`, and only one that saves a
     expect labels(ann, scene) == ["1A", "1B", "1C"]
   })
 }
+
+test "a hidden field that's malformed or sent twice gets 400, even where it isn't heeded"
+    with scenarios {
+  with_server(() => {
+    ann = sign_up("ann")
+    [_, film, scene, shot] = new_pages(ann) else panic("there are four pages")
+    for (path, field) in [
+      ("{film}/title", "form_id"),
+      ("{scene}/title", "form_id"),
+      (shot, "form_id"),
+      ("{scene}/shots", "seen"),
+    ] {
+      for hidden in ["{field}=%FF", "{field}=a&{field}=b"] {
+        expect status_of(ann, path, "title=Bar&label=1C&x=0&y=50&{hidden}") == 400
+      }
+    }
+  })
+}

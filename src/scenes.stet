@@ -6,10 +6,10 @@ import server/verbs { Verbs }
 import ./access { Viewer }
 import ./addresses
 import ./diagram { Diagram }
+import ./forms { NewTitleForm, RenameForm }
 import ./repeats
 import ./scene_edits
 import ./state { database, Scene, State }
-import ./words { Title }
 
 pub fn add_routes(edit router: http.Router<Text>) {
   router.write("POST /productions/:production/scenes", create)
@@ -59,9 +59,12 @@ pub fn summary(drawn: Diagram) -> Html {
   "<strong class='flagged'>{count.with_noun("flagged cut", "flagged cuts")}</strong>"
 }
 
-data TitleForm is http.Form { title: Title, form_id: Text? = none }
-
-fn create(caller: SignedIn<Text>, request: Request, production: Str, form: TitleForm) -> Response {
+fn create(
+  caller: SignedIn<Text>,
+  request: Request,
+  production: Str,
+  form: NewTitleForm,
+) -> Response {
   repeats.write_once(
     caller,
     request,
@@ -81,7 +84,7 @@ fn rename(
   request: Request,
   production: Str,
   scene: Str,
-  form: TitleForm,
+  form: RenameForm,
 ) -> Response {
   database.write(request, caller, (state, tx) => {
     scene_edits.change(edit state, tx, production, scene, row => { row.title = form.title })

@@ -1,5 +1,6 @@
 // Entering a scene's shots, and showing the verdict on each cut between them.
 import error
+import format { Flat }
 import json
 import markup
 import server/http { Request, Response, SignedIn }
@@ -10,6 +11,7 @@ import ./addresses
 import ./axis { Camera, Centimetres, Point, Verdict }
 import ./blocking { Line }
 import ./diagram { Diagram, Forecast, Setup }
+import ./forms { Unused }
 import ./layout { number_input }
 import ./refusals
 import ./repeats
@@ -96,22 +98,17 @@ fn shot_form(action: Href, shot: Setup?, hidden_field: Html, verb: Str) -> Html 
     """
 }
 
-data ShotForm is http.Form {
+// What's typed in either of a shot's forms.
+data ShotFields {
   label: Name,
   x: Centimetres,
   y: Centimetres,
   end_x: Centimetres? = none,
   end_y: Centimetres? = none,
   position: Int? = none,
-  seen: Text? = none,     // A Setup, as JSON. A script may leave it out.
-  form_id: Text? = none,  // A new shot's form has this instead.
 }
 
-fn ShotForm.seen_setup(self) -> Setup? {
-  json.try_decode<Setup>(try @seen) else fail error.bad_request("Open the shot's form again.")
-}
-
-fn ShotForm.setup(self) -> Setup {
+fn ShotFields.setup(self) -> Setup {
   moves_to: Point? = match (@end_x, @end_y) {
     (some(x), some(y)) => Point { x, y }
     (none, none) => none
@@ -121,23 +118,29 @@ fn ShotForm.setup(self) -> Setup {
   Setup { label: @label, camera: Camera { start: Point { x: @x, y: @y }, moves_to } }
 }
 
+data NewShotForm is http.Form {
+  typed: Flat<ShotFields>,
+  seen: Unused? = none,
+  form_id: Text? = none,
+}
+
 fn add(
   caller: SignedIn<Text>,
   request: Request,
   production: Str,
   scene: Str,
-  form: ShotForm,
+  form: NewShotForm,
 ) -> Response {
-  setup = form.setup()
+  (setup, position) = (form.typed.value.setup(), form.typed.value.position)
   repeats.write_once(
     caller,
     request,
     form.form_id,
-    (setup, form.position),
+    (setup, position),
     _ => addresses.of_scene(production, scene),
     (state, tx, id) => {
       scene_edits.change_diagram(edit state, tx, production, scene, drawn => {
-        drawn.add_shot(id, setup, form.position)
+        drawn.add_shot(id, setup, position)
       })
     },
   )
@@ -206,19 +209,31 @@ fn forecast_in_words(forecast: Forecast?) -> Text {
   "{way} {told.standing.join(" and ")} {verb} there as the shot begins."
 }
 
+// `seen` is the Setup that the form showed, as JSON. A script may leave it out.
+data SaveShotForm is http.Form {
+  typed: Flat<ShotFields>,
+  seen: Text? = none,
+  form_id: Unused? = none,
+}
+
+fn SaveShotForm.seen_setup(self) -> Setup? {
+  json.try_decode<Setup>(try @seen) else fail error.bad_request("Open the shot's form again.")
+}
+
 fn replace_shot(
   caller: SignedIn<Text>,
   request: Request,
   production: Str,
   scene: Str,
   shot: Str,
-  form: ShotForm,
+  form: SaveShotForm,
 ) -> Response {
-  (edited, seen) = (form.setup(), form.seen_setup())
+  (setup, position) = (form.typed.value.setup(), form.typed.value.position)
+  seen = form.seen_setup()
   address = addresses.of_scene(production, scene)
   database.write(request, caller, (state, tx) => {
     scene_edits.change_diagram(edit state, tx, production, scene, drawn => {
-      drawn.replace_shot(shot, edited, form.position, seen)
+      drawn.replace_shot(shot, setup, position, seen)
     }) catch error.Error { code: refusals.shot_has_changed, .. } {
       current = access.supervisor_for(state, tx, production).scene(state, scene)
       return edit_page(current, address, shot, has_changed: true)
