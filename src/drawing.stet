@@ -1,12 +1,11 @@
 // Draws a diagram from above, as SVG. Rounding here only affects the picture, and never a verdict.
 import markup
 import ./axis { Axis, Point }
+import ./canvas { Pixel, height, width }
 import ./diagram { Cut, Diagram, Mark, Shot }
-import ./labels { Label }
+import ./labels { Spots }
 
-pub const width = 640
-const height = 440
-const margin = 56        // pixels around the outermost points, which leaves room for their labels
+const margin = 56        // pixels between the outermost points and the picture's edge
 const min_span = 300     // centimetres, so that a lone mark doesn't fill the picture
 const min_grid_gap = 56  // pixels
 const mark_radius = 9    // pixels
@@ -76,17 +75,14 @@ fn draw(marks: [Mark], line: Axis?, shots: [Shot], flagged: [Cut], walks: [Walk]
     parts.push(arrow(view.pixel(walk.from), view.pixel(walk.to)))
   }
 
-  var names = List<Label>()
-  parts.append(view.marks(marks, edit names))
-  parts.append(view.cameras(shots, edit names))
-  parts.append(labels.draw(names))
+  (mark_spots, camera_spots) = (view.names_by_spot(marks), view.slates_by_spot(shots))
+  for at, _ in mark_spots { parts.push(circle(at)) }
+  parts.append(view.cameras(shots))
+  parts.append(labels.draw(above: mark_spots, below: camera_spots))
   """
     <svg class="diagram" viewBox="0 0 {width} {height}" role="img" aria-label="Overhead diagram">{parts}</svg>
     """
 }
-
-// Measured from the picture's top left corner.
-pub data Pixel { x: Int, y: Int }
 
 // The part of the floor that's shown. Both directions have one scale, so that angles are true.
 data View { centre_x: F64, centre_y: F64, pixels_per_cm: F64 }
@@ -163,33 +159,34 @@ fn View.axis(self, line: Axis) -> Html {
     """
 }
 
-fn View.marks(self, marks: [Mark], edit names: List<Label>) -> List<Html> {
-  var parts = List<Html>(), spots = Map<Pixel, List<Text>>()
-  for mark in marks { spots.get_or_insert(@pixel(mark.at), []).push(mark.name) }
-  for at, here in spots {
-    parts.push("<circle class='mark' cx='{at.x}' cy='{at.y}' r='{mark_radius}'/>")
-    names.push(Label(here, at, is_above: true))
-  }
-
-  parts
-}
-
-// Cameras often return to one spot, so the shots there share a label.
-fn View.cameras(self, shots: [Shot], edit names: List<Label>) -> List<Html> {
-  var parts = List<Html>(), spots = Map<Pixel, List<Text>>()
+// The moves come first, so that none is drawn over a camera.
+fn View.cameras(self, shots: [Shot]) -> List<Html> {
+  var parts = List<Html>()
   for shot in shots {
-    start = @pixel(shot.camera.start)
-    spots.get_or_insert(start, []).push(shot.label)
-    if shot.camera.moves_to is some(point) {
-      end = @pixel(point)
-      parts.push("{segment("move", start, end)}{square("move-end", end)}")
-      spots.get_or_insert(end, []).push("{shot.label} ends")
-    }
+    end = @pixel(shot.camera.moves_to else continue)
+    parts.push("{segment("move", @pixel(shot.camera.start), end)}{square("move-end", end)}")
   }
 
   for shot in shots { parts.push(square("camera", @pixel(shot.camera.start))) }
-  for at, here in spots { names.push(Label(here, at, is_above: false)) }
   parts
+}
+
+fn View.names_by_spot(self, marks: [Mark]) -> Spots {
+  var spots: Spots = Map()
+  for mark in marks { spots.get_or_insert(@pixel(mark.at), []).push(mark.name) }
+  spots
+}
+
+fn View.slates_by_spot(self, shots: [Shot]) -> Spots {
+  var spots: Spots = Map()
+  for shot in shots {
+    spots.get_or_insert(@pixel(shot.camera.start), []).push(shot.label)
+    if shot.camera.moves_to is some(end) {
+      spots.get_or_insert(@pixel(end), []).push("{shot.label} ends")
+    }
+  }
+
+  spots
 }
 
 fn segment(class: Literal, from: Pixel, to: Pixel) -> Html {
@@ -206,6 +203,10 @@ fn arrow(from: Pixel, to: Pixel) -> Html {
   """
     {shaft}<polygon class="walk-head" points="{tip},0 {base},-6 {base},6" transform="translate({to.x} {to.y}) rotate({degrees})"/>
     """
+}
+
+fn circle(at: Pixel) -> Html {
+  "<circle class='mark' cx='{at.x}' cy='{at.y}' r='{mark_radius}'/>"
 }
 
 fn square(class: Literal, at: Pixel) -> Html {

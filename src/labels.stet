@@ -1,6 +1,6 @@
 // Writes the names in a diagram beside their spots, and inside the picture.
 import markup
-import ./drawing { Pixel, width }
+import ./canvas { Pixel, width }
 
 // Fonts differ, so this is only an allowance. These are all in pixels.
 const letter_width = 8
@@ -9,11 +9,34 @@ const edge_gap = 4
 
 const max_letters = (width - 2 * edge_gap) / letter_width
 
+// How far a label's baseline is from its spot. Letters stand on the baseline, so the one below has
+// further to go to clear the mark or the camera.
+const baseline_above = 15
+const baseline_below = 24
+
+// The names or slates at each spot, which share a label.
+pub type Spots = Map<Pixel, List<Text>>
+
+// A label for each spot, on the side of it that's asked for. But moving one in from the edge may
+// run it into another, and it then goes on the other side, if that's clear.
+pub fn draw(above: Spots, below: Spots) -> List<Html> {
+  var labels = above.map((spot, names) => Label(names, spot, is_above: true))
+  for spot, names in below { labels.push(Label(names, spot, is_above: false)) }
+
+  for i in 0..labels.size {
+    if labels[i].is_centred() or labels[i].is_clear_of(labels, i) { continue }
+    flipped = Label { ..labels[i], is_above: not labels[i].is_above }
+    if flipped.is_clear_of(labels, i) { labels[i] = flipped }
+  }
+
+  labels.map(label => label.svg())
+}
+
 // `half_width` is how far it runs each way from `x`.
-pub type Label { words: Text, spot: Pixel, is_above: Bool, x: Int, half_width: Int }
+type Label { words: Text, spot: Pixel, is_above: Bool, x: Int, half_width: Int }
 
 // It's centred on its spot, or as nearly as the picture's edges allow.
-pub fn Label.new(names: [Text], spot: Pixel, is_above: Bool) -> Label {
+fn Label.new(names: [Text], spot: Pixel, is_above: Bool) -> Label {
   words = shortened(names)
   half_width = words.char_count() * letter_width / 2
   x = spot.x.clamp(edge_gap + half_width, width - edge_gap - half_width)
@@ -34,30 +57,20 @@ fn shortened(names: [Text]) -> Text {
   words
 }
 
+fn Label.is_centred(self) -> Bool { @x == @spot.x }
+
 fn Label.y(self) -> Int {
-  @spot.y + if @is_above { -15 } else { 24 }
+  if @is_above { @spot.y - baseline_above } else { @spot.y + baseline_below }
 }
 
 fn Label.overlaps(self, other: Label) -> Bool {
   (@y() - other.y()).abs() < line_height and (@x - other.x).abs() < @half_width + other.half_width
 }
 
-fn is_clear(labels: [Label], index: Int) -> Bool {
-  label = labels[index]
-  not labels[..index].any(other => label.overlaps(other))
-    and not labels[index + 1..].any(other => label.overlaps(other))
-}
-
-// Moving a label in from the edge may run it into another. It then goes on the other side of its
-// spot, if that's clear.
-pub fn draw(take labels: List<Label>) -> List<Html> {
-  for i in 0..labels.size {
-    if labels[i].x == labels[i].spot.x or is_clear(labels, i) { continue }
-    labels[i].is_above = not labels[i].is_above
-    if not is_clear(labels, i) { labels[i].is_above = not labels[i].is_above }
-  }
-
-  labels.map(label => label.svg())
+// Whether it overlaps none of the labels, apart from the one at its own index.
+fn Label.is_clear_of(self, labels: [Label], own_index: Int) -> Bool {
+  not labels[..own_index].any(other => @overlaps(other))
+    and not labels[own_index + 1..].any(other => @overlaps(other))
 }
 
 fn Label.svg(self) -> Html { "<text class='label' x='{@x}' y='{@y()}'>{@words}</text>" }
