@@ -58,8 +58,9 @@ These are the ones that neither SPEC.md nor README.md gives.
   that a walk or turn names. If a shot is in the way, the refusal names the first such by its label. A
   turn from a character to themselves is refused in that way.
 - Shots may share a label. Cut 1 goes from the first shot to the second.
-- A shot has at most one walk for each character, and one turn, which take effect together. One that
-  changes nothing is kept like any other. Removing one that isn't there gets 404.
+- A shot has at most one walk for each character, and one turn, which take effect together. A walk to where
+  the character already stands, or a turn to the line that's already there, is kept like any other.
+  Removing a walk or turn that isn't there gets 404.
 - Of two points as near, "Put it on the axis" takes the one further in the direction that the line runs.
   It acts on the camera as it's saved at that moment, and not on what the page shows or has typed in it.
 
