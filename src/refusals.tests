@@ -41,3 +41,15 @@ test "a missing shot is reported before a missing axis, and that before a missin
     expect sheet_rows(ann, scene).is_empty() and ann.get(scene).contains("No axis yet")
   })
 }
+
+test "a shot's form is refused for a typed field before a hidden one" with scenarios {
+  with_server(() => {
+    ann = sign_up("ann")
+    scene = clean_scene(ann, new_film(ann))
+    for path in ["{scene}/shots", shot_address(ann, scene, "1A")] {
+      form = "form_id=a&form_id=b&seen=a&seen=b&label=1C&x=0"
+      expect answer_to(ann, path, "{form}&y=far") == "400 y: it has to be an integer"
+      expect answer_to(ann, path, "{form}&y=50") == "400 seen: it was sent more than once"
+    }
+  })
+}

@@ -1,6 +1,5 @@
 // Entering a scene's shots, and showing the verdict on each cut between them.
 import error
-import format { Flat }
 import json
 import markup
 import server/http { Request, Response, SignedIn }
@@ -99,27 +98,23 @@ fn shot_form(action: Href, shot: Setup?, hidden_field: Html, verb: Str) -> Html 
 }
 
 // What's typed in either of a shot's forms.
-data ShotFields {
+fn typed_setup(label: Name, start: Point, end_x: Centimetres?, end_y: Centimetres?) -> Setup {
+  moves_to: Point? = match (end_x, end_y) {
+    (some(x), some(y)) => Point { x, y }
+    (none, none) => none
+    else => fail error.bad_request("A camera move needs both an x and a y.")
+  }
+
+  Setup { label, camera: Camera { start, moves_to } }
+}
+
+data NewShotForm is http.Form {
   label: Name,
   x: Centimetres,
   y: Centimetres,
   end_x: Centimetres? = none,
   end_y: Centimetres? = none,
   position: Int? = none,
-}
-
-fn ShotFields.setup(self) -> Setup {
-  moves_to: Point? = match (@end_x, @end_y) {
-    (some(x), some(y)) => Point { x, y }
-    (none, none) => none
-    else => fail error.bad_request("A camera move needs both an x and a y.")
-  }
-
-  Setup { label: @label, camera: Camera { start: Point { x: @x, y: @y }, moves_to } }
-}
-
-data NewShotForm is http.Form {
-  typed: Flat<ShotFields>,
   seen: Unused? = none,
   form_id: Text? = none,
 }
@@ -131,16 +126,16 @@ fn add(
   scene: Str,
   form: NewShotForm,
 ) -> Response {
-  (setup, position) = (form.typed.value.setup(), form.typed.value.position)
+  setup = typed_setup(form.label, Point { x: form.x, y: form.y }, form.end_x, form.end_y)
   repeats.write_once(
     caller,
     request,
     form.form_id,
-    (setup, position),
+    (setup, form.position),
     _ => addresses.of_scene(production, scene),
     (state, tx, id) => {
       scene_edits.change_diagram(edit state, tx, production, scene, drawn => {
-        drawn.add_shot(id, setup, position)
+        drawn.add_shot(id, setup, form.position)
       })
     },
   )
@@ -211,7 +206,12 @@ fn forecast_in_words(forecast: Forecast?) -> Text {
 
 // `seen` is the Setup that the form showed, as JSON. A script may leave it out.
 data SaveShotForm is http.Form {
-  typed: Flat<ShotFields>,
+  label: Name,
+  x: Centimetres,
+  y: Centimetres,
+  end_x: Centimetres? = none,
+  end_y: Centimetres? = none,
+  position: Int? = none,
   seen: Text? = none,
   form_id: Unused? = none,
 }
@@ -228,12 +228,12 @@ fn replace_shot(
   shot: Str,
   form: SaveShotForm,
 ) -> Response {
-  (setup, position) = (form.typed.value.setup(), form.typed.value.position)
+  setup = typed_setup(form.label, Point { x: form.x, y: form.y }, form.end_x, form.end_y)
   seen = form.seen_setup()
   address = addresses.of_scene(production, scene)
   database.write(request, caller, (state, tx) => {
     scene_edits.change_diagram(edit state, tx, production, scene, drawn => {
-      drawn.replace_shot(shot, setup, position, seen)
+      drawn.replace_shot(shot, setup, form.position, seen)
     }) catch error.Error { code: refusals.shot_has_changed, .. } {
       current = access.supervisor_for(state, tx, production).scene(state, scene)
       return edit_page(current, address, shot, has_changed: true)
