@@ -92,8 +92,13 @@ pub fn Axis.nearest_to(self, point: Point) -> Point {
   prove min(within_x * step_x, 0) <= steps * step_x <= max(within_x * step_x, 0)
   spot = Point { x: @from.x + steps * step_x, y: @from.y + steps * step_y }
   prove square > 0
+
+  // `rounded` is within half a step of the foot of the perpendicular.
   prove 2 * square * rounded <= 2 * along + square < 2 * square * (rounded + 1)
+
+  // Whole steps stay on the axis.
   prove cross(@from, @to, spot) == 0
+
   prove every other: Point {
     if cross(@from, @to, other) == 0 {
       distance_squared(spot, point) <= distance_squared(other, point)
